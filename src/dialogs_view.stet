@@ -1,0 +1,48 @@
+// The forms and questions that cover a screen.
+part of view
+
+const dialog_width: ui.Length = :fixed(72)
+const caption_width: ui.Length = :fixed(10)
+
+fn open_dialog(edit state: App, today: Date) {
+  dialog = state.dialog else return
+  match dialog {
+    :details(form) => details_dialog(edit state, form, today)
+  }
+}
+
+// Returns true when Enter is pressed.
+fn field(caption: Str, edit value: Text, hint: Str, max_rows: Size = 1) -> Bool {
+  var is_entered = false
+  ui.row(() => {
+    ui.label(caption, style: strong, width: caption_width)
+    is_entered = ui.text_input(caption, edit value, placeholder: hint, max_rows: max_rows)
+  })
+
+  is_entered
+}
+
+fn form_footer(edit state: App) {
+  ui.label("")
+  if state.mistake is some(mistake) { ui.text(mistake.message, style: alarm) }
+  ui.label("Tab next field   Enter save   Esc cancel", style: muted)
+  if ui.is_pressed(:escape) { state.close_dialog() }
+}
+
+fn details_dialog(edit state: App, take form: DetailsForm, today: Date) {
+  ui.dialog("details", "New request", width: dialog_width, () => {
+    ui.text("These notes are for you. They are never printed.", style: muted)
+    ui.label("")
+    entered = [
+      field("Who", edit form.who, "a person or a family"),
+      field("Need", edit form.need, "what to pray for", max_rows: 4),
+      field("Topic", edit form.topic, "optional: requests on one topic are read together"),
+      field("Date", edit form.event, "optional: the day of an event, as {today}"),
+    ]
+
+    ui.checkbox("urgent", "Urgent (Space)", edit form.is_urgent)
+    state.dialog = :details(form)
+    form_footer(edit state)
+    if entered.has(true) or ui.is_pressed(:enter) { state.submit_details(form, today) }
+  })
+}

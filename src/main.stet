@@ -1,0 +1,46 @@
+// prayers
+//
+// Keeps a prayer circle's requests on the terminal, until the leader quits.
+import cli
+import io
+import screen_io { ScreenIo }
+import system
+import terminal
+import zone { Zone }
+import extra/term_ui as ui
+import ./app { App }
+import ./circle { Circle }
+import ./view
+
+// Keeps a prayer circle's requests.
+data Options is cli.Cli {}
+
+// How long the program has to finish after a signal such as SIGTERM.
+const time_to_stop = 5s
+
+// Takes over the terminal, runs the view until it ends, and then puts the terminal back.
+fn run_on_screen(edit state: App, local: Zone) -> ui.Ending {
+  (ending, received) = terminal.full_screen(time_to_stop, screen => with ScreenIo = screen.io() {
+    ui.run(edit state, (edit draft, edit provider) => with ui.View = edit provider {
+      view.show(edit draft, local.to_local(Clock.now()).date)
+    })
+  })
+
+  // If a signal stopped the program, it exits by that signal once main has returned.
+  if received is some(signal) { Signals.exit_with_signal(signal) }
+  ending
+}
+
+fn main() -> u8 {
+  _ = cli.read<Options>("prayers") catch e { return cli.report(e) }
+  local = zone.local(system.time_zone()) catch e { return io.report(1, "prayers: {e}") }
+  var state = App { circle: Circle() }
+  ending = run_on_screen(edit state, local) catch e {
+    return io.report(1, "prayers: can't use the terminal: {e}")
+  }
+
+  match ending {
+    :quit => 0
+    :interrupted => 130  // as a shell reports Ctrl-C
+  }
+}
