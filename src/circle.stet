@@ -1,6 +1,6 @@
 // All of a circle's requests, and the changes that can be made to them.
 import time { Date }
-import ./request { Details, Request, Standing }
+import ./request { Details, Mark, Request, Standing }
 
 // A request is known by its index in `requests`, which are in the order that they were added.
 pub type Circle { pub readonly requests: List<Request> = [] }
@@ -25,4 +25,38 @@ pub fn Circle.add(edit self, details: Details, today: Date) {
   }
 
   @requests.push(Request { details, standing: Standing { ticket: @next_ticket(), added: today } })
+}
+
+pub fn Circle.mark(edit self, index: Size, mark: Mark, today: Date) {
+  require index < @requests.size
+
+  // A skipped request keeps its waiting time, and everything else.
+  claim if mark is :skipped { identical(self, old self) }
+
+  // A request that has had its turn goes behind all of the others.
+  claim if mark is :prayed | :needs_call {
+    every other in 0..@requests.size {
+      other == index or @requests[other].standing.ticket < @requests[index].standing.ticket
+    }
+  }
+
+  // Nobody else is affected.
+  claim @requests.size == (old @requests).size
+  claim every other in 0..@requests.size {
+    other == index or @requests[other] == (old @requests)[other]
+  }
+
+  back = @next_ticket()
+  edit standing = @requests[index].standing
+  match mark {
+    :prayed | :needs_call => {
+      standing.ticket = back
+      standing.last_turn = today
+      standing.status = :open
+      if mark is :needs_call { standing.needs_call = true }
+    }
+    :answered => standing.status = :answered
+    :resting => standing.status = :resting(today)
+    :skipped => {}
+  }
 }

@@ -1,6 +1,8 @@
 // One prayer request.
 import time { Date }
 
+const rest_days = 28
+
 pub type Words = Text where not it.is_blank(), "can't be blank"
 
 // What the leader knows. None of it is ever printed.
@@ -14,12 +16,44 @@ pub data Details {
   is_urgent: Bool = false,
 }
 
+pub type Status = open | resting(since: Date) | answered
+
+// What the leader can say about a request when it comes up.
+pub table Mark | caption: Str {
+  prayed       | "prayed for"
+  needs_call   | "needs a call"
+  answered     | "answered"
+  resting      | "resting"
+  skipped      | "skipped"
+}
+
 // Where a request stands in the line.
 pub data Standing {
   // A lower ticket has waited longer. Dates can't order the line, since many requests have their
   // turn on one day, and a wrong clock could send someone to the back for years.
   ticket: Size,
   added: Date,
+  last_turn: Date? = none,
+  status: Status = :open,
+  needs_call: Bool = false,
 }
 
 pub data Request { details: Details, standing: Standing }
+
+// Returns how many more days the request rests for. It's 0 once the rest is over.
+pub fn Request.rest_left(self, today: Date) -> Int {
+  :resting(since) = @standing.status else return 0
+  max(rest_days - time.days_between(since, today), 0)
+}
+
+pub fn Request.is_active(self, today: Date) -> Bool {
+  claim result == match @standing.status {
+    :open => true
+    :resting(since) => today.day_number() >= since.day_number() + 28
+    :answered => false
+  }
+
+  @standing.status is not :answered and @rest_left(today) == 0
+}
+
+pub fn Request.waiting_since(self) -> Date { @standing.last_turn else @standing.added }

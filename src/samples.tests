@@ -1,7 +1,18 @@
 // Values that several modules' tests use.
 import time { Date }
+import ./circle { Circle }
+import ./request { Details }
 
 // Day 0 is Friday, 8 January 2027.
 pub fn day(number: Int) -> Date {
   Date.of(2027, 1, 8)?.plus_days(number) else panic("tests stay near 2027")
+}
+
+pub fn quiet(who: Str) -> Details { Details { who, need: "A need of {who}'s" } }
+
+// Adds the requests on day 0, in this order.
+pub fn circle_of(requests: [Details]) -> Circle {
+  var made = Circle()
+  for details in requests { made.add(details, day(0)) }
+  made
 }

@@ -1,0 +1,46 @@
+import ./samples { circle_of, day, quiet }
+
+fn Circle.line(self) -> Text {
+  @requests.sorted_by(held => held.standing.ticket).map(held => copy held.details.who).join(" ")
+}
+
+fn three() -> Circle { circle_of([quiet("Ann"), quiet("Bo"), quiet("Cy")]) }
+
+test "a turn sends a request to the back of the line, and its wait starts again" {
+  var requests = three()
+  mark = each(Mark.prayed, Mark.needs_call)
+  requests.mark(0, mark, day(7))
+  expect requests.line() == "Bo Cy Ann"
+  expect requests.requests[0].waiting_since() == day(7)
+  expect requests.requests[0].is_active(day(7))
+  expect requests.requests[0].standing.needs_call == (mark is :needs_call)
+}
+
+test "any other mark keeps the waiting time" {
+  var requests = three()
+  requests.mark(0, each(Mark.skipped, Mark.resting, Mark.answered), day(7))
+  expect requests.line() == "Ann Bo Cy"
+  expect requests.requests[0].waiting_since() == day(0)
+}
+
+test "a clock that was wrong doesn't change the order of the line" {
+  var requests = three()
+  requests.mark(0, :prayed, day(30_000))
+  requests.mark(1, :prayed, day(-20_000))
+  expect requests.line() == "Cy Ann Bo"
+}
+
+test "a rest ends after four weeks, and an answer doesn't" {
+  var requests = three()
+  requests.mark(0, :resting, day(1))
+  requests.mark(1, :answered, day(1))
+  expect requests.requests.map(held => held.is_active(day(28))) == [false, false, true]
+  expect requests.requests.map(held => held.is_active(day(29))) == [true, false, true]
+}
+
+test "praying for a request doesn't cancel its call" {
+  var requests = three()
+  requests.mark(0, :needs_call, day(0))
+  requests.mark(0, :prayed, day(7))
+  expect requests.requests[0].standing.needs_call
+}
