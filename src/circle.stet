@@ -2,8 +2,22 @@
 import time { Date }
 import ./request { Details, Mark, Request, Standing }
 
+pub type Places = Size where it >= 1
+
+// How often the circle meets. `days` is the longest gap between two gatherings.
+pub table Rhythm | days: Int | caption: Str {
+  weekly         | 7         | "every week"
+  fortnightly    | 14        | "every two weeks"
+  monthly        | 35        | "every month"
+}
+
 // A request is known by its index in `requests`, which are in the order that they were added.
-pub type Circle { pub readonly requests: List<Request> = [] }
+pub type Circle {
+  pub readonly requests: List<Request> = [],
+  // How many requests one sitting has room for.
+  pub places: Places = 6,
+  pub rhythm: Rhythm = :weekly,
+}
 
 pub fn Circle.new() -> Circle { Circle {} }
 

@@ -1,0 +1,122 @@
+// Chooses the requests for a sitting, and the order that they're read in.
+import time { Date }
+import unicode
+import ./circle { Circle }
+import ./request { Request }
+
+// Why a request is in a sitting, from the strongest reason to the weakest.
+pub type Reason = longest_waiting | dated | urgent | waiting
+
+pub data Place { index: Size, reason: Reason }
+
+pub fn next_sitting(requests: Circle, today: Date) -> List<Place> {
+  // There's a sitting whenever anyone is waiting.
+  claim result.is_empty() == not requests.requests.any(held => held.is_active(today))
+
+  // It's never too long, and has only active requests.
+  claim result.size <= requests.places
+  claim every place in result {
+    place.index < requests.requests.size and requests.requests[place.index].is_active(today)
+  }
+
+  // Nobody has waited longer than its first request.
+  claim if result.first() is some(first) {
+    every held in requests.requests {
+      if held.is_active(today) {
+        requests.requests[first.index].standing.ticket <= held.standing.ticket
+      }
+    }
+  }
+
+  reserved = longest_waiting(requests.requests, today) else return []
+  first = Place { index: reserved, reason: :longest_waiting }
+  others = by_priority(requests, reserved, today)
+  with_related_together(requests.requests, first, others.first_items(requests.places - 1))
+}
+
+fn longest_waiting(requests: [Request], today: Date) -> Size? {
+  claim (result is none) == every held in requests { not held.is_active(today) }
+  claim if result is some(index) {
+    index < requests.size and requests[index].is_active(today) and every held in requests {
+      if held.is_active(today) { requests[index].standing.ticket <= held.standing.ticket }
+    }
+  }
+
+  var found: Size? = none
+  for index, held in requests {
+    if not held.is_active(today) { continue }
+    if found is some(best) and requests[best].standing.ticket <= held.standing.ticket { continue }
+    found = index
+  }
+
+  found
+}
+
+// Lists the active requests apart from the reserved one, with the most pressing first.
+fn by_priority(requests: Circle, reserved: Size, today: Date) -> List<Place> {
+  claim every place in result {
+    place.index < requests.requests.size and requests.requests[place.index].is_active(today)
+  }
+
+  var places = List<Place>()
+  for index, held in requests.requests {
+    if index != reserved and held.is_active(today) {
+      places.push(Place { index, reason: reason_for(held, requests.rhythm, today) })
+    }
+  }
+
+  places.sorted_by(place => priority(requests.requests[place.index], place.reason))
+}
+
+fn reason_for(held: Request, rhythm: circle.Rhythm, today: Date) -> Reason {
+  // A second sitting on one day reaches new people.
+  if held.standing.last_turn == today { return :waiting }
+
+  if held.details.event is some(event) and 0 <= time.days_between(today, event) <= rhythm.days {
+    return :dated
+  }
+
+  if held.details.is_urgent { :urgent } else { :waiting }
+}
+
+// A lower key goes first.
+fn priority(held: Request, reason: Reason) -> (Int, Int, Int) {
+  event_day = if reason is :dated and held.details.event is some(event) {
+    event.day_number()
+  } else {
+    0
+  }
+
+  (Int(reason), event_day, held.standing.ticket)
+}
+
+// Moves each request up behind the first one that it's related to. The reserved place stays first,
+// so that it's reached even if the sitting is cut short.
+fn with_related_together(requests: [Request], first: Place, others: [Place]) -> List<Place> {
+  claim result.size == others.size + 1 and result[0] == first
+  claim every place in result { place == first or others.has(place) }
+
+  var groups = Map.of_pairs([(group_of(requests[first.index]), 0)])
+  for position, place in others {
+    _ = groups.get_or_insert(group_of(requests[place.index]), position + 1)
+  }
+
+  [first] + others.sorted_by(place => groups[group_of(requests[place.index])])
+}
+
+// Requests are related by their topic. One that has none goes by the person's name.
+fn group_of(held: Request) -> Text {
+  unicode.name_key(
+    if held.details.topic.is_empty() { held.details.who } else { held.details.topic }
+  )
+}
+
+// Counts the dated and urgent requests that the sitting has no room for.
+pub fn pressing_left_out(requests: Circle, sitting: [Place], today: Date) -> Int {
+  requests.requests.count(held => is_pressing(held, requests.rhythm, today))
+    - sitting.count(place => is_pressing(requests.requests[place.index], requests.rhythm, today))
+}
+
+fn is_pressing(held: Request, rhythm: circle.Rhythm, today: Date) -> Bool {
+  held.is_active(today) and reason_for(held, rhythm, today) is :dated | :urgent
+}

@@ -1,0 +1,136 @@
+import ./request { Details, Mark }
+import ./samples { circle_of, day, quiet }
+
+fn urgent(who: Str) -> Details { Details { ..quiet(who), is_urgent: true } }
+fn dated(who: Str, on: Int) -> Details { Details { ..quiet(who), event: day(on) } }
+fn about(who: Str, topic: Str) -> Details { Details { ..quiet(who), topic } }
+
+fn names(requests: Circle, on: Int = 0) -> Text {
+  places = next_sitting(requests, day(on))
+  places.map(place => copy requests.requests[place.index].details.who).join(" ")
+}
+
+test "the longest-waiting request has a place, however many are urgent" {
+  var requests = circle_of([quiet("Ann"), quiet("Bo"), urgent("Cy"), urgent("Di"), urgent("Ed")])
+  requests.places = 3
+  expect names(requests) == "Ann Cy Di"
+  expect pressing_left_out(requests, next_sitting(requests, day(0)), day(0)) == 1
+  requests.places = 1
+  expect names(requests) == "Ann"
+}
+
+test "dates come first, the soonest leading, then urgent needs, then the longest waits" {
+  requests = circle_of([quiet("Ann"), quiet("Bo"), urgent("Cy"), dated("Di", 7), dated("Ed", 0)])
+  expect names(requests) == "Ann Ed Di Cy Bo"
+}
+
+test "a date counts only if it falls by the next gathering" {
+  var requests = circle_of([quiet("Ann"), dated("Bo", -1), dated("Cy", 900_000), dated("Di", 8)])
+  expect names(requests) == "Ann Bo Cy Di"
+  requests.rhythm = :fortnightly
+  expect names(requests) == "Ann Di Bo Cy"
+}
+
+test "related requests are read together, and take nobody's place" {
+  var requests = circle_of([
+    about("Ann", "Health"),
+    quiet("Bo"),
+    about("Cy", "Work"),
+    quiet("bo"),
+    about("Di", "HEALTH"),
+    about("Ed", "Health"),
+  ])
+
+  requests.places = 5
+  expect names(requests) == "Ann Di Bo bo Cy"
+}
+
+test "a second sitting on one day reaches new people" {
+  var requests = circle_of([urgent("Ann"), dated("Bo", 2), quiet("Cy"), quiet("Di")])
+  requests.places = 2
+  for index in 0..2 { requests.mark(index, :prayed, day(0)) }
+  expect names(requests) == "Cy Di"
+  expect names(requests, on: 1) == "Cy Bo"
+}
+
+test "answered and resting requests are left out, and a rested one is first when it returns" {
+  var requests = circle_of([urgent("Ann"), quiet("Bo"), quiet("Cy")])
+  requests.mark(0, :answered, day(0))
+  requests.mark(1, :resting, day(0))
+  expect names(requests) == "Cy" and names(requests, on: 28) == "Bo Cy"
+  expect names(Circle()) == ""
+}
+
+type Small = Int where 0 <= it <= 9
+data Entry { event: Small?, is_urgent: Bool, topic: Small, mark: Mark, marked_on: Small }
+
+fn circle_from(entries: [Entry], places: Small) -> Circle {
+  var requests = Circle()
+  requests.places = places + 1
+  for index, entry in entries {
+    details = about("Person {index}", "Topic {entry.topic % 3}")
+    event = entry.event.map(on => day(on * 2))
+    requests.add(Details { ..details, event, is_urgent: entry.is_urgent }, day(0))
+  }
+
+  for index, entry in reverse entries { requests.mark(index, entry.mark, day(entry.marked_on)) }
+  requests
+}
+
+test "a sitting has the requests that a plain reading of the rules picks" (
+  entries: List<Entry>,
+  places: Small,
+) {
+  requests = circle_from(entries, places)
+  all = requests.requests
+
+  // Those with no turn yet are in the order that they came, and the rest as they were marked.
+  var line = List<Int>(), fresh = List<Int>()
+  for index, entry in entries {
+    if entry.mark is :skipped { line.push(index) }
+  }
+
+  for index, entry in reverse entries {
+    if entry.mark is :prayed | :needs_call { line.push(index) }
+  }
+
+  for index in line {
+    if entries[index].mark is :skipped or entries[index].marked_on != 9 { fresh.push(index) }
+  }
+
+  var wanted = copy line.first_items(1)
+  for on in 9..=16 {
+    wanted.extend(fresh.filter(index => all[index].details.event == day(on)))
+  }
+
+  wanted.extend(fresh.filter(index => entries[index].is_urgent))
+  wanted.extend(line)
+
+  sitting = next_sitting(requests, day(9))
+  chosen = sitting.map(place => Int(place.index))
+  expect chosen.sorted() == Set.of(wanted).keys().first_items(places + 1).sorted()
+
+  // No topic is left and then come back to.
+  var topics = chosen.map(index => copy all[index].details.topic)
+  topics.dedup()
+  expect topics.size == Set.of(topics).size
+}
+
+test "everyone is reached within as many sittings as there are requests, in a flood of urgent ones" (
+  entries: List<Entry>,
+  places: Small,
+) {
+  var requests = circle_from(entries, places), reached = Set<Int>()
+  for week in 0..entries.size {
+    today = day(9 + week * 7)
+    for _ in 0..3 { requests.add(urgent("Newcomer"), today) }
+    for place in next_sitting(requests, today) {
+      reached.add(place.index)
+      requests.mark(place.index, :prayed, today)
+    }
+  }
+
+  for index, entry in entries {
+    expect entry.mark is :answered | :resting or reached.has(index)
+  }
+}
