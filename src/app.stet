@@ -3,12 +3,16 @@
 import time { Date }
 import ./circle { Circle }
 import ./forms { DetailsForm }
+import ./sitting { Sitting }
+
+pub type Screen = home | sitting(Sitting)
 
 // A form or a question that covers the screen.
 pub type Dialog = details(DetailsForm)
 
 pub data App {
   circle: Circle,
+  screen: Screen = :home,
   dialog: Dialog? = none,
   // Why the open form wasn't accepted.
   mistake: forms.Mistake? = none,

@@ -11,6 +11,8 @@ pub table Rhythm | days: Int | caption: Str {
   monthly        | 35        | "every month"
 }
 
+pub fn Rhythm.next(self) -> Rhythm { Rhythm.all[(Int(self) + 1) % Rhythm.all.size] }
+
 // A request is known by its index in `requests`, which are in the order that they were added.
 pub type Circle {
   pub readonly requests: List<Request> = [],
@@ -73,4 +75,11 @@ pub fn Circle.mark(edit self, index: Size, mark: Mark, today: Date) {
     :resting => standing.status = :resting(today)
     :skipped => {}
   }
+}
+
+// Takes back a mark, given the standing that the request had before it.
+pub fn Circle.put_back(edit self, index: Size, standing: Standing) {
+  require index < @requests.size
+
+  @requests[index].standing = standing
 }

@@ -23,7 +23,7 @@ fn field(caption: Str, edit value: Text, hint: Str, max_rows: Size = 1) -> Bool 
 }
 
 fn form_footer(edit state: App) {
-  ui.label("")
+  blank_row()
   if state.mistake is some(mistake) { ui.text(mistake.message, style: alarm) }
   ui.label("Tab next field   Enter save   Esc cancel", style: muted)
   if ui.is_pressed(:escape) { state.close_dialog() }
@@ -32,7 +32,7 @@ fn form_footer(edit state: App) {
 fn details_dialog(edit state: App, take form: DetailsForm, today: Date) {
   ui.dialog("details", "New request", width: dialog_width, () => {
     ui.text("These notes are for you. They are never printed.", style: muted)
-    ui.label("")
+    blank_row()
     entered = [
       field("Who", edit form.who, "a person or a family"),
       field("Need", edit form.need, "what to pray for", max_rows: 4),

@@ -1,11 +1,41 @@
-// The first screen.
+// The first screen, which shows the plan for the next sitting.
 part of view
 
-fn home_screen(edit state: App) {
-  if state.circle.requests.is_empty() { ui.text("Nobody is waiting. Press n to add a request.") }
-  for held in state.circle.requests { ui.label("{held.details.who}: {held.details.need}") }
-  ui.spacer()
+fn home_screen(edit state: App, today: Date) {
+  places = plan.next_sitting(state.circle, today)
+  ui.row(gap: 2, () => {
+    ui.label("The next sitting", style: strong)
+    ui.label("room for {state.circle.places}, meeting {state.circle.rhythm.caption}", style: muted)
+  })
 
-  if ui.is_pressed(:char('n'), help: "new request") { state.dialog = :details(DetailsForm {}) }
-  if ui.is_pressed(:char('q'), help: "quit") { ui.quit() }
+  blank_row()
+  if places.is_empty() { ui.text("Nobody is waiting. Press n to add a request.") }
+  ui.scroll_list("plan", places.size, position => {
+    place = places[position]
+    held = state.circle.requests[place.index]
+    request_row(held, phrases.reason(place.reason, held, today))
+  })
+
+  left_out = plan.pressing_left_out(state.circle, places, today)
+  if left_out > 0 {
+    subject =
+      left_out.with_noun("dated or urgent request doesn't", "dated or urgent requests don't")
+    ui.text("{subject} fit. Press + to make room.", style: caution)
+  }
+
+  ui.separator()
+  key_row(() => {
+    if not places.is_empty() and key(:enter, "begin") {
+      state.screen = :sitting(Sitting(state.circle, today))
+    }
+
+    if key(:char('n'), "new request") { state.dialog = :details(DetailsForm {}) }
+  })
+
+  key_row(() => {
+    if key(:char('+'), "longer") { state.circle.places += 1 }
+    if key(:char('-'), "shorter") and state.circle.places > 1 { state.circle.places -= 1 }
+    if key(:char('g'), "how often you gather") { state.circle.rhythm = state.circle.rhythm.next() }
+    if key(:char('q'), "quit") { ui.quit() }
+  })
 }

@@ -1,25 +1,74 @@
 // What the screen shows, and what each key does. This file has what all of the screens share.
-part home_view, dialogs_view
+part home_view, sitting_view, dialogs_view
 
 import time { Date }
 import extra/term_ui as ui
 import extra/tui { Style }
 import ./app { App }
+import ./circle
 import ./forms { DetailsForm }
+import ./phrases
+import ./plan
+import ./request { Mark, Request }
+import ./sitting { Sitting }
 
 const strong = Style { bold: true }
 const muted = Style { dim: true }
+const accent = Style { color: :cyan, bold: true }
+const caution = Style { color: :yellow }
 const alarm = Style { color: :red, bold: true }
 
 // This runs again after every key or timer, so change the state only inside a handler.
 pub fn show(edit state: App, today: Date) {
   ui.column(height: :fill, padding: (2, 0), () => {
-    ui.label("Nobody Is Forgotten", style: strong)
+    ui.row(() => {
+      ui.label("Nobody Is Forgotten", style: strong)
+      ui.spacer()
+      ui.label(phrases.long_date(today), style: muted)
+    })
+
     ui.separator()
-    home_screen(edit state)
-    ui.separator()
-    ui.key_help()
+    match state.screen {
+      :home => home_screen(edit state, today)
+      :sitting(current) => sitting_screen(edit state, current, today)
+    }
   })
 
   open_dialog(edit state, today)
+}
+
+// Shows a key and what it does, and returns true when it's pressed.
+fn key(pressed: tui.Key, does: Str) -> Bool {
+  name = match pressed {
+    :char(' ') => "Space"
+    :char(letter) => "{letter}"
+    :enter => "Enter"
+    :escape => "Esc"
+    else => panic("no screen uses this key")
+  }
+
+  ui.styled_text([tui.Run { text: name, style: accent }, tui.Run { text: " {does}" }], wraps: false)
+  ui.is_pressed(pressed)
+}
+
+// A row of `key` calls. The library's own help has one row, which is too few for these screens.
+fn key_row(keys: fn()) { ui.row(gap: 3, keys) }
+
+fn blank_row() { ui.label("") }
+
+// Shows all that's known about one request.
+fn request_card(held: Request, today: Date) {
+  ui.text(held.details.who, style: strong)
+  ui.text(held.details.need)
+  blank_row()
+  ui.text(phrases.facts(held, today).join(" · "), style: muted)
+}
+
+// Shows a request on one row, with a remark at the right.
+fn request_row(held: Request, remark: Str) {
+  ui.row(gap: 2, () => {
+    ui.label(held.details.who, style: strong, width: :fixed(18))
+    ui.label(held.details.need, width: :fill)
+    ui.label(remark, style: muted, width: :fixed(19))
+  })
 }

@@ -1,6 +1,6 @@
 import ./circle { Circle }
 import ./request { Details }
-import ./samples { day }
+import ./samples { circle_of, day, quiet }
 
 const escape = "\x1b"
 
@@ -43,4 +43,51 @@ test "a form with a mistake stays open, and Esc adds nothing" {
   expect screen.contains("Say what the need is") and screen.contains("Ann")
   expect leader.press(escape).contains("Nobody is waiting")
   expect not leader.press("n").contains("Say what")
+}
+
+fn three() -> Leader { Leader(circle_of([quiet("Ann"), quiet("Bo"), quiet("Cy")])) }
+
+test "the home screen says why each request is in the next sitting" {
+  var leader = Leader(circle_of([
+    quiet("Ann"),
+    Details { ..quiet("Bo"), is_urgent: true },
+    Details { ..quiet("Cy"), event: day(1) },
+  ]))
+
+  screen = leader.press("")
+  for text in ["waited longest", "urgent", "tomorrow"] { expect screen.contains(text) }
+  expect leader.press("----").contains("1 dated or urgent request doesn't fit")
+  expect leader.press("---").contains("room for 1,")
+  expect leader.press("+g").contains("room for 2, meeting every two weeks")
+}
+
+test "a sitting shows one request at a time, and then what became of each" {
+  var leader = three()
+  first = leader.press("\r")
+  expect first.contains("1 of 3") and first.contains("Ann") and not first.contains("Bo")
+  expect leader.press("p").contains("A need of Bo's")
+  summary = leader.press("sc")
+  for text in ["prayed for", "skipped", "needs a call"] { expect summary.contains(text) }
+
+  // Bo was skipped, and so is now first.
+  expect leader.press("\r\r").contains("A need of Bo's")
+}
+
+test "a sitting that ends early leaves the rest waiting" {
+  var leader = three()
+  _ = leader.press("\rp" + escape)
+  expect leader.press("\r").contains("A need of Bo's")
+}
+
+test "u takes back any marks, as far as the start of the sitting" {
+  var leader = three()
+  before = copy leader.state.circle
+  mark = each("p", "c", "a", "r", "s")
+  expect leader.press("\r{mark}p{mark}uuuu").contains("1 of 3")
+  expect leader.state.circle == before
+}
+
+test "there's no sitting if nobody is waiting" {
+  var leader = Leader(Circle())
+  expect leader.press("\r").contains("Nobody is waiting")
 }

@@ -31,7 +31,7 @@ fn main() {
   var screen = tui.Pane.new(80, 24, 0)
   wait_for(terminal, edit screen, "Nobody is waiting")
   terminal.add("nAnn\tWork\r".bytes)
-  wait_for(terminal, edit screen, "Ann: Work")
+  wait_for(terminal, edit screen, "waited longest")
   terminal.add("q".bytes)
 
   // Read to the end, since it can't end while the terminal's buffer is full.

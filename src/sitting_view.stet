@@ -1,0 +1,62 @@
+// A sitting: one request at a time, and then a summary.
+part of view
+
+const mark_keys: [(Char, Mark, Str); 5] = [
+  ('p', :prayed, "prayed for"),
+  ('c', :needs_call, "needs a call"),
+  ('a', :answered, "answered"),
+  ('r', :resting, "rest 4 weeks"),
+  ('s', :skipped, "skip"),
+]
+
+fn sitting_screen(edit state: App, take current: Sitting, today: Date) {
+  is_over = current.current() is none
+  if current.current() is some(place) {
+    turn_card(state.circle.requests[place.index], place.reason, current, today)
+  } else {
+    sitting_summary(state.circle, current)
+  }
+
+  ui.separator()
+  if not is_over {
+    key_row(
+      () => for (letter, mark, does) in mark_keys {
+        if key(:char(letter), does) { current.mark(edit state.circle, mark, today) }
+      }
+    )
+  }
+
+  var is_leaving = false
+  key_row(() => {
+    if is_over and key(:enter, "finish") { is_leaving = true }
+    if current.turns.last() is some(last) and key(:char('u'), "undo \"{last.mark.caption}\"") {
+      current.undo(edit state.circle)
+    }
+
+    if not is_over and key(:escape, "stop here") { is_leaving = true }
+  })
+
+  state.screen = if is_leaving or ui.is_pressed(:escape) { :home } else { :sitting(current) }
+}
+
+fn turn_card(held: Request, why: plan.Reason, current: Sitting, today: Date) {
+  ui.row(gap: 2, () => {
+    ui.label("{current.turns.size + 1} of {current.places.size}", style: strong)
+    ui.progress_bar(current.turns.size, current.places.size, style: accent)
+    ui.label(phrases.reason(why, held, today), align: :right, width: :fixed(19))
+  })
+
+  blank_row()
+  ui.panel("", height: :fill, padding: (2, 1), () => {
+    ui.scroll("card {current.turns.size}", () => request_card(held, today))
+  })
+}
+
+fn sitting_summary(requests: circle.Circle, finished: Sitting) {
+  ui.label("The sitting is over", style: strong)
+  blank_row()
+  ui.scroll_list("summary", finished.turns.size, position => {
+    turn = finished.turns[position]
+    request_row(requests.requests[turn.index], turn.mark.caption)
+  })
+}
