@@ -16,6 +16,8 @@ pub data App {
   dialog: Dialog? = none,
   // Why the open form wasn't accepted.
   mistake: forms.Mistake? = none,
+  // Why the latest changes aren't on the disk.
+  save_problem: Text? = none,
 }
 
 pub fn App.close_dialog(edit self) {

@@ -1,4 +1,5 @@
 // All of a circle's requests, and the changes that can be made to them.
+import json { Json }
 import time { Date }
 import ./request { Details, Mark, Request, Standing }
 
@@ -20,6 +21,8 @@ pub type Circle {
   pub places: Places = 6,
   pub rhythm: Rhythm = :weekly,
 }
+
+pub Circle is Json { is_saved = true }
 
 pub fn Circle.new() -> Circle { Circle {} }
 

@@ -36,6 +36,17 @@ fn home_screen(edit state: App, today: Date) {
     if key(:char('+'), "longer") { state.circle.places += 1 }
     if key(:char('-'), "shorter") and state.circle.places > 1 { state.circle.places -= 1 }
     if key(:char('g'), "how often you gather") { state.circle.rhythm = state.circle.rhythm.next() }
-    if key(:char('q'), "quit") { ui.quit() }
+    quit_key(state)
   })
+}
+
+// The usual key doesn't work while quitting would lose something.
+fn quit_key(state: App) {
+  is_quitting = if state.save_problem is none {
+    key(:char('q'), "quit")
+  } else {
+    key(:char('Q'), "quit without saving")
+  }
+
+  if is_quitting { ui.quit() }
 }

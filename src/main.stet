@@ -1,7 +1,8 @@
-// prayers
+// prayers FOLDER
 //
-// Keeps a prayer circle's requests on the terminal, until the leader quits.
+// Shows a prayer circle's requests on the terminal, and saves each change in FOLDER.
 import cli
+import error
 import io
 import screen_io { ScreenIo }
 import system
@@ -10,37 +11,72 @@ import zone { Zone }
 import extra/term_ui as ui
 import ./app { App }
 import ./circle { Circle }
+import ./storage
 import ./view
 
-// Keeps a prayer circle's requests.
-data Options is cli.Cli {}
+// Plans a prayer circle's sittings. The requests are kept in FOLDER, which is made if it's missing.
+data Options { folder: cli.File }
+
+Options is cli.Cli { folder as "FOLDER" }
 
 // How long the program has to finish after a signal such as SIGTERM.
 const time_to_stop = 5s
+const retry_interval = 2s
 
-// Takes over the terminal, runs the view until it ends, and then puts the terminal back.
-fn run_on_screen(edit state: App, local: Zone) -> ui.Ending {
+// `saved` is what the folder holds. It's none after a failed save, which may or may not have
+// landed.
+type State { app: App, saved: Circle? }
+
+fn save_changes(folder: Path, edit state: State) {
+  if state.app.circle == state.saved { return }
+  state.saved = none
+  storage.save(folder, state.app.circle)
+  state.saved = state.app.circle
+}
+
+// Saves a change before it's drawn. After a failure the sitting can go on, and the save is tried
+// again on a timer.
+fn autosave(folder: Path, edit state: State) {
+  if state.app.save_problem is not none and not ui.every("retry", retry_interval) { return }
+
+  state.app.save_problem = none
+  save_changes(folder, edit state) catch e { state.app.save_problem = "{e}" }
+}
+
+fn run_on_screen(folder: Path, edit state: State, local: Zone) -> ui.Ending {
   (ending, received) = terminal.full_screen(time_to_stop, screen => with ScreenIo = screen.io() {
     ui.run(edit state, (edit draft, edit provider) => with ui.View = edit provider {
-      view.show(edit draft, local.to_local(Clock.now()).date)
+      // The timer makes the view run again, so that it notices midnight.
+      _ = ui.every("date", 1m)
+      view.show(edit draft.app, local.to_local(Clock.now()).date)
+      autosave(folder, edit draft)
     })
-  })
+  }) catch e {
+    fail error.other("can't use the terminal: {e}")
+  }
 
   // If a signal stopped the program, it exits by that signal once main has returned.
   if received is some(signal) { Signals.exit_with_signal(signal) }
   ending
 }
 
-fn main() -> u8 {
-  _ = cli.read<Options>("prayers") catch e { return cli.report(e) }
-  local = zone.local(system.time_zone()) catch e { return io.report(1, "prayers: {e}") }
-  var state = App { circle: Circle() }
-  ending = run_on_screen(edit state, local) catch e {
-    return io.report(1, "prayers: can't use the terminal: {e}")
+fn run(folder: Path) -> u8 {
+  local = zone.local(system.time_zone())
+  _lock = storage.open(folder)
+  saved = storage.load(folder) else Circle()
+  var state = State { app: App { circle: saved }, saved }
+  ending = run_on_screen(folder, edit state, local)
+  as_cleanup(() => save_changes(folder, edit state)) catch e {
+    fail error.other("the latest changes weren't saved: {e}")
   }
 
   match ending {
     :quit => 0
     :interrupted => 130  // as a shell reports Ctrl-C
   }
+}
+
+fn main() -> u8 {
+  options = cli.read<Options>("prayers") catch e { return cli.report(e) }
+  run(options.folder.path()) catch e { io.report(1, "prayers: {e}") }
 }

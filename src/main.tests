@@ -1,38 +1,119 @@
-// These tests run the real main on a fake terminal. Time is simulated, so waiting takes no time.
-import sockets { FakeSignals }
-import system { FakeDisk, FakeEnv, FakeLog, FakeStdin, FakeStdout }
-import unix { FakeTerminal }
-
-with Env = FakeEnv.new(),
-  Fs, Disk, FileInfo, FileControl = FakeDisk.new(),
-  Log = FakeLog.new(),
-  Signals = FakeSignals.new(),
-  Stdin = FakeStdin { input: [], stays_open: true },
-  Stdout, Console = FakeStdout.new(),
-  Terminal = FakeTerminal.new()
-
-test "q quits, and the terminal is put back" {
-  // If the q were lost, the program would rightly keep running.
-  run_as_written()
-  Stdin.after(2s, "q")
-  expect main() == 0 and Terminal.mode is :normal
-  expect Stdout.out.contains("Forgotten")
+// These tests run the real main on a simulated machine.
+import json
+import extra/tui
+import server/scenarios {
+  HostProcess, becomes_true, power_loss, read_file, run_command, set_disk_fault, start_command,
+  write_file,
 }
 
-test "Ctrl-C isn't a success" {
-  run_as_written()
-  Stdin.after(1s, "\x03")
-  expect main() == 130
+const leave_full_screen = "\x1b[?1049l"
+
+fn screen(program: HostProcess) -> Text {
+  var pane = tui.Pane.new(80, 24, 0)
+  _ = pane.push(program.terminal_output().bytes)
+  pane.frame(0).text()
 }
 
-test "the terminal is put back after SIGTERM" {
-  run_as_written()  // If the signal were lost, the program would rightly keep running.
-  Signals.after(1s, :term)
-  _ = main()
-  expect Terminal.mode is :normal and Signals.exit_signal == :term
+// Types the keys, and waits for the screen to show the text.
+fn press(program: HostProcess, keys: Str, expected: Str) {
+  program.type_text(keys)
+  expect becomes_true(3s, () => screen(program).contains(expected))
 }
 
-test "it says so if there's no terminal" {
-  Terminal.attached = false
-  expect main() == 1 and Log.lines.any(line => line.contains("can't use the terminal"))
+fn launch() -> HostProcess {
+  program = start_command("circle", has_terminal: true)
+  press(program, "", "Nobody Is Forgotten")
+  program
+}
+
+fn add_request(program: HostProcess, who: Str) { press(program, "n{who}\tWork\r", "{who}   ") }
+
+fn saved_names() -> Text {
+  saved = read_file("circle/requests.json") else return ""
+  json.decode<Circle>(saved).requests.map(held => copy held.details.who).join(" ")
+}
+
+test "a mark that has been shown survives a power cut" with scenarios {
+  scenarios.run(main, autostart: false, () => {
+    first = launch()
+    for who in ["Ann", "Bo"] { add_request(first, who) }
+    press(first, "\rp", "2 of 2")
+    power_loss()
+
+    second = launch()
+    press(second, "\r", "1 of 2")
+    expect screen(second).contains("Bo") and saved_names() == "Ann Bo"
+    second.type_text("\x03")
+    expect second.wait_for_exit(1s) == 130
+  })
+}
+
+test "a second copy can't open the same circle" with scenarios {
+  scenarios.run(main, autostart: false, () => {
+    first = launch()
+    second = start_command("circle", has_terminal: true)
+    add_request(first, "Ann")
+    expect second.wait_for_exit(1s) == 1
+    expect second.terminal_output().contains("already open")
+    first.type_text("q")
+    expect first.wait_for_exit(1s) == 0 and saved_names() == "Ann"
+  })
+}
+
+test "a full disk is reported, and the change is saved once there's room" with scenarios {
+  scenarios.run(main, autostart: false, () => {
+    program = launch()
+    set_disk_fault(:full)
+    add_request(program, "Ann")
+    press(program, "q", "Not saved")
+    set_disk_fault(:ok)
+    press(program, "", "q quit")
+    expect saved_names() == "Ann" and not screen(program).contains("Not saved")
+  })
+}
+
+test "quitting without saving isn't a success" with scenarios {
+  scenarios.run(main, autostart: false, () => {
+    program = launch()
+    set_disk_fault(:full)
+    add_request(program, "Ann")
+    press(program, "", "quit without saving")
+    program.type_text("Q")
+    expect program.wait_for_exit(1s) == 1
+    expect program.terminal_output().contains("weren't saved")
+  })
+}
+
+test "a damaged file is left alone" with scenarios {
+  damaged = each(
+    "",
+    `{"requests":[`,
+    `{"reqests":[]}`,
+    `{"places":0}`,
+    `{"requests":[{"details":{"who":"Ann","need":"Work"},"standing":{"ticket":72057594037927936,"added":"2027-01-08"}}]}`,
+  )
+
+  scenarios.run(main, autostart: false, () => {
+    write_file("circle/requests.json", damaged)
+    result = run_command("circle")
+    expect result.exit_code == 1 and result.stderr.contains("is damaged")
+    expect read_file("circle/requests.json") == damaged
+  })
+}
+
+test "it says so if there's no terminal" with scenarios {
+  scenarios.run(main, autostart: false, () => {
+    result = run_command("circle")
+    expect result.exit_code == 1 and result.stderr.contains("can't use the terminal")
+  })
+}
+
+test "SIGTERM ends it with everything saved, and the terminal put back" with scenarios {
+  scenarios.run(main, autostart: false, () => {
+    program = launch()
+    add_request(program, "Ann")
+    program.signal(:term)
+    expect program.wait_for_exit(1s) == 143 and saved_names() == "Ann"
+    expect program.terminal_output().contains(leave_full_screen)
+  })
 }

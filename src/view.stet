@@ -28,6 +28,7 @@ pub fn show(edit state: App, today: Date) {
     })
 
     ui.separator()
+    if state.save_problem is some(problem) { ui.text("Not saved: {problem}", style: alarm) }
     match state.screen {
       :home => home_screen(edit state, today)
       :sitting(current) => sitting_screen(edit state, current, today)
