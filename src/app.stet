@@ -2,13 +2,13 @@
 // caller says what day it is.
 import time { Date }
 import ./circle { Circle }
-import ./forms { DetailsForm }
+import ./forms { DetailsForm, SharingForm }
 import ./sitting { Sitting }
 
 pub type Screen = home | sitting(Sitting)
 
 // A form or a question that covers the screen.
-pub type Dialog = details(DetailsForm)
+pub type Dialog = details(DetailsForm) | sharing(index: Size, SharingForm)
 
 pub data App {
   circle: Circle,
@@ -32,5 +32,20 @@ pub fn App.submit_details(edit self, form: DetailsForm, today: Date) {
   }
 
   @circle.add(details, today)
+  @open_sharing(@circle.requests.size - 1, today)
+}
+
+pub fn App.open_sharing(edit self, index: Size, today: Date) {
+  @dialog = :sharing(index, SharingForm(@circle.requests[index].permission, today))
+  @mistake = none
+}
+
+pub fn App.submit_sharing(edit self, index: Size, form: SharingForm, today: Date) {
+  permission = form.permission(today) catch mistake {
+    @mistake = mistake
+    return
+  }
+
+  @circle.set_permission(index, permission)
   @close_dialog()
 }

@@ -1,7 +1,7 @@
 // All of a circle's requests, and the changes that can be made to them.
 import json { Json }
 import time { Date }
-import ./request { Details, Mark, Request, Standing }
+import ./request { Details, Mark, Permission, Request, Standing }
 
 pub type Places = Size where it >= 1
 
@@ -38,6 +38,9 @@ pub fn Circle.add(edit self, details: Details, today: Date) {
   claim @requests.size == (old @requests).size + 1
   claim @requests[..@requests.size - 1] == old @requests
 
+  // A request is private until its person says otherwise.
+  claim @requests[@requests.size - 1].permission is none
+
   // A newcomer never goes ahead of someone who is already waiting.
   claim every earlier in old @requests {
     earlier.standing.ticket < @requests[@requests.size - 1].standing.ticket
@@ -58,6 +61,9 @@ pub fn Circle.mark(edit self, index: Size, mark: Mark, today: Date) {
       other == index or @requests[other].standing.ticket < @requests[index].standing.ticket
     }
   }
+
+  // No mark changes what may be shared.
+  claim @requests[index].permission == (old @requests)[index].permission
 
   // Nobody else is affected.
   claim @requests.size == (old @requests).size
@@ -85,4 +91,11 @@ pub fn Circle.put_back(edit self, index: Size, standing: Standing) {
   require index < @requests.size
 
   @requests[index].standing = standing
+}
+
+// With none, the request becomes private, and its old wording is forgotten.
+pub fn Circle.set_permission(edit self, index: Size, permission: Permission?) {
+  require index < @requests.size
+
+  @requests[index].permission = permission
 }

@@ -8,6 +8,7 @@ fn open_dialog(edit state: App, today: Date) {
   dialog = state.dialog else return
   match dialog {
     :details(form) => details_dialog(edit state, form, today)
+    :sharing(index, form) => sharing_dialog(edit state, index, form, today)
   }
 }
 
@@ -44,5 +45,33 @@ fn details_dialog(edit state: App, take form: DetailsForm, today: Date) {
     state.dialog = :details(form)
     form_footer(edit state)
     if entered.has(true) or ui.is_pressed(:enter) { state.submit_details(form, today) }
+  })
+}
+
+fn sharing_dialog(edit state: App, index: Size, take form: SharingForm, today: Date) {
+  title = "What may be shared for {state.circle.requests[index].details.who}?"
+  ui.dialog("sharing", title, width: dialog_width, () => {
+    ui.text(
+      "Type the exact words that they allow on the take-home sheet. Nothing else is printed, not even their name.",
+      style: muted,
+    )
+    blank_row()
+    entered = [
+      field(
+        "Wording",
+        edit form.wording,
+        "leave this empty to keep the request private",
+        max_rows: 4,
+      ),
+      field(
+        "Last day",
+        edit form.last_day,
+        "{forms.usual_permission_days} days from now, or type a date, as {today}",
+      ),
+    ]
+
+    state.dialog = :sharing(index, form)
+    form_footer(edit state)
+    if entered.has(true) { state.submit_sharing(index, form, today) }
   })
 }

@@ -15,3 +15,21 @@ test "spaces around an entry are dropped" {
   form = DetailsForm { who: " Ann ", need: "Work ", topic: " Jobs", event: " 2027-01-10 " }
   expect form.details() == Details { who: "Ann", need: "Work", topic: "Jobs", event: day(2) }
 }
+
+test "no wording means private" {
+  expect SharingForm { wording: each("", " "), last_day: "2027-02-01" }.permission(day(0)) is none
+}
+
+test "permission lasts 90 days, or until the day that the person chose" {
+  expect SharingForm { wording: "Ann" }.permission(day(0))?.last_day == day(90)
+  expect SharingForm { wording: "Ann", last_day: "2027-01-08" }.permission(day(0))?.last_day
+    == day(0)
+  expect SharingForm { wording: "Ann", last_day: "2027-01-07" }.permission(
+    day(0)
+  ) fails Mistake.past_date
+}
+
+test "saving the form again doesn't extend a permission that still holds" {
+  held = Permission { wording: "Ann", given: day(0), last_day: day(10) }
+  expect SharingForm(held, day(10)).permission(day(10))?.last_day == day(10)
+}

@@ -26,7 +26,7 @@ fn launch() -> HostProcess {
   program
 }
 
-fn add_request(program: HostProcess, who: Str) { press(program, "n{who}\tWork\r", "{who}   ") }
+fn add_request(program: HostProcess, who: Str) { press(program, "n{who}\tWork\r\r", "{who}   ") }
 
 fn saved_names() -> Text {
   saved = read_file("circle/requests.json") else return ""

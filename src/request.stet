@@ -38,7 +38,11 @@ pub data Standing {
   needs_call: Bool = false,
 }
 
-pub data Request { details: Details, standing: Standing }
+// A person's leave to share these exact words, on the days from `given` to `last_day`.
+pub data Permission { wording: Words, given: Date, last_day: Date }
+
+// A request with no permission is private.
+pub data Request { details: Details, standing: Standing, permission: Permission? = none }
 
 // Returns how many more days the request rests for. It's 0 once the rest is over.
 pub fn Request.rest_left(self, today: Date) -> Int {
@@ -57,3 +61,7 @@ pub fn Request.is_active(self, today: Date) -> Bool {
 }
 
 pub fn Request.waiting_since(self) -> Date { @standing.last_turn else @standing.added }
+
+// A permission dated after today doesn't count either. The clock has been wrong then, so there's no
+// telling whether it has expired.
+pub fn Permission.holds_on(self, today: Date) -> Bool { @given <= today <= @last_day }

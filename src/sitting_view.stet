@@ -33,6 +33,10 @@ fn sitting_screen(edit state: App, take current: Sitting, today: Date) {
       current.undo(edit state.circle)
     }
 
+    if current.current() is some(place) and key(:char('w'), "what may be shared") {
+      state.open_sharing(place.index, today)
+    }
+
     if not is_over and key(:escape, "stop here") { is_leaving = true }
   })
 

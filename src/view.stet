@@ -6,7 +6,7 @@ import extra/term_ui as ui
 import extra/tui { Style }
 import ./app { App }
 import ./circle
-import ./forms { DetailsForm }
+import ./forms { DetailsForm, SharingForm }
 import ./phrases
 import ./plan
 import ./request { Mark, Request }
@@ -15,6 +15,7 @@ import ./sitting { Sitting }
 const strong = Style { bold: true }
 const muted = Style { dim: true }
 const accent = Style { color: :cyan, bold: true }
+const allowed = Style { color: :green }
 const caution = Style { color: :yellow }
 const alarm = Style { color: :red, bold: true }
 
@@ -63,6 +64,23 @@ fn request_card(held: Request, today: Date) {
   ui.text(held.details.need)
   blank_row()
   ui.text(phrases.facts(held, today).join(" · "), style: muted)
+  blank_row()
+  sharing_wishes(held.permission, today)
+}
+
+fn sharing_wishes(permission: request.Permission?, today: Date) {
+  given =
+    permission else return ui.text("Private. Pray without sharing the details.", style: caution)
+  if given.holds_on(today) {
+    ui.text(
+      "May be shared until {phrases.long_date(given.last_day)}, in these words:",
+      style: allowed,
+    )
+  } else {
+    ui.text("Permission has run out. Ask before sharing these words again:", style: caution)
+  }
+
+  ui.text("“{given.wording}”")
 }
 
 // Shows a request on one row, with a remark at the right.

@@ -91,3 +91,32 @@ test "there's no sitting if nobody is waiting" {
   var leader = Leader(Circle())
   expect leader.press("\r").contains("Nobody is waiting")
 }
+
+test "a new request is private unless wording is entered for it" {
+  var leader = Leader(Circle())
+  expect leader.press("nAnn\tWork\r").contains("What may be shared for Ann?")
+  _ = leader.press(each("\r", escape, "A friend" + escape))
+  expect leader.press("\r").contains("Private.")
+}
+
+test "a card says what may be shared, until that runs out" {
+  var leader = Leader(Circle())
+  screen = leader.press("nAnn\tWork\rA friend needs work\t2027-01-10\r\r")
+  expect screen.contains("until 10 January 2027") and screen.contains("“A friend needs work”")
+  leader.today = day(3)
+  expect leader.press("").contains("Permission has run out")
+}
+
+test "undoing a mark doesn't bring back a permission that was withdrawn since" {
+  var leader = Leader(Circle())
+  _ = leader.press("nAnn\tWork\rA friend\r\rp")
+  leader.state.circle.set_permission(0, none)
+  expect leader.press("u").contains("Private.")
+}
+
+test "wishes can be changed during a sitting, which then goes on" {
+  var leader = three()
+  shared = leader.press("\rpwpraise\r")
+  expect shared.contains("2 of 3") and shared.contains("“praise”")
+  expect leader.press("w\x15\r").contains("Private.")
+}

@@ -29,7 +29,7 @@ fn main() {
   terminal = Exec.stream(child, :input) else panic("it has no terminal")
   var screen = tui.Pane.new(80, 24, 0)
   wait_for(terminal, edit screen, "Nobody is waiting")
-  terminal.add("nAnn\tWork\r".bytes)
+  terminal.add("nAnn\tWork\r\r".bytes)
   wait_for(terminal, edit screen, "waited longest")
   terminal.add("q".bytes)
 
