@@ -5,7 +5,10 @@ import ./circle { Circle }
 import ./forms { DetailsForm, SharingForm }
 import ./sitting { Sitting }
 
-pub type Screen = home | sitting(Sitting)
+pub type Screen = home | sitting(Sitting) | sheet
+
+// The view asks for the sheet's file, and main saves it.
+pub type SheetFile = not_wanted | wanted | saved(path: Text)
 
 // A form or a question that covers the screen.
 pub type Dialog = details(DetailsForm) | sharing(index: Size, SharingForm)
@@ -16,6 +19,7 @@ pub data App {
   dialog: Dialog? = none,
   // Why the open form wasn't accepted.
   mistake: forms.Mistake? = none,
+  sheet_file: SheetFile = :not_wanted,
   // Why the latest changes aren't on the disk.
   save_problem: Text? = none,
 }

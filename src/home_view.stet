@@ -30,6 +30,7 @@ fn home_screen(edit state: App, today: Date) {
     }
 
     if key(:char('n'), "new request") { state.dialog = :details(DetailsForm {}) }
+    if key(:char('t'), "take-home sheet") { state.screen = :sheet }
   })
 
   key_row(() => {

@@ -1,4 +1,4 @@
-// prayers FOLDER
+// prayers FOLDER [--sheet]
 //
 // Shows a prayer circle's requests on the terminal, and saves each change in FOLDER.
 import cli
@@ -7,15 +7,20 @@ import io
 import screen_io { ScreenIo }
 import system
 import terminal
+import time { Date }
 import zone { Zone }
 import extra/term_ui as ui
 import ./app { App }
 import ./circle { Circle }
+import ./sheet
 import ./storage
 import ./view
 
 // Plans a prayer circle's sittings. The requests are kept in FOLDER, which is made if it's missing.
-data Options { folder: cli.File }
+data Options {
+  folder: cli.File,
+  sheet: Bool,  // print today's take-home sheet, and exit
+}
 
 Options is cli.Cli { folder as "FOLDER" }
 
@@ -23,33 +28,57 @@ Options is cli.Cli { folder as "FOLDER" }
 const time_to_stop = 5s
 const retry_interval = 2s
 
-// `saved` is what the folder holds. It's none after a failed save, which may or may not have
-// landed.
-type State { app: App, saved: Circle? }
+type State {
+  app: App,
+  // What the folder holds. It's none after a failed save, which may or may not have landed.
+  saved: Circle?,
+  // The day on which the sheet's file was found to match the requests as they are now.
+  sheet_checked: Date? = none,
+}
 
-fn save_changes(folder: Path, edit state: State) {
+fn save_requests(folder: Path, edit state: State) {
   if state.app.circle == state.saved { return }
   state.saved = none
+  state.sheet_checked = none
   storage.save(folder, state.app.circle)
   state.saved = state.app.circle
 }
 
+fn update_sheet(folder: Path, edit state: State, today: Date) {
+  if state.sheet_checked != today {
+    if state.app.sheet_file is :saved(_) { state.app.sheet_file = :not_wanted }
+    storage.refresh_sheet(folder, state.app.circle, today)
+    state.sheet_checked = today
+  }
+
+  if state.app.sheet_file is :wanted {
+    storage.save_sheet(folder, state.app.circle, today)
+    state.app.sheet_file = :saved("{storage.sheet_path(folder).display()}")
+  }
+}
+
 // Saves a change before it's drawn. After a failure the sitting can go on, and the save is tried
 // again on a timer.
-fn autosave(folder: Path, edit state: State) {
+fn autosave(folder: Path, edit state: State, today: Date) {
   if state.app.save_problem is not none and not ui.every("retry", retry_interval) { return }
 
   state.app.save_problem = none
-  save_changes(folder, edit state) catch e { state.app.save_problem = "{e}" }
+  save_requests(folder, edit state) catch e { state.app.save_problem = "{e}" }
+  update_sheet(folder, edit state, today) catch e {
+    state.app.save_problem = state.app.save_problem else "{e}"
+  }
 }
+
+fn today_in(local: Zone) -> Date { local.to_local(Clock.now()).date }
 
 fn run_on_screen(folder: Path, edit state: State, local: Zone) -> ui.Ending {
   (ending, received) = terminal.full_screen(time_to_stop, screen => with ScreenIo = screen.io() {
     ui.run(edit state, (edit draft, edit provider) => with ui.View = edit provider {
       // The timer makes the view run again, so that it notices midnight.
       _ = ui.every("date", 1m)
-      view.show(edit draft.app, local.to_local(Clock.now()).date)
-      autosave(folder, edit draft)
+      today = today_in(local)
+      view.show(edit draft.app, today)
+      autosave(folder, edit draft, today)
     })
   }) catch e {
     fail error.other("can't use the terminal: {e}")
@@ -66,7 +95,7 @@ fn run(folder: Path) -> u8 {
   saved = storage.load(folder) else Circle()
   var state = State { app: App { circle: saved }, saved }
   ending = run_on_screen(folder, edit state, local)
-  as_cleanup(() => save_changes(folder, edit state)) catch e {
+  as_cleanup(() => save_requests(folder, edit state)) catch e {
     fail error.other("the latest changes weren't saved: {e}")
   }
 
@@ -76,7 +105,17 @@ fn run(folder: Path) -> u8 {
   }
 }
 
+fn print_sheet(folder: Path) -> u8 {
+  requests =
+    storage.load(folder) else fail error.other("no requests have been saved in that folder")
+  io.write_stdout(sheet.text(requests, today_in(zone.local(system.time_zone()))))
+  0
+}
+
 fn main() -> u8 {
   options = cli.read<Options>("prayers") catch e { return cli.report(e) }
-  run(options.folder.path()) catch e { io.report(1, "prayers: {e}") }
+  folder = options.folder.path()
+  (if options.sheet { print_sheet(folder) } else { run(folder) }) catch e {
+    io.report(1, "prayers: {e}")
+  }
 }

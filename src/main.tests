@@ -2,8 +2,8 @@
 import json
 import extra/tui
 import server/scenarios {
-  HostProcess, becomes_true, power_loss, read_file, run_command, set_disk_fault, start_command,
-  write_file,
+  HostProcess, becomes_true, move_clock, power_loss, read_file, run_command, set_disk_fault,
+  start_command, write_file,
 }
 
 const leave_full_screen = "\x1b[?1049l"
@@ -115,5 +115,46 @@ test "SIGTERM ends it with everything saved, and the terminal put back" with sce
     program.signal(:term)
     expect program.wait_for_exit(1s) == 143 and saved_names() == "Ann"
     expect program.terminal_output().contains(leave_full_screen)
+  })
+}
+
+fn saved_sheet() -> Text { read_file("circle/take-home-sheet.txt") else "" }
+
+// Adds a request that may be shared and one that may not, and saves the sheet.
+fn launch_with_sheet() -> HostProcess {
+  program = launch()
+  press(program, "nAnn\tWork\rA friend\rnBo\tDebt\r\rtp", "Ready to print")
+  expect saved_sheet().ends_with("\n\n* A friend\n")
+  press(program, "\x1b", "The next sitting")
+  program
+}
+
+test "--sheet prints the same sheet, even while the circle is open" with scenarios {
+  scenarios.run(main, autostart: false, () => {
+    expect run_command("circle --sheet").exit_code == 1
+    _ = launch_with_sheet()
+    printed = run_command("circle --sheet")
+    expect printed.exit_code == 0 and printed.stdout == saved_sheet()
+
+    move_clock(24h * 91)
+    expect run_command("circle --sheet").stdout.contains("no requests to take home")
+  })
+}
+
+test "words that are withdrawn leave the saved sheet, even on a full disk" with scenarios {
+  fault = each(scenarios.DiskFault.ok, scenarios.DiskFault.full)
+  scenarios.run(main, autostart: false, () => {
+    program = launch_with_sheet()
+    if fault is :full { set_disk_fault(fault) }
+    press(program, "\rw\x15\r", "Private.")
+    expect not saved_sheet().contains("A friend")
+  })
+}
+
+test "words that expire leave the saved sheet" with scenarios {
+  scenarios.run(main, autostart: false, () => {
+    _ = launch_with_sheet()
+    move_clock(24h * 91)
+    expect becomes_true(2m, () => saved_sheet().contains("no requests to take home"))
   })
 }

@@ -65,3 +65,9 @@ pub fn Request.waiting_since(self) -> Date { @standing.last_turn else @standing.
 // A permission dated after today doesn't count either. The clock has been wrong then, so there's no
 // telling whether it has expired.
 pub fn Permission.holds_on(self, today: Date) -> Bool { @given <= today <= @last_day }
+
+// Returns the words that may go on today's sheet.
+pub fn Request.shared_wording(self, today: Date) -> Text? {
+  permission = try @permission
+  if permission.holds_on(today) and @is_active(today) { permission.wording } else { none }
+}

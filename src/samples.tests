@@ -1,7 +1,7 @@
 // Values that several modules' tests use.
 import time { Date }
 import ./circle { Circle }
-import ./request { Details }
+import ./request { Details, Permission }
 
 // Day 0 is Friday, 8 January 2027.
 pub fn day(number: Int) -> Date {
@@ -15,4 +15,9 @@ pub fn circle_of(requests: [Details]) -> Circle {
   var made = Circle()
   for details in requests { made.add(details, day(0)) }
   made
+}
+
+// Records a permission that was given on day -30.
+pub fn share(edit requests: Circle, index: Size, wording: Str, last_day: Int = 60) {
+  requests.set_permission(index, Permission { wording, given: day(-30), last_day: day(last_day) })
 }

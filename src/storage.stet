@@ -2,12 +2,15 @@
 import error
 import io
 import json
+import time { Date }
 import ./circle { Circle }
+import ./sheet
 
 // Tickets go up by one at each turn, so only a damaged file has one that's near overflowing.
 const max_saved_ticket = 1 << 53
 
 fn requests_path(folder: Path) -> Path { "{folder}/requests.json" }
+pub fn sheet_path(folder: Path) -> Path { "{folder}/take-home-sheet.txt" }
 
 // Keeps other copies of the program out until the lock is dropped, since each would save over the
 // other's changes.
@@ -38,3 +41,19 @@ pub fn save(folder: Path, requests: Circle) {
 
 // What's saved reads back the same.
 claim every requests: Circle { json.try_decode<Circle>(json.encode(requests)) == requests }
+
+pub fn save_sheet(folder: Path, requests: Circle, today: Date) {
+  claim before io.save_private(_, page) { page == sheet.text(requests, today).bytes }
+
+  io.save_private(sheet_path(folder), sheet.text(requests, today))
+}
+
+// A sheet that was saved earlier could be printed after a permission has ended, so this brings it
+// up to date. The old one is removed first, so that it's gone even if the disk is full.
+pub fn refresh_sheet(folder: Path, requests: Circle, today: Date) {
+  earlier = io.read(sheet_path(folder)) catch io.Error { reason: :missing, .. } { return }
+  if earlier == sheet.text(requests, today).bytes { return }
+
+  io.remove(sheet_path(folder))
+  save_sheet(folder, requests, today)
+}

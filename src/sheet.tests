@@ -1,0 +1,59 @@
+import ./request { Details, Mark }
+import ./samples { circle_of, day, quiet, share }
+
+const heading = "For your prayers\n8 January 2027\n"
+
+test "the sheet has the allowed words and nothing else" {
+  var requests = circle_of([
+    Details { who: "Ann", need: "Cancer", topic: "Health", event: day(1), is_urgent: true },
+    quiet("Private"),
+    quiet("Expired"),
+    quiet("Answered"),
+    quiet("Resting"),
+    quiet("Bo"),
+  ])
+
+  share(edit requests, 0, "A friend who is unwell", last_day: 0)
+  share(edit requests, 2, "Expired", last_day: -1)
+  for index in 3..6 { share(edit requests, index, "Person {index}") }
+  requests.mark(3, :answered, day(0))
+  requests.mark(4, :resting, day(0))
+  requests.mark(5, :needs_call, day(0))
+  expect text(requests, day(0)) == heading + "\n* A friend who is unwell\n\n* Person 5\n"
+}
+
+test "a clock that's set far back doesn't revive an old permission" {
+  var requests = circle_of([quiet("Ann")])
+  share(edit requests, 0, "Ann", last_day: -1)
+  expect text(requests, day(-20_000)).contains("no requests to take home")
+}
+
+test "long wording is wrapped, and can't send commands to a printer" {
+  var requests = circle_of([quiet("Ann")])
+  share(edit requests, 0, "word ".repeat(14) + "\nnext\tline")
+  expect text(requests, day(0)) == heading + "\n*{" word".repeat(13)}\n  word\n  next line\n"
+  share(edit requests, 0, "a\x1b[2Jb\x0c")
+  expect text(requests, day(0)).chars.all(char => char == '\n' or not char.is_unsafe_to_print())
+}
+
+type Offset = Int where -2 <= it <= 2
+data Entry { last_day: Offset?, mark: Mark }
+
+test "only current permissions of active requests are printed" (entries: List<Entry>, on: Offset) {
+  var requests =
+    circle_of(entries.map(_ => Details { who: "secret", need: "secret", topic: "secret" }))
+  for index, entry in entries {
+    if entry.last_day is some(last_day) {
+      share(edit requests, index, "<{index}>", last_day: last_day)
+    }
+
+    requests.mark(index, entry.mark, day(-2))
+  }
+
+  page = text(requests, day(on))
+  expect not page.contains("secret")
+  for index, entry in entries {
+    is_allowed = entry.last_day is some(last_day) and on <= last_day
+    expect page.contains("<{index}>") == (is_allowed and entry.mark is not :answered | :resting)
+  }
+}

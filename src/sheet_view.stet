@@ -1,0 +1,17 @@
+// A preview of the take-home sheet.
+part of view
+
+fn sheet_screen(edit state: App, today: Date) {
+  page = sheet.text(state.circle, today)
+  rows = page.lines()
+  ui.panel("Take-home sheet", height: :fill, padding: (1, 0), () => {
+    ui.scroll_list("sheet", rows.size, row => ui.label(rows[row]))
+  })
+
+  if state.sheet_file is :saved(path) { ui.text("Ready to print: {path}", style: allowed) }
+
+  key_row(() => {
+    if key(:char('p'), "save it for printing") { state.sheet_file = :wanted }
+    if key(:escape, "back") { state.screen = :home }
+  })
+}
