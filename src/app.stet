@@ -5,7 +5,7 @@ import ./circle { Circle }
 import ./forms { DetailsForm, SharingForm }
 import ./sitting { Sitting }
 
-pub type Screen = home | sitting(Sitting) | sheet
+pub type Screen = home | sitting(Sitting) | sheet | asking(index: Size)
 
 // The view asks for the sheet's file, and main saves it.
 pub type SheetFile = not_wanted | wanted | saved(path: Text)
@@ -22,6 +22,13 @@ pub data App {
   sheet_file: SheetFile = :not_wanted,
   // Why the latest changes aren't on the disk.
   save_problem: Text? = none,
+}
+
+// Begins by asking about any permissions that have run out.
+pub fn App.new(requests: Circle, today: Date) -> App {
+  var state = App { circle: requests }
+  state.ask_from(0, today)
+  state
 }
 
 pub fn App.close_dialog(edit self) {
@@ -52,4 +59,22 @@ pub fn App.submit_sharing(edit self, index: Size, form: SharingForm, today: Date
 
   @circle.set_permission(index, permission)
   @close_dialog()
+  if @screen is :asking(_) { @ask_from(index + 1, today) }
+}
+
+// Goes to the next request that needs fresh permission, or home if there are no more.
+pub fn App.ask_from(edit self, first: Size, today: Date) {
+  found = @circle.requests[first..].find_where(held => held.needs_fresh_permission(today))
+  @screen = if found is some(offset) { :asking(first + offset) } else { :home }
+}
+
+pub fn App.renew(edit self, index: Size, today: Date) {
+  expired = @circle.requests[index].permission else panic("private requests aren't asked about")
+  @circle.set_permission(index, forms.usual_permission(expired.wording, today))
+  @ask_from(index + 1, today)
+}
+
+pub fn App.keep_private(edit self, index: Size, today: Date) {
+  @circle.set_permission(index, none)
+  @ask_from(index + 1, today)
 }

@@ -99,3 +99,10 @@ pub fn Circle.set_permission(edit self, index: Size, permission: Permission?) {
 
   @requests[index].permission = permission
 }
+
+// Unlike a mark, this isn't a turn, so the request keeps its waiting time.
+pub fn Circle.set_needs_call(edit self, index: Size, needs_call: Bool) {
+  require index < @requests.size
+
+  @requests[index].standing.needs_call = needs_call
+}

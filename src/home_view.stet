@@ -23,6 +23,7 @@ fn home_screen(edit state: App, today: Date) {
     ui.text("{subject} fit. Press + to make room.", style: caution)
   }
 
+  permission_reminder(edit state, today)
   ui.separator()
   key_row(() => {
     if not places.is_empty() and key(:enter, "begin") {

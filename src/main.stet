@@ -93,7 +93,7 @@ fn run(folder: Path) -> u8 {
   local = zone.local(system.time_zone())
   _lock = storage.open(folder)
   saved = storage.load(folder) else Circle()
-  var state = State { app: App { circle: saved }, saved }
+  var state = State { app: App(saved, today_in(local)), saved }
   ending = run_on_screen(folder, edit state, local)
   as_cleanup(() => save_requests(folder, edit state)) catch e {
     fail error.other("the latest changes weren't saved: {e}")

@@ -71,3 +71,12 @@ pub fn Request.shared_wording(self, today: Date) -> Text? {
   permission = try @permission
   if permission.holds_on(today) and @is_active(today) { permission.wording } else { none }
 }
+
+pub fn Request.needs_fresh_permission(self, today: Date) -> Bool {
+  // An active request that isn't private is either on the sheet or asked about.
+  claim if @is_active(today) and @permission is not none {
+    result == (@shared_wording(today) is none)
+  }
+
+  @is_active(today) and @permission is some(permission) and not permission.holds_on(today)
+}

@@ -8,6 +8,7 @@ fn sheet_screen(edit state: App, today: Date) {
     ui.scroll_list("sheet", rows.size, row => ui.label(rows[row]))
   })
 
+  permission_reminder(edit state, today)
   if state.sheet_file is :saved(path) { ui.text("Ready to print: {path}", style: allowed) }
 
   key_row(() => {

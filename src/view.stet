@@ -1,5 +1,5 @@
 // What the screen shows, and what each key does. This file has what all of the screens share.
-part home_view, sitting_view, sheet_view, dialogs_view
+part home_view, sitting_view, sheet_view, asking_view, dialogs_view
 
 import time { Date }
 import extra/term_ui as ui
@@ -34,6 +34,7 @@ pub fn show(edit state: App, today: Date) {
     match state.screen {
       :home => home_screen(edit state, today)
       :sitting(current) => sitting_screen(edit state, current, today)
+      :asking(index) => asking_screen(edit state, index, today)
       :sheet => sheet_screen(edit state, today)
     }
   })

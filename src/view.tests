@@ -1,6 +1,6 @@
 import ./circle { Circle }
 import ./request { Details }
-import ./samples { circle_of, day, quiet }
+import ./samples { circle_of, day, quiet, share }
 
 const escape = "\x1b"
 
@@ -8,7 +8,7 @@ const escape = "\x1b"
 type Leader { state: App, session: ui.Session, today: Date }
 
 fn Leader.new(requests: Circle) -> Leader {
-  Leader { state: App { circle: requests }, session: ui.Session.new((80, 24)), today: day(0) }
+  Leader { state: App(requests, day(0)), session: ui.Session.new((80, 24)), today: day(0) }
 }
 
 // Types the keys, and returns the text on the screen.
@@ -119,4 +119,43 @@ test "wishes can be changed during a sitting, which then goes on" {
   shared = leader.press("\rpwpraise\r")
   expect shared.contains("2 of 3") and shared.contains("“praise”")
   expect leader.press("w\x15\r").contains("Private.")
+}
+
+// Ann's and Cy's permissions ran out yesterday. Bo's holds, and Di's request is private.
+fn with_expired() -> Leader {
+  var requests = circle_of([quiet("Ann"), quiet("Bo"), quiet("Cy"), quiet("Di")])
+  for index in 0..3 {
+    share(edit requests, index, "Words {index}", last_day: index % 2 - 1)
+  }
+
+  Leader(requests)
+}
+
+test "it begins by asking about each permission that has run out" {
+  var leader = with_expired()
+  expect leader.press("").contains("Ask Ann")
+  expect leader.press("y").contains("Ask Cy")
+  expect not leader.press("n").contains("fresh permission")
+
+  page = leader.press("t")
+  expect page.contains("Words 0") and page.contains("Words 1") and not page.contains("Words 2")
+  expect leader.state.circle.requests[0].permission?.last_day == day(90)
+}
+
+test "fresh permission can be for new words" {
+  var leader = with_expired()
+  expect leader.press("w\x15Fewer words\r").contains("Ask Cy")
+  _ = leader.press(escape)
+  page = leader.press("t")
+  expect page.contains("Fewer words") and not page.contains("Words 0")
+}
+
+test "someone who hasn't answered stays off the sheet, and keeps their place in line" {
+  var leader = with_expired()
+  _ = leader.press("w" + escape)
+  expect leader.press("cs").contains("2 requests are off the sheet")
+  expect not leader.press("t").contains("Words 0")
+  expect leader.press("f").contains("Ask Ann")
+  standing = leader.state.circle.requests[0].standing
+  expect standing.needs_call and standing.ticket == 0
 }

@@ -1,0 +1,37 @@
+// Asks about each request whose permission has run out, one at a time.
+part of view
+
+fn asking_screen(edit state: App, index: Size, today: Date) {
+  held = state.circle.requests[index]
+  ui.label("Ask {held.details.who}: may we go on sharing this?", style: strong)
+  blank_row()
+  ui.panel("", height: :fill, padding: (2, 1), () => {
+    ui.scroll("card {index}", () => request_card(held, today))
+  })
+
+  key_row(() => {
+    if key(:char('y'), "yes, for {forms.usual_permission_days} days") { state.renew(index, today) }
+    if key(:char('w'), "new words or last day") { state.open_sharing(index, today) }
+    if key(:char('n'), "no, keep it private") { state.keep_private(index, today) }
+  })
+
+  key_row(() => {
+    if key(:char('c'), "needs a call") {
+      state.circle.set_needs_call(index, true)
+      state.ask_from(index + 1, today)
+    }
+
+    if key(:char('s'), "not asked yet") { state.ask_from(index + 1, today) }
+    if key(:escape, "later") { state.screen = :home }
+  })
+}
+
+// Says how many requests need fresh permission, if any do, and offers to go through them.
+fn permission_reminder(edit state: App, today: Date) {
+  count = state.circle.requests.count(held => held.needs_fresh_permission(today))
+  if count == 0 { return }
+
+  subject = count.with_noun("request is", "requests are")
+  ui.text("{subject} off the sheet until there's fresh permission. Press f to ask.", style: caution)
+  if ui.is_pressed(:char('f')) { state.ask_from(0, today) }
+}
