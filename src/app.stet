@@ -3,9 +3,10 @@
 import time { Date }
 import ./circle { Circle }
 import ./forms { DetailsForm, SharingForm }
+import ./listing { Listing }
 import ./sitting { Sitting }
 
-pub type Screen = home | sitting(Sitting) | sheet | asking(index: Size)
+pub type Screen = home | sitting(Sitting) | list(Listing) | sheet | asking(index: Size)
 
 // The view asks for the sheet's file, and main saves it.
 pub type SheetFile = not_wanted | wanted | saved(path: Text)

@@ -106,3 +106,10 @@ pub fn Circle.set_needs_call(edit self, index: Size, needs_call: Bool) {
 
   @requests[index].standing.needs_call = needs_call
 }
+
+// Makes an answered or resting request active again, with the waiting time that it had.
+pub fn Circle.bring_back(edit self, index: Size) {
+  require index < @requests.size
+
+  @requests[index].standing.status = :open
+}

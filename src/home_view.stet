@@ -23,6 +23,7 @@ fn home_screen(edit state: App, today: Date) {
     ui.text("{subject} fit. Press + to make room.", style: caution)
   }
 
+  call_reminder(edit state)
   permission_reminder(edit state, today)
   ui.separator()
   key_row(() => {
@@ -31,6 +32,7 @@ fn home_screen(edit state: App, today: Date) {
     }
 
     if key(:char('n'), "new request") { state.dialog = :details(DetailsForm {}) }
+    if key(:char('l'), "all requests") { state.screen = :list(Listing {}) }
     if key(:char('t'), "take-home sheet") { state.screen = :sheet }
   })
 
@@ -40,6 +42,17 @@ fn home_screen(edit state: App, today: Date) {
     if key(:char('g'), "how often you gather") { state.circle.rhythm = state.circle.rhythm.next() }
     quit_key(state)
   })
+}
+
+fn call_reminder(edit state: App) {
+  count = state.circle.requests.count(held => held.standing.needs_call)
+  if count == 0 { return }
+
+  ui.text(
+    "{count.with_noun("call is", "calls are")} still to be made. Press c to see who.",
+    style: caution,
+  )
+  if ui.is_pressed(:char('c')) { state.screen = :list(Listing { shelf: :calls }) }
 }
 
 // The usual key doesn't work while quitting would lose something.

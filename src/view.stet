@@ -1,5 +1,5 @@
 // What the screen shows, and what each key does. This file has what all of the screens share.
-part home_view, sitting_view, sheet_view, asking_view, dialogs_view
+part home_view, sitting_view, list_view, sheet_view, asking_view, dialogs_view
 
 import time { Date }
 import extra/term_ui as ui
@@ -7,6 +7,7 @@ import extra/tui { Style }
 import ./app { App }
 import ./circle
 import ./forms { DetailsForm, SharingForm }
+import ./listing { Listing, Shelf }
 import ./phrases
 import ./plan
 import ./request { Mark, Request }
@@ -35,6 +36,7 @@ pub fn show(edit state: App, today: Date) {
       :home => home_screen(edit state, today)
       :sitting(current) => sitting_screen(edit state, current, today)
       :asking(index) => asking_screen(edit state, index, today)
+      :list(shown) => list_screen(edit state, shown, today)
       :sheet => sheet_screen(edit state, today)
     }
   })

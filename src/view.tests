@@ -3,6 +3,8 @@ import ./request { Details }
 import ./samples { circle_of, day, quiet, share }
 
 const escape = "\x1b"
+const down = "\x1b[B"
+const right = "\x1b[C"
 
 // Someone at the keyboard of an 80 by 24 screen.
 type Leader { state: App, session: ui.Session, today: Date }
@@ -158,4 +160,23 @@ test "someone who hasn't answered stays off the sheet, and keeps their place in 
   expect leader.press("f").contains("Ask Ann")
   standing = leader.state.circle.requests[0].standing
   expect standing.needs_call and standing.ticket == 0
+}
+
+test "a call stays on the home screen until it's made" {
+  var leader = three()
+  expect leader.press("\rpc" + escape).contains("1 call is still to be made")
+  calls = leader.press("c")
+  expect calls.contains("Bo") and not calls.contains("Ann")
+  expect leader.press("c").contains("Nobody is here")
+  expect not leader.press(escape).contains("still to be made")
+}
+
+test "answered and resting requests are brought back with their waiting time" {
+  var leader = three()
+  before = copy leader.state.circle
+  screen = leader.press("l{down}ra")
+  for text in ["Active 1", "Resting 1", "Answered 1"] { expect screen.contains(text) }
+  expect leader.press(right + right).contains("back in 28 days")
+  expect leader.press("b{right}b").contains("Active 3")
+  expect leader.state.circle == before
 }

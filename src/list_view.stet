@@ -1,0 +1,65 @@
+// All of the requests, for looking after them between sittings.
+part of view
+
+fn list_screen(edit state: App, take shown: Listing, today: Date) {
+  shelf_tabs(state.circle, edit shown, today)
+  blank_row()
+  rows = shown.rows(state.circle, today)
+  if rows.is_empty() { ui.label("Nobody is here.", style: muted) }
+  shown.selected = ui.list("requests", rows.size, shown.selected, position => {
+    held = state.circle.requests[rows[position]]
+    request_row(held, phrases.status(held, today))
+  })
+
+  selected = rows.get(shown.selected)
+  if selected is some(index) {
+    ui.panel("", height: :fixed(9), padding: (1, 0), () => {
+      ui.scroll("card {index}", () => request_card(state.circle.requests[index], today))
+    })
+
+    request_keys(edit state, index, today)
+  }
+
+  state.screen = :list(shown)
+  key_row(() => {
+    if selected is some(index) { upkeep_keys(edit state, index, today) }
+    if key(:escape, "back") { state.screen = :home }
+  })
+}
+
+fn shelf_tabs(requests: circle.Circle, edit shown: Listing, today: Date) {
+  titles = Shelf.all.map(
+    shelf => "{shelf.title} {requests.requests.count(held => shelf.holds(held, today))}"
+  )
+  var tab: Size = Int(shown.shelf)
+  ui.row(() => {
+    ui.tabs("shelves", titles.map(title => title[..]), edit tab, takes_focus: false)
+    ui.spacer()
+    ui.label("← → to change", style: muted)
+  })
+
+  if Shelf.all[tab] != shown.shelf { (shown.shelf, shown.selected) = (Shelf.all[tab], 0) }
+}
+
+fn request_keys(edit state: App, index: Size, today: Date) {
+  held = state.circle.requests[index]
+  key_row(() => {
+    if key(:char('c'), if held.standing.needs_call { "call made" } else { "needs a call" }) {
+      state.circle.set_needs_call(index, not held.standing.needs_call)
+    }
+
+    if held.standing.status is not :answered and key(:char('a'), "answered") {
+      state.circle.mark(index, :answered, today)
+    }
+
+    if held.is_active(today) {
+      if key(:char('r'), "rest 4 weeks") { state.circle.mark(index, :resting, today) }
+    } else if key(:char('b'), "bring back") {
+      state.circle.bring_back(index)
+    }
+  })
+}
+
+fn upkeep_keys(edit state: App, index: Size, today: Date) {
+  if key(:char('w'), "what may be shared") { state.open_sharing(index, today) }
+}

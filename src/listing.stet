@@ -1,0 +1,38 @@
+// Which requests the list screen shows.
+import time { Date }
+import ./circle { Circle }
+import ./request { Request }
+
+pub table Shelf | title: Str {
+  active        | "Active"
+  calls         | "Calls"
+  resting       | "Resting"
+  answered      | "Answered"
+}
+
+pub fn Shelf.holds(self, held: Request, today: Date) -> Bool {
+  match self {
+    :active => held.is_active(today)
+    :calls => held.standing.needs_call
+    :resting => held.rest_left(today) > 0
+    :answered => held.standing.status is :answered
+  }
+}
+
+// Every request can be found on some shelf.
+claim every held: Request {
+  every today: Date { Shelf.all.any(shelf => shelf.holds(held, today)) }
+}
+
+pub data Listing { shelf: Shelf = :active, selected: Size = 0 }
+
+// Returns the indexes of the requests to show, with the longest-waiting first.
+pub fn Listing.rows(self, requests: Circle, today: Date) -> List<Size> {
+  var rows = List<Size>()
+  for index, held in requests.requests {
+    if @shelf.holds(held, today) { rows.push(index) }
+  }
+
+  rows.sort_by_int(index => requests.requests[index].standing.ticket)
+  rows
+}
