@@ -12,7 +12,10 @@ pub type Screen = home | sitting(Sitting) | list(Listing) | sheet | asking(index
 pub type SheetFile = not_wanted | wanted | saved(path: Text)
 
 // A form or a question that covers the screen.
-pub type Dialog = details(DetailsForm) | sharing(index: Size, SharingForm)
+pub type Dialog =
+  | details(index: Size?, DetailsForm)  // The index is none for a new request.
+  | sharing(index: Size, SharingForm)
+  | erase(index: Size)
 
 pub data App {
   circle: Circle,
@@ -37,14 +40,23 @@ pub fn App.close_dialog(edit self) {
   @mistake = none
 }
 
-pub fn App.submit_details(edit self, form: DetailsForm, today: Date) {
+pub fn App.open_details(edit self, index: Size) {
+  @dialog = :details(index, DetailsForm(@circle.requests[index].details))
+}
+
+pub fn App.submit_details(edit self, index: Size?, form: DetailsForm, today: Date) {
   details = form.details() catch mistake {
     @mistake = mistake
     return
   }
 
-  @circle.add(details, today)
-  @open_sharing(@circle.requests.size - 1, today)
+  if index is some(existing) {
+    @circle.set_details(existing, details)
+    @close_dialog()
+  } else {
+    @circle.add(details, today)
+    @open_sharing(@circle.requests.size - 1, today)
+  }
 }
 
 pub fn App.open_sharing(edit self, index: Size, today: Date) {

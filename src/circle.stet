@@ -113,3 +113,17 @@ pub fn Circle.bring_back(edit self, index: Size) {
 
   @requests[index].standing.status = :open
 }
+
+// This changes neither the waiting time nor what may be shared.
+pub fn Circle.set_details(edit self, index: Size, details: Details) {
+  require index < @requests.size
+
+  @requests[index].details = details
+}
+
+// Later requests move down by one, so don't hold an index across this call.
+pub fn Circle.erase(edit self, index: Size) {
+  require index < @requests.size
+
+  @requests.remove(index)
+}

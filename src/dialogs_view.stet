@@ -7,7 +7,8 @@ const caption_width: ui.Length = :fixed(10)
 fn open_dialog(edit state: App, today: Date) {
   dialog = state.dialog else return
   match dialog {
-    :details(form) => details_dialog(edit state, form, today)
+    :details(index, form) => details_dialog(edit state, index, form, today)
+    :erase(index) => erase_dialog(edit state, index)
     :sharing(index, form) => sharing_dialog(edit state, index, form, today)
   }
 }
@@ -30,8 +31,9 @@ fn form_footer(edit state: App) {
   if ui.is_pressed(:escape) { state.close_dialog() }
 }
 
-fn details_dialog(edit state: App, take form: DetailsForm, today: Date) {
-  ui.dialog("details", "New request", width: dialog_width, () => {
+fn details_dialog(edit state: App, index: Size?, take form: DetailsForm, today: Date) {
+  title = if index is none { "New request" } else { "Edit the request" }
+  ui.dialog("details", title, width: dialog_width, () => {
     ui.text("These notes are for you. They are never printed.", style: muted)
     blank_row()
     entered = [
@@ -42,9 +44,9 @@ fn details_dialog(edit state: App, take form: DetailsForm, today: Date) {
     ]
 
     ui.checkbox("urgent", "Urgent (Space)", edit form.is_urgent)
-    state.dialog = :details(form)
+    state.dialog = :details(index, form)
     form_footer(edit state)
-    if entered.has(true) or ui.is_pressed(:enter) { state.submit_details(form, today) }
+    if entered.has(true) or ui.is_pressed(:enter) { state.submit_details(index, form, today) }
   })
 }
 
@@ -73,5 +75,20 @@ fn sharing_dialog(edit state: App, index: Size, take form: SharingForm, today: D
     state.dialog = :sharing(index, form)
     form_footer(edit state)
     if entered.has(true) { state.submit_sharing(index, form, today) }
+  })
+}
+
+fn erase_dialog(edit state: App, index: Size) {
+  ui.dialog("erase", "Erase this request for good?", gap: 1, () => {
+    details = state.circle.requests[index].details
+    ui.label("{details.who}: {details.need}")
+    key_row(() => {
+      if key(:char('y'), "erase it") {
+        state.circle.erase(index)
+        state.close_dialog()
+      }
+
+      if key(:escape, "keep it") { state.close_dialog() }
+    })
   })
 }

@@ -20,6 +20,16 @@ pub data DetailsForm {
   is_urgent: Bool = false,
 }
 
+pub fn DetailsForm.new(details: Details) -> DetailsForm {
+  DetailsForm {
+    who: details.who,
+    need: details.need,
+    topic: details.topic,
+    event: if details.event is some(event) { "{event}" } else { "" },
+    is_urgent: details.is_urgent,
+  }
+}
+
 pub fn DetailsForm.details(self) -> Details {
   who = Words.of(copy unicode.trim(@who)) else fail Mistake.no_name
   need = Words.of(copy unicode.trim(@need)) else fail Mistake.no_need

@@ -33,3 +33,8 @@ test "saving the form again doesn't extend a permission that still holds" {
   held = Permission { wording: "Ann", given: day(0), last_day: day(10) }
   expect SharingForm(held, day(10)).permission(day(10))?.last_day == day(10)
 }
+
+test "a form that isn't touched gives back the same details" (event: Date?, is_urgent: Bool) {
+  details = Details { who: "Ann", need: "Work", topic: "Jobs", event, is_urgent }
+  expect DetailsForm(details).details() == details
+}

@@ -31,7 +31,7 @@ fn home_screen(edit state: App, today: Date) {
       state.screen = :sitting(Sitting(state.circle, today))
     }
 
-    if key(:char('n'), "new request") { state.dialog = :details(DetailsForm {}) }
+    if key(:char('n'), "new request") { state.dialog = :details(none, DetailsForm {}) }
     if key(:char('l'), "all requests") { state.screen = :list(Listing {}) }
     if key(:char('t'), "take-home sheet") { state.screen = :sheet }
   })

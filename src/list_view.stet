@@ -61,5 +61,7 @@ fn request_keys(edit state: App, index: Size, today: Date) {
 }
 
 fn upkeep_keys(edit state: App, index: Size, today: Date) {
+  if key(:char('e'), "edit") { state.open_details(index) }
   if key(:char('w'), "what may be shared") { state.open_sharing(index, today) }
+  if key(:char('x'), "erase") { state.dialog = :erase(index) }
 }

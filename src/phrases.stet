@@ -26,7 +26,12 @@ pub fn waiting(held: Request, today: Date) -> Text {
 pub fn reason(why: Reason, held: Request, today: Date) -> Text {
   match why {
     :longest_waiting => "waited longest"
-    :dated => "event {relative_day(held.details.event else panic("it's dated"), today)}"
+    // The date may have been removed since the sitting was planned.
+    :dated => if held.details.event is some(event) {
+      "event {relative_day(event, today)}"
+    } else {
+      ""
+    }
     :urgent => "urgent"
     :waiting => waiting(held, today)
   }

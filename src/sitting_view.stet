@@ -33,11 +33,12 @@ fn sitting_screen(edit state: App, take current: Sitting, today: Date) {
       current.undo(edit state.circle)
     }
 
-    if current.current() is some(place) and key(:char('w'), "what may be shared") {
-      state.open_sharing(place.index, today)
+    if current.current() is some(place) {
+      if key(:char('e'), "edit") { state.open_details(place.index) }
+      if key(:char('w'), "what may be shared") { state.open_sharing(place.index, today) }
     }
 
-    if not is_over and key(:escape, "stop here") { is_leaving = true }
+    if not is_over and key(:escape, "stop") { is_leaving = true }
   })
 
   state.screen = if is_leaving or ui.is_pressed(:escape) { :home } else { :sitting(current) }

@@ -180,3 +180,28 @@ test "answered and resting requests are brought back with their waiting time" {
   expect leader.press("b{right}b").contains("Active 3")
   expect leader.state.circle == before
 }
+
+test "editing a request keeps its waiting time and its wording" {
+  var leader = with_expired()
+  before = copy leader.state.circle.requests[0]
+  leader.today = day(5)
+  _ = leader.press(escape)
+  expect leader.press("le Lee\r").contains("Ann Lee")
+  after = leader.state.circle.requests[0]
+  expect after.standing == before.standing and after.permission == before.permission
+}
+
+test "a date can be removed during the sitting that it was planned for" {
+  var leader = Leader(circle_of([quiet("Ann"), Details { ..quiet("Bo"), event: day(1) }]))
+  expect leader.press("\rp").contains("event tomorrow")
+  expect not leader.press("e\t\t\t\x15\r").contains("event")
+}
+
+test "erasing asks first" {
+  var leader = three()
+  expect leader.press("l{down}{down}x").contains("Cy: A need")
+  expect leader.press(escape).contains("Active 3")
+  screen = leader.press("xy")
+  expect screen.contains("Active 2") and not screen.contains("Cy")
+  expect leader.press("xyxy").contains("Nobody is here")
+}
