@@ -3,7 +3,7 @@ part of view
 
 fn list_screen(edit state: App, take shown: Listing, today: Date) {
   shelf_tabs(state.circle, edit shown, today)
-  blank_row()
+  search_row(edit shown)
   rows = shown.rows(state.circle, today)
   if rows.is_empty() { ui.label("Nobody is here.", style: muted) }
   shown.selected = ui.list("requests", rows.size, shown.selected, position => {
@@ -20,16 +20,39 @@ fn list_screen(edit state: App, take shown: Listing, today: Date) {
     request_keys(edit state, index, today)
   }
 
-  state.screen = :list(shown)
+  var is_leaving = false
   key_row(() => {
     if selected is some(index) { upkeep_keys(edit state, index, today) }
-    if key(:escape, "back") { state.screen = :home }
+    if key(:char('/'), "find") { shown.is_typing_query = true }
+    if shown.query.is_empty() and not shown.is_typing_query {
+      is_leaving = key(:escape, "back")
+    } else if key(:escape, "show all") {
+      shown = Listing { shelf: shown.shelf }
+    }
   })
+
+  state.screen = if is_leaving { :home } else { :list(shown) }
+}
+
+fn search_row(edit shown: Listing) {
+  if not shown.is_typing_query {
+    return ui.label(
+      if shown.query.is_empty() { "" } else { "Showing “{shown.query}”" },
+      style: caution,
+    )
+  }
+
+  ui.autofocus("Find")
+  if field("Find", edit shown.query, "a name, a need or a topic, and then Enter") {
+    shown.is_typing_query = false
+  }
+
+  if ui.has_changed("query", shown.query) { shown.selected = 0 }
 }
 
 fn shelf_tabs(requests: circle.Circle, edit shown: Listing, today: Date) {
   titles = Shelf.all.map(
-    shelf => "{shelf.title} {requests.requests.count(held => shelf.holds(held, today))}"
+    shelf => "{shelf.title} {requests.requests.count(held => shown.shows(held, shelf, today))}"
   )
   var tab: Size = Int(shown.shelf)
   ui.row(() => {

@@ -1,4 +1,5 @@
 // Which requests the list screen shows.
+import text_search
 import time { Date }
 import ./circle { Circle }
 import ./request { Request }
@@ -24,13 +25,29 @@ claim every held: Request {
   every today: Date { Shelf.all.any(shelf => shelf.holds(held, today)) }
 }
 
-pub data Listing { shelf: Shelf = :active, selected: Size = 0 }
+pub data Listing {
+  shelf: Shelf = :active,
+  selected: Size = 0,
+  query: Text = "",
+  is_typing_query: Bool = false,
+}
+
+// Returns whether the request is on this shelf, and matches what has been typed.
+pub fn Listing.shows(self, held: Request, shelf: Shelf, today: Date) -> Bool {
+  if not shelf.holds(held, today) { return false }
+  if @query.is_empty() { return true }
+
+  details = held.details
+  [details.who[..], details.need[..], details.topic[..]].any(
+    text => text_search.contains(text, @query)
+  )
+}
 
 // Returns the indexes of the requests to show, with the longest-waiting first.
 pub fn Listing.rows(self, requests: Circle, today: Date) -> List<Size> {
   var rows = List<Size>()
   for index, held in requests.requests {
-    if @shelf.holds(held, today) { rows.push(index) }
+    if @shows(held, @shelf, today) { rows.push(index) }
   }
 
   rows.sort_by_int(index => requests.requests[index].standing.ticket)

@@ -205,3 +205,18 @@ test "erasing asks first" {
   expect screen.contains("Active 2") and not screen.contains("Cy")
   expect leader.press("xyxy").contains("Nobody is here")
 }
+
+test "typing a search marks nobody, and Enter gives the keys back to the list" {
+  var leader = Leader(circle_of([quiet("Ann"), quiet("Cára"), quiet("Carl"), quiet("Di")]))
+  before = copy leader.state.circle
+  found = leader.press("l/car")
+  expect found.contains("Active 2") and found.contains("Cára") and not found.contains("Ann")
+  expect leader.state.circle == before
+
+  _ = leader.press("\r{down}a")
+  expect leader.state.circle.requests[2].standing.status is :answered
+  expect leader.press(escape).contains("Active 3")
+  expect leader.press("/di").contains("Active 1")
+  _ = leader.press(escape)
+  expect leader.press(escape).contains("The next sitting")
+}
