@@ -44,3 +44,9 @@ test "praying for a request doesn't cancel its call" {
   requests.mark(0, :prayed, day(7))
   expect requests.requests[0].standing.needs_call
 }
+
+test "a rest that a wrong clock dated in the future doesn't hide the request" {
+  var requests = three()
+  requests.mark(0, :resting, day(30_000))
+  expect requests.requests[0].is_active(day(0))
+}

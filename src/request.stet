@@ -44,16 +44,20 @@ pub data Permission { wording: Words, given: Date, last_day: Date }
 // A request with no permission is private.
 pub data Request { details: Details, standing: Standing, permission: Permission? = none }
 
-// Returns how many more days the request rests for. It's 0 once the rest is over.
+// Returns how many more days the request rests for. It's 0 once the rest is over, or if a
+// wrong clock dated it after today, which would otherwise hide the request for years.
 pub fn Request.rest_left(self, today: Date) -> Int {
+  claim 0 <= result <= 28
+
   :resting(since) = @standing.status else return 0
+  if today < since { return 0 }
   max(rest_days - time.days_between(since, today), 0)
 }
 
 pub fn Request.is_active(self, today: Date) -> Bool {
   claim result == match @standing.status {
     :open => true
-    :resting(since) => today.day_number() >= since.day_number() + 28
+    :resting(since) => not since.day_number() <= today.day_number() < since.day_number() + 28
     :answered => false
   }
 
