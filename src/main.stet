@@ -57,15 +57,20 @@ fn update_sheet(folder: Path, edit state: State, today: Date) {
   }
 }
 
-// Saves a change before it's drawn. After a failure the sitting can go on, and the save is tried
-// again on a timer.
-fn autosave(folder: Path, edit state: State, today: Date) {
-  if state.app.save_problem is not none and not ui.every("retry", retry_interval) { return }
-
+// The sheet is brought up to date even if the requests can't be saved.
+fn save_changes(folder: Path, edit state: State, today: Date) {
   state.app.save_problem = none
   save_requests(folder, edit state) catch e { state.app.save_problem = "{e}" }
   update_sheet(folder, edit state, today) catch e {
     state.app.save_problem = state.app.save_problem else "{e}"
+  }
+}
+
+// Saves a change before it's drawn. After a failure the sitting can go on, and the save is tried
+// again on a timer.
+fn autosave(folder: Path, edit state: State, today: Date) {
+  if state.app.save_problem is none or ui.every("retry", retry_interval) {
+    save_changes(folder, edit state, today)
   }
 }
 
@@ -95,8 +100,9 @@ fn run(folder: Path) -> u8 {
   saved = storage.load(folder) else Circle()
   var state = State { app: App(saved, today_in(local)), saved }
   ending = run_on_screen(folder, edit state, local)
-  as_cleanup(() => save_requests(folder, edit state)) catch e {
-    fail error.other("the latest changes weren't saved: {e}")
+  as_cleanup(() => save_changes(folder, edit state, today_in(local)))
+  if state.app.save_problem is some(problem) {
+    fail error.other("the latest changes weren't saved: {system.unquoted_line(problem)}")
   }
 
   match ending {

@@ -158,3 +158,14 @@ test "words that expire leave the saved sheet" with scenarios {
     expect becomes_true(2m, () => saved_sheet().contains("no requests to take home"))
   })
 }
+
+test "words withdrawn while saving is failing have left the saved sheet by the end" with scenarios {
+  scenarios.run(main, autostart: false, () => {
+    program = launch_with_sheet()
+    set_disk_fault(:full)
+    press(program, "+", "Not saved")
+    program.type_text("\rw\x15\r\x03")
+    expect program.wait_for_exit(1s) == 1
+    expect not saved_sheet().contains("A friend")
+  })
+}
