@@ -17,7 +17,6 @@ fn sitting_screen(edit state: App, take current: Sitting, today: Date) {
     sitting_summary(state.circle, current)
   }
 
-  ui.separator()
   if not is_over {
     key_row(
       () => for (letter, mark, does) in mark_keys {
@@ -64,4 +63,6 @@ fn sitting_summary(requests: circle.Circle, finished: Sitting) {
     turn = finished.turns[position]
     request_row(requests.requests[turn.index], turn.mark.caption)
   })
+
+  ui.separator()
 }
