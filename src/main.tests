@@ -3,7 +3,7 @@ import json
 import extra/tui
 import server/scenarios {
   HostProcess, becomes_true, move_clock, power_loss, read_file, run_command, set_disk_fault,
-  start_command, write_file,
+  start_command, wait, write_file,
 }
 
 const leave_full_screen = "\x1b[?1049l"
@@ -167,5 +167,21 @@ test "words withdrawn while saving is failing have left the saved sheet by the e
     program.type_text("\rw\x15\r\x03")
     expect program.wait_for_exit(1s) == 1
     expect not saved_sheet().contains("A friend")
+  })
+}
+
+test "whatever fails during a save, the earlier requests are still there" with scenarios {
+  scenarios.run(main, autostart: false, () => {
+    program = launch()
+    add_request(program, "Ann")
+    simulate(() => {
+      program.type_text("nBo\tWork\r")
+      wait(1s)
+    })
+
+    program.signal(:kill)
+    power_loss()
+    _ = launch()
+    expect saved_names() is "Ann" | "Ann Bo"
   })
 }

@@ -220,3 +220,23 @@ test "typing a search marks nobody, and Enter gives the keys back to the list" {
   _ = leader.press(escape)
   expect leader.press(escape).contains("The next sitting")
 }
+
+test "whatever is pressed, at any size, no note is printed and no two share a place in line" (
+  choices: List<u8>,
+  columns: u8,
+  rows: u8,
+) {
+  var leader = with_expired()
+  leader.session.resize((columns % 100 + 1, rows % 30 + 1))
+  _ = leader.press("")
+  for choice in choices.first_items(100) {
+    if choice % 16 == 15 { leader.today = day(choice) }
+    events = leader.session.active_events().filter(event => event is not :key(:char('q'), _))
+    leader.session.send_event(events[choice % events.size])
+    _ = leader.press("")
+
+    requests = leader.state.circle.requests
+    expect not sheet.text(leader.state.circle, leader.today).contains("A need")
+    expect Set.of(requests.map(held => held.standing.ticket)).size == requests.size
+  }
+}
