@@ -16,3 +16,23 @@
 4. The sheet says nothing about a person except the words that they allowed.
 5. A sitting is never longer than the leader asked for, and has no answered or resting request in it.
 6. What the leader has entered isn't lost, and if it can't be saved, they're told.
+
+## Other rules
+- Waiting is by the order in which requests were added or last had a turn, whatever the clock said.
+- A request keeps its waiting time through a rest, an edit, and being answered and brought back.
+- A rest isn't cut short by a request's date. The leader can bring it back from the list.
+- A date counts from 7, 14 or 35 days before, for a weekly, fortnightly or monthly circle, up to the
+  day itself. A request stays urgent until it's edited.
+- A request that has had a turn today gets no priority for its date or urgency until tomorrow.
+- A request with no topic is grouped by the person's name. Being related never wins a place.
+- A sitting's plan is fixed when it begins. Stopping early counts as skipping the rest.
+- A call stays on the list until it's marked as made, even if the request is answered or resting.
+- A permission holds from the day that it's recorded to the end of its last day. A permission or a
+  rest that's dated after today doesn't count.
+- Private and expired requests still come up in sittings, with a warning not to share them.
+- Only active requests are asked about for fresh permission. A "no" deletes the wording.
+- The sheet is in the order that requests were added, so that it doesn't give away topics.
+- While the program is open, it keeps a saved sheet up to date, or removes it if it can't be rewritten.
+  One that's left in the folder is only right for the date in its heading.
+- Only one copy of the program can have a circle open. A damaged file is reported and left alone.
+- While a save is failing, the screen says so, it's retried every two seconds, and `Q` replaces `q`.
