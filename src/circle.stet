@@ -21,8 +21,35 @@ pub type Circle {
   pub places: Places = 6,
   pub rhythm: Rhythm = :weekly,
 }
+  // These cover methods that are added later too. Each exception claims just what it changes.
+  claim every method except [mark, put_back, erase] {
+    keeps_waiting_times(old @requests, @requests)
+  }
+  claim every method except [set_permission, erase] { keeps_permissions(old @requests, @requests) }
+  claim every method except [set_details, erase] { keeps_details(old @requests, @requests) }
 
 pub Circle is Json { is_saved = true }
+
+// A waiting time is both a place in the line, and the day that the screens count from.
+pub spec fn keeps_waiting_times(was: [Request], now: [Request]) -> Bool {
+  was.size <= now.size and every index, held in was {
+    now[index].standing.ticket == held.standing.ticket
+      and now[index].standing.added == held.standing.added
+      and now[index].standing.last_turn == held.standing.last_turn
+  }
+}
+
+pub spec fn keeps_permissions(was: [Request], now: [Request]) -> Bool {
+  was.size <= now.size and every index, held in was { now[index].permission == held.permission }
+}
+
+spec fn keeps_details(was: [Request], now: [Request]) -> Bool {
+  was.size <= now.size and every index, held in was { now[index].details == held.details }
+}
+
+pub spec fn keeps_others(was: [Request], now: [Request], index: Int) -> Bool {
+  was.size == now.size and every other, held in was { other == index or now[other] == held }
+}
 
 pub fn Circle.new() -> Circle { Circle {} }
 
@@ -37,6 +64,8 @@ fn Circle.next_ticket(self) -> Size {
 pub fn Circle.add(edit self, details: Details, today: Date) {
   claim @requests.size == (old @requests).size + 1
   claim @requests[..@requests.size - 1] == old @requests
+  claim @requests[@requests.size - 1].details == details
+  claim @requests[@requests.size - 1].standing.status is :open
 
   // A request is private until its person says otherwise.
   claim @requests[@requests.size - 1].permission is none
@@ -62,14 +91,24 @@ pub fn Circle.mark(edit self, index: Size, mark: Mark, today: Date) {
     }
   }
 
+  claim if mark is :prayed | :needs_call {
+    @requests[index].waiting_since() == today and @requests[index].standing.status is :open
+  } else {
+    keeps_waiting_times(old @requests, @requests)
+  }
+
+  claim if mark is :answered { @requests[index].standing.status is :answered }
+  claim if mark is :resting { @requests[index].standing.status == :resting(today) }
+
+  // No mark takes a call off the list.
+  claim @requests[index].standing.needs_call
+    == (mark is :needs_call or (old @requests)[index].standing.needs_call)
+
   // No mark changes what may be shared.
   claim @requests[index].permission == (old @requests)[index].permission
 
   // Nobody else is affected.
-  claim @requests.size == (old @requests).size
-  claim every other in 0..@requests.size {
-    other == index or @requests[other] == (old @requests)[other]
-  }
+  claim keeps_others(old @requests, @requests, index)
 
   back = @next_ticket()
   edit standing = @requests[index].standing
@@ -96,6 +135,9 @@ pub fn Circle.put_back(edit self, index: Size, standing: Standing) {
 // With none, the request becomes private, and its old wording is forgotten.
 pub fn Circle.set_permission(edit self, index: Size, permission: Permission?) {
   require index < @requests.size
+  claim @requests[index].permission == permission
+  claim @requests[index].standing == (old @requests)[index].standing
+  claim keeps_others(old @requests, @requests, index)
 
   @requests[index].permission = permission
 }
@@ -103,6 +145,8 @@ pub fn Circle.set_permission(edit self, index: Size, permission: Permission?) {
 // Unlike a mark, this isn't a turn, so the request keeps its waiting time.
 pub fn Circle.set_needs_call(edit self, index: Size, needs_call: Bool) {
   require index < @requests.size
+  claim @requests[index].standing == Standing { ..(old @requests)[index].standing, needs_call }
+  claim keeps_others(old @requests, @requests, index)
 
   @requests[index].standing.needs_call = needs_call
 }
@@ -110,6 +154,8 @@ pub fn Circle.set_needs_call(edit self, index: Size, needs_call: Bool) {
 // Makes an answered or resting request active again, with the waiting time that it had.
 pub fn Circle.bring_back(edit self, index: Size) {
   require index < @requests.size
+  claim @requests[index].standing == Standing { ..(old @requests)[index].standing, status: :open }
+  claim keeps_others(old @requests, @requests, index)
 
   @requests[index].standing.status = :open
 }
@@ -117,6 +163,8 @@ pub fn Circle.bring_back(edit self, index: Size) {
 // This changes neither the waiting time nor what may be shared.
 pub fn Circle.set_details(edit self, index: Size, details: Details) {
   require index < @requests.size
+  claim @requests[index] == Request { ..(old @requests)[index], details }
+  claim keeps_others(old @requests, @requests, index)
 
   @requests[index].details = details
 }
@@ -124,6 +172,9 @@ pub fn Circle.set_details(edit self, index: Size, details: Details) {
 // Later requests move down by one, so don't hold an index across this call.
 pub fn Circle.erase(edit self, index: Size) {
   require index < @requests.size
+
+  // Everyone else stays as they were, with their own waiting time and permission.
+  claim @requests == (old @requests).without(index)
 
   @requests.remove(index)
 }
