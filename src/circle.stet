@@ -22,7 +22,7 @@ pub type Circle {
   pub rhythm: Rhythm = :weekly,
 }
   // These cover methods that are added later too. Each exception claims just what it changes.
-  claim every method except [mark, put_back, erase] {
+  claim every method except [mark, take_turn, take_back, erase] {
     keeps_waiting_times(old @requests, @requests)
   }
   claim every method except [set_permission, erase] { keeps_permissions(old @requests, @requests) }
@@ -125,11 +125,43 @@ pub fn Circle.mark(edit self, index: Size, mark: Mark, today: Date) {
   }
 }
 
-// Takes back a mark, given the standing that the request had before it.
-pub fn Circle.put_back(edit self, index: Size, standing: Standing) {
+// A mark that can be taken back. Only `take_turn` makes one, so no caller can make up a standing.
+pub type Turn {
+  pub readonly index: Size,
+  pub readonly mark: Mark,
+  pub readonly before: Standing,
+  pub readonly after: Standing,
+}
+
+// The circle as it would be after a mark, for claims to compare with.
+pub fn Circle.marked(self, index: Size, mark: Mark, today: Date) -> Circle {
   require index < @requests.size
 
-  @requests[index].standing = standing
+  var changed = copy self
+  changed.mark(index, mark, today)
+  changed
+}
+
+pub fn Circle.take_turn(edit self, index: Size, mark: Mark, today: Date) -> Turn {
+  require index < @requests.size
+  claim self == (old self).marked(index, mark, today)
+  claim result.index == index and result.mark == mark
+  claim result.before == (old @requests)[index].standing
+  claim result.after == @requests[index].standing
+
+  before = @requests[index].standing
+  @mark(index, mark, today)
+  Turn { index, mark, before, after: @requests[index].standing }
+}
+
+// The request has to stand as the turn left it, or this would lose a later change, or give one
+// person's wait to another after an erasure.
+pub fn Circle.take_back(edit self, turn: Turn) {
+  require turn.index < @requests.size and @requests[turn.index].standing == turn.after
+  claim @requests[turn.index].standing == turn.before
+  claim keeps_others(old @requests, @requests, turn.index)
+
+  @requests[turn.index].standing = turn.before
 }
 
 // With none, the request becomes private, and its old wording is forgotten.

@@ -1,3 +1,5 @@
+import sim
+import tasks
 import ./samples { circle_of, day, quiet }
 
 fn Circle.line(self) -> Text {
@@ -49,4 +51,16 @@ test "a rest that a wrong clock dated in the future doesn't hide the request" {
   var requests = three()
   requests.mark(0, :resting, day(30_000))
   expect requests.requests[0].is_active(day(0))
+}
+
+test "a turn can't be taken back onto another request" {
+  var requests = three()
+  turn = requests.take_turn(0, each(Mark.all), day(7))
+  requests.erase(0)
+  sim.allow_panics(1)
+  expect tasks.isolated(() => {
+    var changed = copy requests
+    changed.take_back(turn)
+    changed
+  }) fails tasks.StopReport { .. }
 }

@@ -13,6 +13,10 @@ pub fn next_sitting(requests: Circle, today: Date) -> List<Place> {
   // There's a sitting whenever anyone is waiting.
   claim result.is_empty() == not requests.requests.any(held => held.is_active(today))
 
+  // It fills its room as far as it can, and nobody has two places.
+  claim result.size == min(requests.places, requests.requests.count(held => held.is_active(today)))
+  claim result.all_distinct(place => place.index)
+
   // It's never too long, and has only active requests.
   claim result.size <= requests.places
   claim every place in result {
@@ -58,8 +62,22 @@ fn by_priority(requests: Circle, reserved: Size, today: Date) -> List<Place> {
     place.index < requests.requests.size and requests.requests[place.index].is_active(today)
   }
 
+  claim result.all_distinct(place => place.index)
+    and every place in result { place.index != reserved }
+  claim if reserved < requests.requests.size and requests.requests[reserved].is_active(today) {
+    result.size + 1 == requests.requests.count(held => held.is_active(today))
+  }
+
   var places = List<Place>()
   for index, held in requests.requests {
+    invariant every place in places { place.index < index and place.index != reserved }
+    invariant places.all_distinct(place => place.index)
+    invariant if reserved < requests.requests.size
+        and requests.requests[reserved].is_active(today) {
+      places.size + Int(reserved < index)
+        == requests.requests[..index].count(other => other.is_active(today))
+    }
+
     if index != reserved and held.is_active(today) {
       places.push(Place { index, reason: reason_for(held, requests.rhythm, today) })
     }
@@ -95,6 +113,7 @@ fn priority(held: Request, reason: Reason) -> (Int, Int, Int) {
 fn with_related_together(requests: [Request], first: Place, others: [Place]) -> List<Place> {
   claim result.size == others.size + 1 and result[0] == first
   claim every place in result { place == first or others.has(place) }
+  claim is_permutation(result, [first] + others)
 
   var groups = Map.of_pairs([(group_of(requests[first.index]), 0)])
   for position, place in others {

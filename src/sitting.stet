@@ -1,27 +1,82 @@
 // A sitting that's under way. Its plan is fixed when it begins.
 import time { Date }
-import ./circle { Circle }
+import ./circle { Circle, Turn }
 import ./plan { Place }
-import ./request { Mark, Standing }
-
-pub data Turn { index: Size, mark: Mark, before: Standing }
+import ./request { Mark, Request }
 
 pub type Sitting { pub readonly places: List<Place>, pub readonly turns: List<Turn> = [] }
+  // The turns follow the plan, so nobody is passed over without a mark.
+  claim @turns.size <= @places.size
+    and every position, turn in @turns { turn.index == @places[position].index }
+  claim every method { @places == old @places }
 
 pub fn Sitting.new(requests: Circle, today: Date) -> Sitting {
+  claim result.places == plan.next_sitting(requests, today) and result.turns.is_empty()
+
+  // Whoever is waiting, the sitting opens with an active request that has waited at least as long.
+  claim every held in requests.requests {
+    if held.is_active(today) {
+      result.current() is some(first)
+        and requests.requests[first.index].is_active(today)
+        and requests.requests[first.index].standing.ticket <= held.standing.ticket
+    }
+  }
+
   Sitting { places: plan.next_sitting(requests, today) }
 }
 
 // Returns none once every request has had its turn.
-pub fn Sitting.current(self) -> Place? { @places.get(@turns.size) }
+pub fn Sitting.current(self) -> Place? {
+  claim result == if @turns.size < @places.size { some(@places[@turns.size]) } else { none }
+
+  @places.get(@turns.size)
+}
 
 pub fn Sitting.mark(edit self, edit requests: Circle, mark: Mark, today: Date) {
+  // The mark goes to the current request, and the sitting moves on by one.
+  claim if (old self).current() is some(place) {
+    requests == (old requests).marked(place.index, mark, today)
+      and @turns.size == (old @turns).size + 1
+  } else {
+    requests == old requests and self == old self
+  }
+
+  // Only a request that was prayed for or needs a call loses its waiting time.
+  claim if mark is :skipped { identical(requests, old requests) }
+  claim if mark is not :prayed | :needs_call {
+    circle.keeps_waiting_times(old requests.requests, requests.requests)
+  }
+
   place = @current() else return
-  @turns.push(Turn { index: place.index, mark, before: requests.requests[place.index].standing })
-  requests.mark(place.index, mark, today)
+  @turns.push(requests.take_turn(place.index, mark, today))
 }
 
 pub fn Sitting.undo(edit self, edit requests: Circle) {
+  // The request that was marked last stands as it did before, and comes up again.
+  claim if (old @turns).last() is some(last) {
+    @turns + [last] == old @turns
+      and requests.requests[last.index]
+        == Request { ..(old requests).requests[last.index], standing: last.before }
+      and circle.keeps_others(old requests.requests, requests.requests, last.index)
+  } else {
+    requests == old requests and self == old self
+  }
+
+  // Words that were withdrawn since the mark don't come back.
+  claim circle.keeps_permissions(old requests.requests, requests.requests)
+
   last = @turns.pop() else return
-  requests.put_back(last.index, last.before)
+  requests.take_back(last)
+}
+
+// An undo leaves the circle and the sitting exactly as they were before the mark. This is only here
+// for its claim, which can't itself call methods that edit.
+pub fn undo_reverses_mark(begun: Sitting, was: Circle, mark: Mark, today: Date) -> Bool {
+  require begun.current() is not none
+  claim result
+
+  var current = copy begun, requests = copy was
+  current.mark(edit requests, mark, today)
+  current.undo(edit requests)
+  current == begun and requests == was
 }

@@ -1,0 +1,31 @@
+import ./samples { circle_of, day, quiet }
+
+type Step = mark(Mark) | undo
+
+test "each undo goes back to the circle as it was, in any mix of marks and undos" (
+  steps: List<Step>,
+) {
+  var requests = circle_of([quiet("Ann"), quiet("Bo"), quiet("Cy"), quiet("Di")])
+  requests.mark(1, :needs_call, day(0))
+  requests.mark(2, :resting, day(0))
+  var current = Sitting(requests, day(28)), earlier = List<Circle>()
+  for number, step in steps {
+    var expected = copy requests
+    match step {
+      :mark(mark) => {
+        if earlier.size < 4 {
+          expected.mark([0, 2, 3, 1][earlier.size], mark, day(28 + number))
+          earlier.push(requests)
+        }
+
+        current.mark(edit requests, mark, day(28 + number))
+      }
+      :undo => {
+        if earlier.pop() is some(before) { expected = before }
+        current.undo(edit requests)
+      }
+    }
+
+    expect requests == expected and current.turns.size == earlier.size
+  }
+}
