@@ -9,6 +9,27 @@ pub type Reason = longest_waiting | dated | urgent | waiting
 
 pub data Place { index: Size, reason: Reason }
 
+// Who has the better right to a place, with the lower going first: events by the next gathering,
+// the soonest leading, then urgent needs, and then the rest. The longer wait settles a tie.
+spec fn rank(held: Request, rhythm: circle.Rhythm, today: Date) -> (Int, Int, Int) {
+  days_ahead = match rhythm {
+    :weekly => 7
+    :fortnightly => 14
+    :monthly => 35
+  }
+
+  if held.standing.last_turn != today {
+    if held.details.event is some(event)
+        and 0 <= event.day_number() - today.day_number() <= days_ahead {
+      return (1, event.day_number(), held.standing.ticket)
+    }
+
+    if held.details.is_urgent { return (2, 0, held.standing.ticket) }
+  }
+
+  (3, 0, held.standing.ticket)
+}
+
 pub fn next_sitting(requests: Circle, today: Date) -> List<Place> {
   // There's a sitting whenever anyone is waiting.
   claim result.is_empty() == not requests.requests.any(held => held.is_active(today))
@@ -28,6 +49,17 @@ pub fn next_sitting(requests: Circle, today: Date) -> List<Place> {
     every held in requests.requests {
       if held.is_active(today) {
         requests.requests[first.index].standing.ticket <= held.standing.ticket
+      }
+    }
+  }
+
+  // Nobody is left out who has a better right than the holder of one of the other places.
+  claim every index, held in requests.requests {
+    if held.is_active(today) and not result.any(place => place.index == index) {
+      every place in result {
+        place == result[0]
+          or rank(requests.requests[place.index], requests.rhythm, today)
+            <= rank(held, requests.rhythm, today)
       }
     }
   }
@@ -68,9 +100,27 @@ fn by_priority(requests: Circle, reserved: Size, today: Date) -> List<Place> {
     result.size + 1 == requests.requests.count(held => held.is_active(today))
   }
 
+  claim every index, held in requests.requests {
+    if index != reserved and held.is_active(today) {
+      result.has(Place { index, reason: reason_for(held, requests.rhythm, today) })
+    }
+  }
+
+  claim every later in 0..result.size {
+    every earlier in 0..later {
+      rank(requests.requests[result[earlier].index], requests.rhythm, today)
+        <= rank(requests.requests[result[later].index], requests.rhythm, today)
+    }
+  }
+
   var places = List<Place>()
   for index, held in requests.requests {
     invariant every place in places { place.index < index and place.index != reserved }
+    invariant every place in places {
+      priority(requests.requests[place.index], place.reason)
+        == rank(requests.requests[place.index], requests.rhythm, today)
+    }
+
     invariant places.all_distinct(place => place.index)
     invariant if reserved < requests.requests.size
         and requests.requests[reserved].is_active(today) {
