@@ -45,6 +45,10 @@ pub fn App.open_details(edit self, index: Size) {
 }
 
 pub fn App.submit_details(edit self, index: Size?, form: DetailsForm, today: Date) {
+  claim circle.keeps_waiting_times(old @circle.requests, @circle.requests)
+  claim circle.keeps_permissions(old @circle.requests, @circle.requests)
+  claim every added in @circle.requests[(old @circle.requests).size..] { added.permission is none }
+
   details = form.details() catch mistake {
     @mistake = mistake
     return
@@ -60,11 +64,26 @@ pub fn App.submit_details(edit self, index: Size?, form: DetailsForm, today: Dat
 }
 
 pub fn App.open_sharing(edit self, index: Size, today: Date) {
+  // The form starts from this person's own wishes, and never from the leader's notes.
+  claim @dialog is some(:sharing(about, form))
+    and about == index
+    and form == SharingForm(@circle.requests[index].permission, today)
+
   @dialog = :sharing(index, SharingForm(@circle.requests[index].permission, today))
   @mistake = none
 }
 
 pub fn App.submit_sharing(edit self, index: Size, form: SharingForm, today: Date) {
+  // What was typed is stored for this request alone, and a form that's refused changes nothing.
+  claim if form.permission(today) succeeds {
+    form.says(@circle.requests[index].permission, today)
+  } else {
+    @circle == old @circle and @mistake is not none
+  }
+
+  claim circle.keeps_others(old @circle.requests, @circle.requests, index)
+  claim circle.keeps_waiting_times(old @circle.requests, @circle.requests)
+
   permission = form.permission(today) catch mistake {
     @mistake = mistake
     return
@@ -77,17 +96,43 @@ pub fn App.submit_sharing(edit self, index: Size, form: SharingForm, today: Date
 
 // Goes to the next request that needs fresh permission, or home if there are no more.
 pub fn App.ask_from(edit self, first: Size, today: Date) {
+  claim @circle == old @circle
+  claim if @screen is :asking(index) {
+    first <= index and @circle.requests[index].needs_fresh_permission(today)
+  }
+
+  // It passes over nobody who should be asked.
+  claim every index in first..@circle.requests.size {
+    if @circle.requests[index].needs_fresh_permission(today) {
+      @screen is :asking(asked) and asked <= index
+    }
+  }
+
   found = @circle.requests[first..].find_where(held => held.needs_fresh_permission(today))
   @screen = if found is some(offset) { :asking(first + offset) } else { :home }
 }
 
 pub fn App.renew(edit self, index: Size, today: Date) {
+  // A "yes" allows the same words for 90 days from today.
+  claim (old @circle.requests)[index].permission is some(was)
+    and @circle.requests[index].permission is some(now)
+    and now.wording == was.wording
+    and now.given == today
+    and now.last_day.day_number() == today.day_number() + 90
+
+  claim circle.keeps_others(old @circle.requests, @circle.requests, index)
+  claim circle.keeps_waiting_times(old @circle.requests, @circle.requests)
+
   expired = @circle.requests[index].permission else panic("private requests aren't asked about")
   @circle.set_permission(index, forms.usual_permission(expired.wording, today))
   @ask_from(index + 1, today)
 }
 
 pub fn App.keep_private(edit self, index: Size, today: Date) {
+  claim @circle.requests[index].permission is none
+  claim circle.keeps_others(old @circle.requests, @circle.requests, index)
+  claim circle.keeps_waiting_times(old @circle.requests, @circle.requests)
+
   @circle.set_permission(index, none)
   @ask_from(index + 1, today)
 }

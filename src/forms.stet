@@ -42,6 +42,14 @@ pub data SharingForm { wording: Text = "", last_day: Text = "" }
 // Keeps the last day that the person chose, if it's still ahead, so that mending a word doesn't
 // extend their permission.
 pub fn SharingForm.new(permission: Permission?, today: Date) -> SharingForm {
+  // The form suggests no words but those that the person gave.
+  claim result.wording == if permission is some(given) { given.wording } else { "" }
+
+  // Saving it untouched keeps the last day of a permission that still holds.
+  claim if permission is some(given) and given.holds_on(today) {
+    if result.permission(today) is some(again) { again.last_day == given.last_day }
+  }
+
   held = permission else return SharingForm {}
   SharingForm {
     wording: held.wording,
@@ -49,8 +57,31 @@ pub fn SharingForm.new(permission: Permission?, today: Date) -> SharingForm {
   }
 }
 
+// Whether this is the permission that was typed: those words, from today to that day, or for 90
+// days if no day was typed. With no words, there's no permission.
+pub spec fn SharingForm.says(self, permission: Permission?, today: Date) -> Bool {
+  given = permission else return @wording.is_blank()
+  not @wording.is_blank()
+    and given.wording == unicode.trim(@wording)
+    and given.given == today
+    and if @last_day.is_blank() {
+      given.last_day.day_number() == today.day_number() + 90
+    } else {
+      time.date_text(given.last_day) == @last_day.trim()
+    }
+}
+
 // Returns none if there's no wording, which keeps the request private.
 pub fn SharingForm.permission(self, today: Date) -> Permission? {
+  claim if succeeds { @says(result, today) }
+
+  // Only a last day that's mistyped or past is refused, and it can't stop words being withdrawn.
+  claim succeeds
+    == (@wording.is_blank()
+      or @last_day.is_blank()
+      or (time.parsed_date(@last_day.trim()) is some(typed)
+        and today.day_number() <= typed.day_number()))
+
   wording = try Words.of(copy unicode.trim(@wording))
   if @last_day.is_blank() { return usual_permission(wording, today) }
 
