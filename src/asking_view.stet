@@ -2,6 +2,15 @@
 part of view
 
 fn asking_screen(edit state: App, index: Size, today: Date) {
+  claim circle.keeps_waiting_times(old state.circle.requests, state.circle.requests)
+  claim circle.keeps_others(old state.circle.requests, state.circle.requests, index)
+
+  // A "no" leaves the request private, and nothing but a "yes" renews a permission.
+  claim if key(:char('n'), _) returned true { state.circle.requests[index].permission is none }
+  claim key(:char('y'), _) returned true
+    or key(:char('n'), _) returned true
+    or circle.keeps_permissions(old state.circle.requests, state.circle.requests)
+
   held = state.circle.requests[index]
   ui.label("Ask {held.details.who}: may we go on sharing this?", style: strong)
   blank_row()

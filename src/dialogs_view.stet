@@ -4,7 +4,21 @@ part of view
 const dialog_width: ui.Length = :fixed(72)
 const caption_width: ui.Length = :fixed(10)
 
+// A dialog changes no request but the one that it was opened for.
+spec fn may_change(dialog: app.Dialog?, was: [Request], now: [Request]) -> Bool {
+  match dialog {
+    none => now == was
+    some(:details(none, _)) => was.is_prefix_of(now)
+    some(:details(some(index), _)) =>
+      circle.keeps_others(was, now, index) and circle.keeps_permissions(was, now)
+    some(:sharing(index, _)) => circle.keeps_others(was, now, index)
+    some(:erase(index)) => now == was or (index < was.size and now == was.without(index))
+  }
+}
+
 fn open_dialog(edit state: App, today: Date) {
+  claim may_change(old state.dialog, old state.circle.requests, state.circle.requests)
+
   dialog = state.dialog else return
   match dialog {
     :details(index, form) => details_dialog(edit state, index, form, today)
@@ -79,6 +93,10 @@ fn sharing_dialog(edit state: App, index: Size, take form: SharingForm, today: D
 }
 
 fn erase_dialog(edit state: App, index: Size) {
+  claim before circle.Circle.erase(_, erased) {
+    erased == index and key(:char('y'), _) returned true
+  }
+
   ui.dialog("erase", "Erase this request for good?", gap: 1, () => {
     details = state.circle.requests[index].details
     ui.label("{details.who}: {details.need}")

@@ -2,6 +2,11 @@
 part of view
 
 fn home_screen(edit state: App, today: Date) {
+  claim state.circle.requests == old state.circle.requests
+  claim if state.screen is :sitting(begun) and (old state.screen) is :home {
+    begun == Sitting(old state.circle, today)
+  }
+
   places = plan.next_sitting(state.circle, today)
   ui.row(gap: 2, () => {
     ui.label("The next sitting", style: strong)

@@ -2,6 +2,9 @@
 part of view
 
 fn list_screen(edit state: App, take shown: Listing, today: Date) {
+  claim circle.keeps_waiting_times(old state.circle.requests, state.circle.requests)
+  claim circle.keeps_permissions(old state.circle.requests, state.circle.requests)
+
   shelf_tabs(state.circle, edit shown, today)
   search_row(edit shown)
   rows = shown.rows(state.circle, today)

@@ -2,6 +2,8 @@
 part of view
 
 fn sheet_screen(edit state: App, today: Date) {
+  claim state.circle == old state.circle
+
   page = sheet.text(state.circle, today)
   rows = page.lines()
   ui.panel("Take-home sheet", height: :fill, padding: (1, 0), () => {

@@ -10,6 +10,12 @@ const mark_keys: [(Char, Mark, Str); 5] = [
 ]
 
 fn sitting_screen(edit state: App, take current: Sitting, today: Date) {
+  // Only these keys change a wait. So neither a skip nor stopping early does.
+  claim circle.keeps_waiting_times(old state.circle.requests, state.circle.requests)
+    or any key(pressed, _) returned is_down { is_down and pressed is :char('p' | 'c' | 'u') }
+
+  claim circle.keeps_permissions(old state.circle.requests, state.circle.requests)
+
   is_over = current.current() is none
   if current.current() is some(place) {
     turn_card(state.circle.requests[place.index], place.reason, current, today)

@@ -23,6 +23,20 @@ const alarm = Style { color: :red, bold: true }
 
 // This runs again after every key or timer, so change the state only inside a handler.
 pub fn show(edit state: App, today: Date) {
+  // No key can change a permission but by these three, which claim just what they store.
+  claim never uses circle.Circle.set_permission except [
+    App.submit_sharing,
+    App.renew,
+    App.keep_private,
+  ]
+
+  // Outside a sitting, no key loses a request or changes a wait, unless it confirms an erasure.
+  claim (old state.screen) is :sitting(_)
+    or circle.Circle.erase called
+    or circle.keeps_waiting_times(old state.circle.requests, state.circle.requests)
+
+  claim never uses circle.Circle.erase except [erase_dialog]
+
   ui.column(height: :fill, padding: (2, 0), () => {
     ui.row(() => {
       ui.label("Nobody Is Forgotten", style: strong)
