@@ -185,3 +185,13 @@ test "whatever fails during a save, the earlier requests are still there" with s
     expect saved_names() is "Ann" | "Ann Bo"
   })
 }
+
+test "nothing is saved that would then be refused as damaged" with scenarios {
+  last_ticket = `{"requests":[{"details":{"who":"Ann","need":"Work"},"standing":{"ticket":9007199254740992,"added":"2027-01-08"}}]}`
+
+  scenarios.run(main, autostart: false, () => {
+    write_file("circle/requests.json", last_ticket)
+    press(launch(), "\rp", "Not saved")
+    expect run_command("circle --sheet").exit_code == 0
+  })
+}

@@ -23,24 +23,56 @@ pub fn open(folder: Path) -> io.Lock {
 
 // Returns none if nothing has been saved here.
 pub fn load(folder: Path) -> Circle? {
+  claim if succeeds and result is some(loaded) {
+    any io.read(path, _) returned saved {
+      path == requests_path(folder) and decode(saved) returns found and found == loaded
+    }
+  }
+
+  // A file that can't be read is never taken for an empty circle, which would be saved over it.
+  claim if succeeds and result is none { io.read failed io.Error { reason: :missing, .. } }
+  claim never uses files except [files.read]
+
   saved = io.read(requests_path(folder)) catch io.Error { reason: :missing, .. } { return none }
+  decode(saved)
+}
+
+fn has_huge_ticket(requests: Circle) -> Bool {
+  requests.requests.any(held => held.standing.ticket > max_saved_ticket)
+}
+
+fn decode(saved: [u8]) -> Circle {
   loaded = json.decode_saved<Circle>(saved) catch e {
     fail error.other("requests.json is damaged, and has been left as it is: {e}")
   }
 
-  if loaded.requests.any(held => held.standing.ticket > max_saved_ticket) {
+  if has_huge_ticket(loaded) {
     fail error.other("requests.json is damaged, and has been left as it is: a ticket is too large")
   }
 
   loaded
 }
 
-pub fn save(folder: Path, requests: Circle) {
-  io.save_private(requests_path(folder), json.pretty(json.encode(requests)) + "\n")
+fn encode(requests: Circle) -> Text {
+  // What's saved is accepted when it's loaded, and reads back the same.
+  claim if succeeds { decode(result) == requests }
+  claim succeeds == every held in requests.requests { held.standing.ticket <= 1 << 53 }
+
+  if has_huge_ticket(requests) { fail error.other("a ticket in requests.json is too large") }
+  json.pretty(json.encode(requests)) + "\n"
 }
 
-// What's saved reads back the same.
-claim every requests: Circle { json.try_decode<Circle>(json.encode(requests)) == requests }
+pub fn save(folder: Path, requests: Circle) {
+  claim before io.save_private(path, saved) {
+    path == requests_path(folder)
+      and any encode(given) returned text { given == requests and text.bytes == saved }
+  }
+
+  claim if succeeds { io.save_private returned _ }
+  claim never uses files except [io.save_private]
+
+  io.save_private(requests_path(folder), encode(requests))
+}
 
 pub fn save_sheet(folder: Path, requests: Circle, today: Date) {
   claim before io.save_private(_, page) { page == sheet.text(requests, today).bytes }
