@@ -2,12 +2,11 @@
 import printf
 import time { Date }
 import unicode
-import unicode/wrapping
 import ./circle { Circle }
 import ./phrases
 import ./request { Request }
 
-const text_columns = 68.0
+const text_columns = 68
 
 // The words that a request puts on the sheet, if any.
 spec fn printable(held: Request, today: Date) -> Text? {
@@ -37,24 +36,118 @@ fn allowed_wordings(requests: [Request], today: Date) -> List<Text> {
   requests.filter_map(held => held.shared_wording(today))
 }
 
+fn heading(today: Date) -> Text { "For your prayers\n{phrases.long_date(today)}\n" }
+
+// A blank line and a star set each entry apart, and its later rows are indented.
+spec fn entry(rows: [Text]) -> [u8] {
+  first = rows.first() else return "\n"
+  "\n* " + first.bytes + "\n" + rows[1..].flat_map(row => "  " + row.bytes + "\n")
+}
+
 // This is given nothing but the wordings, so it can't print a name, a note or a status.
 fn lay_out(wordings: [Text], today: Date) -> Text {
-  var page = "For your prayers\n{phrases.long_date(today)}\n"
+  claim result
+    == heading(today)
+      + if wordings.is_empty() {
+        "\nThere are no requests to take home today.\n".bytes
+      } else {
+        wordings.flat_map(wording => entry(wrapped(wording)))
+      }
+
+  var page = heading(today)
   if wordings.is_empty() { page.add("\nThere are no requests to take home today.\n") }
 
-  for wording in wordings {
-    page.add("\n")
-    for number, row in wrapped(wording) {
-      page.add("{if number == 0 { "*" } else { " " }} {row}\n")
-    }
-  }
-
+  for wording in wordings { add_entry(edit page, wrapped(wording)) }
   page
 }
 
+fn add_entry(edit page: Text, rows: [Text]) {
+  claim page == old page + entry(rows)
+
+  page.add("\n")
+  for number, row in rows {
+    invariant page == old page + entry(rows[..number])
+
+    page.add("{if number == 0 { "*" } else { " " }} {row}\n")
+  }
+}
+
 fn wrapped(wording: Str) -> List<Text> {
-  wording.lines().flat_map(line => {
-    safe = printf.replace_control_chars(line.replace("\t", " "))
-    wrapping.at_spaces(safe, text_columns, word => F64(unicode.display_width(word)))
-  })
+  // Every word is there, whole and in order, and no others are.
+  claim result.flat_map(row => row.word_list())
+    == wording.lines().flat_map(line => made_safe(line).word_list())
+
+  // No row has a line break or a command for the printer, so none can pass for another entry.
+  claim every row in result { is_plain(row) }
+
+  wording.lines().flat_map(line => wrapped_line(made_safe(line)))
+}
+
+spec fn is_plain(row: [u8]) -> Bool {
+  every byte in row { byte >= ' ' and byte != 127 }
+}
+
+fn made_safe(line: Str) -> Text {
+  claim is_plain(result)
+  claim result.chars.remaining()
+    == without_tabs(line).chars
+      .remaining()
+      .map(char => if char.is_unsafe_to_print() { '\u{fffd}' } else { char })
+
+  printf.replace_control_chars(without_tabs(line))
+}
+
+fn without_tabs(line: Str) -> Text {
+  claim result == line.replace("\t", " ")
+
+  line.replace("\t", " ")
+}
+
+// This does what `wrapping.at_spaces` does, which makes no claim about the words that it keeps.
+fn wrapped_line(line: Str) -> List<Text> {
+  claim result.flat_map(each => each.word_list()) == line.word_list()
+  claim if is_plain(line) {
+    every each in result { is_plain(each) }
+  }
+
+  var rows = List<Text>(), row = "", width = 0
+  for word in line.words() {
+    invariant rows.flat_map(each => each.word_list()) + row.word_list() + _rest.remaining()
+      == line.word_list()
+    invariant every each in _rest.remaining() {
+      each.word_list() == [each] and (is_plain(each) or not is_plain(line))
+    } by {
+      words_are_whole(line)
+    }
+
+    invariant if is_plain(line) {
+      is_plain(row) and every each in rows { is_plain(each) }
+    }
+
+    word_width = unicode.display_width(word)
+    if row.is_empty() {
+      (row, width) = (word, word_width)
+    } else if width + 1 + word_width <= text_columns {
+      proof space_parts_words(row, word)
+      row.add(" {word}")
+      width += 1 + word_width
+    } else {
+      rows.push(row)
+      (row, width) = (word, word_width)
+    }
+  }
+
+  rows.push(row)
+  rows
+}
+
+proof fn words_are_whole(line: [u8]) {
+  claim every word in line.word_list() { word.word_list() == [word] }
+  claim if is_plain(line) {
+    every word in line.word_list() { is_plain(word) }
+  }
+}
+
+proof fn space_parts_words(left: [u8], right: [u8]) {
+  claim (left + " " + right).word_list() == left.word_list() + right.word_list()
 }

@@ -1,7 +1,8 @@
+import unicode/wrapping
 import ./request { Details, Mark }
 import ./samples { circle_of, day, quiet, share }
 
-const heading = "For your prayers\n8 January 2027\n"
+const top_lines = "For your prayers\n8 January 2027\n"
 
 test "the sheet has the allowed words and nothing else" {
   var requests = circle_of([
@@ -19,7 +20,7 @@ test "the sheet has the allowed words and nothing else" {
   requests.mark(3, :answered, day(0))
   requests.mark(4, :resting, day(0))
   requests.mark(5, :needs_call, day(0))
-  expect text(requests, day(0)) == heading + "\n* A friend who is unwell\n\n* Person 5\n"
+  expect text(requests, day(0)) == top_lines + "\n* A friend who is unwell\n\n* Person 5\n"
 }
 
 test "a clock that's set far back doesn't revive an old permission" {
@@ -31,7 +32,7 @@ test "a clock that's set far back doesn't revive an old permission" {
 test "long wording is wrapped, and can't send commands to a printer" {
   var requests = circle_of([quiet("Ann")])
   share(edit requests, 0, "word ".repeat(14) + "\nnext\tline")
-  expect text(requests, day(0)) == heading + "\n*{" word".repeat(13)}\n  word\n  next line\n"
+  expect text(requests, day(0)) == top_lines + "\n*{" word".repeat(13)}\n  word\n  next line\n"
   share(edit requests, 0, "a\x1b[2Jb\x0c")
   expect text(requests, day(0)).chars.all(char => char == '\n' or not char.is_unsafe_to_print())
 }
@@ -56,4 +57,39 @@ test "only current permissions of active requests are printed" (entries: List<En
     is_allowed = entry.last_day is some(last_day) and on <= last_day
     expect page.contains("<{index}>") == (is_allowed and entry.mark is not :answered | :resting)
   }
+}
+
+test "a row is filled to exactly 68 columns, and a longer word is kept whole" {
+  expect wrapped_line("x".repeat(66) + " a b") == ["x".repeat(66) + " a", "b"]
+  expect wrapped_line("x".repeat(67) + " a") == ["x".repeat(67), "a"]
+  expect wrapped_line("a " + "x".repeat(500) + " b") == ["a", "x".repeat(500), "b"]
+}
+
+table Piece  | text: Str {
+  space      | " "
+  tab        | "\t"
+  line_break | "\n"
+  star       | "*"
+  short      | "Zoë"
+  phrase     | "for strength and peace in the weeks ahead "
+  wide       | "お祈りをお願いします"
+}
+
+fn spelled(pieces: [Piece]) -> Text { pieces.map(piece => piece.text).join("") }
+
+test "rows break where the library breaks them" (pieces: List<Piece>, other: Text) {
+  line = made_safe(spelled(pieces) + other)
+  expect wrapped_line(line)
+    == wrapping.at_spaces(line, 68.0, word => F64(unicode.display_width(word)))
+}
+
+fn squeezed(words: Str) -> Text { words.words().list().join(" ") }
+
+test "a reader finds each wording whole, under a star of its own" (entries: List<List<Piece>>) {
+  wordings = entries.map(pieces => spelled(pieces)).filter(wording => not wording.is_blank())
+  var requests = circle_of(wordings.map(_ => quiet("Ann")))
+  for index, wording in wordings { share(edit requests, index, wording) }
+
+  found = text(requests, day(0)).split_text("\n* ").map(words => squeezed(words))
+  expect found[1..] == wordings.map(wording => squeezed(wording))
 }
