@@ -24,6 +24,15 @@ data Options {
 
 Options is cli.Cli { folder as "FOLDER" }
 
+// Nothing writes a file but these, which claim what they write.
+claim never uses files except [
+  files.read,
+  storage.open,
+  storage.save,
+  storage.save_sheet,
+  storage.refresh_sheet,
+]
+
 // How long the program has to finish after a signal such as SIGTERM.
 const time_to_stop = 5s
 const retry_interval = 2s
@@ -112,6 +121,20 @@ fn run(folder: Path) -> u8 {
 }
 
 fn print_sheet(folder: Path) -> u8 {
+  // All that it prints is today's sheet for the requests in this folder.
+  claim before io.write_stdout(page) {
+    last storage.load(from) returned some(loaded)
+      and from == folder
+      and last today_in returned today
+      and page == sheet.text(loaded, today).bytes
+  }
+
+  claim if succeeds {
+    io.write_stdout.calls.size == 1 and io.write_stdout returned _
+  }
+
+  claim never uses Stdout except [io.write_stdout]
+
   requests =
     storage.load(folder) else fail error.other("no requests have been saved in that folder")
   io.write_stdout(sheet.text(requests, today_in(zone.local(system.time_zone()))))

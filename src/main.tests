@@ -195,3 +195,22 @@ test "nothing is saved that would then be refused as damaged" with scenarios {
     expect run_command("circle --sheet").exit_code == 0
   })
 }
+
+// The simulated clock starts on 1 March 2027, just after 09:00 UTC.
+test "a permission ends at midnight where the leader is" with scenarios {
+  (zone_rule, is_printed) = each(("UTC", false), ("AKST9", false), ("HST10", true))
+  scenarios.run(main, autostart: false, () => {
+    write_file(
+      "circle/requests.json",
+      `{"requests":[{"details":{"who":"Ann","need":"Work"},"standing":{"ticket":0,"added":"2027-01-08"},"permission":{"wording":"A friend","given":"2027-01-08","last_day":"2027-02-28"}}]}`,
+    )
+
+    printed = run_command("TZ={zone_rule} circle --sheet")
+    expect printed.exit_code == 0 and printed.stdout.contains("A friend") == is_printed
+
+    // A sheet that was left from an earlier day is put right as soon as the circle is opened.
+    write_file("circle/take-home-sheet.txt", "* A friend")
+    press(start_command("TZ={zone_rule} circle", has_terminal: true), "", "Nobody Is Forgotten")
+    expect saved_sheet() == printed.stdout
+  })
+}

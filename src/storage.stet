@@ -15,6 +15,8 @@ pub fn sheet_path(folder: Path) -> Path { "{folder}/take-home-sheet.txt" }
 // Keeps other copies of the program out until the lock is dropped, since each would save over the
 // other's changes.
 pub fn open(folder: Path) -> io.Lock {
+  claim never uses files except [io.make_private_folders, io.lock]
+
   io.make_private_folders(folder)
   io.lock("{folder}/", 0s) catch io.Error { reason: :busy, .. } {
     fail error.other("this circle is already open in another window")
@@ -76,6 +78,9 @@ pub fn save(folder: Path, requests: Circle) {
 
 pub fn save_sheet(folder: Path, requests: Circle, today: Date) {
   claim before io.save_private(_, page) { page == sheet.text(requests, today).bytes }
+  claim before io.save_private(path, _) { path == sheet_path(folder) }
+  claim if succeeds { io.save_private returned _ }
+  claim never uses files except [io.save_private]
 
   io.save_private(sheet_path(folder), sheet.text(requests, today))
 }
@@ -83,6 +88,13 @@ pub fn save_sheet(folder: Path, requests: Circle, today: Date) {
 // A sheet that was saved earlier could be printed after a permission has ended, so this brings it
 // up to date. The old one is removed first, so that it's gone even if the disk is full.
 pub fn refresh_sheet(folder: Path, requests: Circle, today: Date) {
+  claim before io.remove(path, _) { path == sheet_path(folder) }
+  claim before save_sheet(into, given, day) {
+    into == folder and given == requests and day == today
+  }
+
+  claim never uses files except [files.read, io.remove, save_sheet]
+
   earlier = io.read(sheet_path(folder)) catch io.Error { reason: :missing, .. } { return }
   if earlier == sheet.text(requests, today).bytes { return }
 
