@@ -46,9 +46,7 @@ type State {
 }
 
 fn save_requests(folder: Path, edit state: State) {
-  if state.app.circle == state.saved { return }
   state.saved = none
-  state.sheet_checked = none
   storage.save(folder, state.app.circle)
   state.saved = state.app.circle
 }
@@ -66,12 +64,36 @@ fn update_sheet(folder: Path, edit state: State, today: Date) {
   }
 }
 
-// The sheet is brought up to date even if the requests can't be saved.
+// Each file is tried even if the other fails. The sheet goes first, so that a crash between the two
+// can't leave a request on it that's been saved as private.
 fn save_changes(folder: Path, edit state: State, today: Date) {
+  claim state.app.circle == old state.app.circle
+
+  // It only believes that the folder holds what it held before, or what a save has just put there.
+  claim if state.saved is some(held) {
+    (held == old state.saved and storage.save never called) or storage.save(folder, held) returned _
+  }
+
+  claim if state.sheet_checked == today {
+    (state.app.circle == old state.saved and old state.sheet_checked == today)
+      or storage.refresh_sheet(folder, state.app.circle, today) returned _
+  }
+
+  claim before storage.save_sheet(_, requests, day) {
+    requests == old state.app.circle and day == today
+  }
+
+  // If either file is behind, there's a warning.
+  claim state.app.save_problem is not none
+    or (state.saved == state.app.circle and state.sheet_checked == today)
+
+  has_changed = state.app.circle != state.saved
+  if has_changed { state.sheet_checked = none }
+
   state.app.save_problem = none
-  save_requests(folder, edit state) catch e { state.app.save_problem = "{e}" }
-  update_sheet(folder, edit state, today) catch e {
-    state.app.save_problem = state.app.save_problem else "{e}"
+  update_sheet(folder, edit state, today) catch e { state.app.save_problem = "{e}" }
+  if has_changed {
+    save_requests(folder, edit state) catch e { state.app.save_problem = "{e}" }
   }
 }
 

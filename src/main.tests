@@ -214,3 +214,39 @@ test "a permission ends at midnight where the leader is" with scenarios {
     expect saved_sheet() == printed.stdout
   })
 }
+
+fn is_permission_saved() -> Bool {
+  (read_file("circle/requests.json") else panic("the requests are gone")).contains("A friend")
+}
+
+test "a crash while words are withdrawn never leaves a private request on the saved sheet"
+    with scenarios {
+  scenarios.run(main, autostart: false, () => {
+    program = launch_with_sheet()
+    simulate(only: [:crash, :power_loss], () => {
+      program.type_text("\rw\x15\r")
+      wait(1s)
+    })
+
+    expect is_permission_saved() or not saved_sheet().contains("A friend")
+  })
+}
+
+test "whatever fails, a withdrawal that's shown with no warning has reached both files"
+    with scenarios {
+  scenarios.run(main, autostart: false, () => {
+    program = launch_with_sheet()
+    simulate(() => {
+      program.type_text("\rw\x15\r")
+      wait(each(1s, 5s))
+    })
+
+    shown = screen(program)
+    power_loss()
+    if shown.contains("Private.") and not shown.contains("Not saved") {
+      expect not is_permission_saved() and not saved_sheet().contains("A friend")
+    }
+
+    expect saved_names() == "Ann Bo"
+  })
+}

@@ -93,10 +93,24 @@ pub fn refresh_sheet(folder: Path, requests: Circle, today: Date) {
     into == folder and given == requests and day == today
   }
 
-  claim never uses files except [files.read, io.remove, save_sheet]
+  claim never uses files except [files.read, io.sync_parent, io.remove, save_sheet]
 
-  earlier = io.read(sheet_path(folder)) catch io.Error { reason: :missing, .. } { return }
-  if earlier == sheet.text(requests, today).bytes { return }
+  // It leaves the file alone only if it's missing or already right.
+  claim io.remove called
+    or io.read failed io.Error { reason: :missing, .. }
+    or any io.read(path, _) returned page {
+      path == sheet_path(folder) and page == sheet.text(requests, today).bytes
+    }
+
+  claim if succeeds { io.remove never failed }
+
+  is_current = (io.read(sheet_path(folder)) == sheet.text(requests, today).bytes) catch e {
+    // If an earlier removal failed to sync, a power cut could still bring the old sheet back.
+    if e.reason is :missing { return io.sync_parent(sheet_path(folder)) }
+    false
+  }
+
+  if is_current { return }
 
   io.remove(sheet_path(folder))
   save_sheet(folder, requests, today)
