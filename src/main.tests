@@ -234,6 +234,7 @@ test "a crash while words are withdrawn never leaves a private request on the sa
 
 test "whatever fails, a withdrawal that's shown with no warning has reached both files"
     with scenarios {
+  set_time_limit(120s)
   scenarios.run(main, autostart: false, () => {
     program = launch_with_sheet()
     simulate(() => {

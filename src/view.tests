@@ -1,4 +1,6 @@
+import random
 import ./circle { Circle }
+import ./minutes { Minutes }
 import ./request { Details }
 import ./samples { circle_of, day, quiet, share }
 
@@ -221,22 +223,62 @@ test "typing a search marks nobody, and Enter gives the keys back to the list" {
   expect leader.press(escape).contains("The next sitting")
 }
 
-test "whatever is pressed, at any size, no note is printed and no two share a place in line" (
+// Picks one of the keys or clicks that the screen listens for, other than quitting.
+fn Leader.pick(self, choice: Size) -> tui.Event {
+  events = @session.active_events().filter(event => event is not :key(:char('q'), _))
+  events[choice % events.size]
+}
+
+// Sends the event, and checks the waits, the permissions, the sheet and any new sitting.
+fn Leader.send_checked(edit self, event: tui.Event, edit record: Minutes) {
+  was = copy @state
+  @session.send_event(event)
+  _ = @press("")
+  if event is :key(pressed, _) { record.note(pressed, was, @state, @today) }
+  record.check(was, @state, @today)
+
+  requests = @state.circle.requests
+  expect not sheet.text(@state.circle, @today).contains("A need")
+  expect Set.of(requests.map(held => held.standing.ticket)).size == requests.size
+}
+
+test "whatever is pressed, at any size, the circle agrees with the minutes" (
   choices: List<u8>,
   columns: u8,
   rows: u8,
 ) {
   var leader = with_expired()
+  var record = Minutes(leader.state.circle.requests)
   leader.session.resize((columns % 100 + 1, rows % 30 + 1))
   _ = leader.press("")
   for choice in choices.first_items(100) {
     if choice % 16 == 15 { leader.today = day(choice) }
-    events = leader.session.active_events().filter(event => event is not :key(:char('q'), _))
-    leader.session.send_event(events[choice % events.size])
-    _ = leader.press("")
+    leader.send_checked(leader.pick(choice), edit record)
+  }
+}
 
-    requests = leader.state.circle.requests
-    expect not sheet.text(leader.state.circle, leader.today).contains("A need")
-    expect Set.of(requests.map(held => held.standing.ticket)).size == requests.size
+// Single random keys seldom fill in a form, or land on a permission's last day. So this types whole
+// fields, and moves the date by a day or so, sometimes backward.
+test "over months of use, the circle agrees with the minutes" {
+  var rng = random.new(each(0..20)), leader = with_expired(), day_number = 0
+  var record = Minutes(leader.state.circle.requests)
+  leader.state.circle.places = 3
+  _ = leader.press("")
+  for step in 0..500 {
+    if rng.below(8) == 0 { day_number += [1, 1, 1, 2, -1, 14][rng.below(6)] }
+    leader.today = day(day_number)
+
+    if rng.below(2) == 0 and leader.state.dialog is some(:details(_, _) | :sharing(_, _)) {
+      typed = match leader.session.focused_name() else "" {
+        "Who" | "Need" => "A need\t"
+        "Wording" => if rng.below(4) == 0 { "" } else { "Words {step}\t" }
+        "Date" | "Last day" => "{day(day_number + rng.below(5) - 1)}\t"
+        else => " \t"
+      }
+
+      _ = leader.press("\x15" + typed)
+    } else {
+      leader.send_checked(leader.pick(rng.below(1000)), edit record)
+    }
   }
 }
