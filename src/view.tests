@@ -223,6 +223,36 @@ test "typing a search marks nobody, and Enter gives the keys back to the list" {
   expect leader.press(escape).contains("The next sitting")
 }
 
+// Cy is first in line and third to be added, so a mix-up of the two would reach Ann.
+test "each screen records wishes for the person that it shows" {
+  var leader = with_expired()
+  for index in 0..2 { leader.state.circle.mark(index, :prayed, day(0)) }
+
+  // These lead to Cy on the asking screen, in a sitting and on the list.
+  card = leader.press(each("s", "ss\r", "ssl"))
+  expect card.contains("“Words 2”")
+  expect leader.press("w").contains("What may be shared for Cy?")
+  _ = leader.press("\x15New words\r")
+  wordings = leader.state.circle.requests.filter_map(held => held.permission?.wording)
+  expect wordings.join(", ") == "Words 0, Words 1, New words"
+}
+
+test "an edit or an erasure reaches the person who is shown" {
+  var leader = three()
+  _ = leader.press("\rpp" + escape)
+  (keys, names) =
+    each(("\re Lee\r", "Ann, Bo, Cy Lee"), ("le Lee\r", "Ann, Bo, Cy Lee"), ("lxy", "Ann, Bo"))
+  _ = leader.press(keys)
+  expect leader.state.circle.requests.map(held => copy held.details.who).join(", ") == names
+}
+
+test "words leave the sheet's preview as their last day ends" {
+  var leader = with_expired()
+  expect leader.press("sst").contains("* Words 1")
+  leader.today = day(1)
+  expect leader.press("").contains("no requests to take home")
+}
+
 // Picks one of the keys or clicks that the screen listens for, other than quitting.
 fn Leader.pick(self, choice: Size) -> tui.Event {
   events = @session.active_events().filter(event => event is not :key(:char('q'), _))
