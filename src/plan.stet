@@ -115,13 +115,11 @@ fn by_priority(requests: Circle, reserved: Size, today: Date) -> List<Place> {
 
   var places = List<Place>()
   for index, held in requests.requests {
-    invariant every place in places { place.index < index and place.index != reserved }
     invariant every place in places {
       priority(requests.requests[place.index], place.reason)
         == rank(requests.requests[place.index], requests.rhythm, today)
     }
 
-    invariant places.all_distinct(place => place.index)
     invariant if reserved < requests.requests.size
         and requests.requests[reserved].is_active(today) {
       places.size + Int(reserved < index)

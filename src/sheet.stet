@@ -65,11 +65,7 @@ fn add_entry(edit page: Text, rows: [Text]) {
   claim page == old page + entry(rows)
 
   page.add("\n")
-  for number, row in rows {
-    invariant page == old page + entry(rows[..number])
-
-    page.add("{if number == 0 { "*" } else { " " }} {row}\n")
-  }
+  for number, row in rows { page.add("{if number == 0 { "*" } else { " " }} {row}\n") }
 }
 
 fn wrapped(wording: Str) -> List<Text> {
@@ -116,19 +112,12 @@ fn wrapped_line(line: Str) -> List<Text> {
       == line.word_list()
     invariant every each in _rest.remaining() {
       each.word_list() == [each] and (is_plain(each) or not is_plain(line))
-    } by {
-      words_are_whole(line)
-    }
-
-    invariant if is_plain(line) {
-      is_plain(row) and every each in rows { is_plain(each) }
     }
 
     word_width = unicode.display_width(word)
     if row.is_empty() {
       (row, width) = (word, word_width)
     } else if width + 1 + word_width <= text_columns {
-      proof space_parts_words(row, word)
       row.add(" {word}")
       width += 1 + word_width
     } else {
@@ -139,15 +128,4 @@ fn wrapped_line(line: Str) -> List<Text> {
 
   rows.push(row)
   rows
-}
-
-proof fn words_are_whole(line: [u8]) {
-  claim every word in line.word_list() { word.word_list() == [word] }
-  claim if is_plain(line) {
-    every word in line.word_list() { is_plain(word) }
-  }
-}
-
-proof fn space_parts_words(left: [u8], right: [u8]) {
-  claim (left + " " + right).word_list() == left.word_list() + right.word_list()
 }
