@@ -4,14 +4,16 @@ part of view
 const dialog_width: ui.Length = :fixed(72)
 const caption_width: ui.Length = :fixed(10)
 
-// A dialog changes no request but the one that it was opened for.
+// A dialog changes no request but the one that it was opened for, and no form changes a wait.
 spec fn may_change(dialog: app.Dialog?, was: [Request], now: [Request]) -> Bool {
   match dialog {
     none => now == was
     some(:details(none, _)) => was.is_prefix_of(now)
-    some(:details(some(index), _)) =>
-      circle.keeps_others(was, now, index) and circle.keeps_permissions(was, now)
-    some(:sharing(index, _)) => circle.keeps_others(was, now, index)
+    some(:details(some(index), _)) => circle.keeps_others(was, now, index)
+      and circle.keeps_waiting_times(was, now)
+      and circle.keeps_permissions(was, now)
+    some(:sharing(index, _)) =>
+      circle.keeps_others(was, now, index) and circle.keeps_waiting_times(was, now)
     some(:erase(index)) => now == was or (index < was.size and now == was.without(index))
   }
 }
