@@ -20,6 +20,7 @@
 ## Other rules
 - Waiting is by the order in which requests were added or last had a turn, whatever the clock said.
 - A request keeps its waiting time through a rest, an edit, and being answered and brought back.
+  A call that's noted outside a sitting isn't a turn.
 - A rest isn't cut short by a request's date. The leader can bring it back from the list.
 - A date counts from 7, 14 or 35 days before, for a weekly, fortnightly or monthly circle, up to the
   day itself. A request stays urgent until it's edited.
@@ -33,6 +34,8 @@
 - Only active requests are asked about for fresh permission. A "no" deletes the wording.
 - The sheet is in the order that requests were added, so that it doesn't give away topics.
 - While the program is open, it keeps a saved sheet up to date, or removes it if it can't be rewritten.
+  That can take a minute after midnight, or two seconds while a save is failing.
   One that's left in the folder is only right for the date in its heading.
 - Only one copy of the program can have a circle open. A damaged file is reported and left alone.
 - While a save is failing, the screen says so, it's retried every two seconds, and `Q` replaces `q`.
+  Until it succeeds, `--sheet` goes by what was last saved.
