@@ -223,6 +223,13 @@ test "typing a search marks nobody, and Enter gives the keys back to the list" {
   expect leader.press(escape).contains("The next sitting")
 }
 
+test "a name that's typed after / is searched for, even if Tab had left an earlier search" {
+  var leader = Leader(circle_of([quiet("Ann"), quiet("Roxy")]))
+  found = leader.press("l/\t/Roxy")
+  expect leader.state.circle.requests.map(held => copy held.details.who) == ["Ann", "Roxy"]
+  expect found.contains("Active 1") and not found.contains("Ann")
+}
+
 // Cy is first in line and third to be added, so a mix-up of the two would reach Ann.
 test "each screen records wishes for the person that it shows" {
   var leader = with_expired()
