@@ -266,6 +266,11 @@ fn Leader.pick(self, choice: Size) -> tui.Event {
   events[choice % events.size]
 }
 
+fn shows_a_field(state: App) -> Bool {
+  state.dialog is some(:details(_, _) | :sharing(_, _))
+    or (state.screen is :list(shown) and shown.is_typing_query)
+}
+
 // Sends the event, and checks the waits, the permissions, the sheet and any new sitting.
 fn Leader.send_checked(edit self, event: tui.Event, edit record: Minutes) {
   was = copy @state
@@ -273,6 +278,9 @@ fn Leader.send_checked(edit self, event: tui.Event, edit record: Minutes) {
   _ = @press("")
   if event is :key(pressed, _) { record.note(pressed, was, @state, @today) }
   record.check(was, @state, @today)
+
+  // While the screen invites typing, no letter is a command.
+  if shows_a_field(was) and event is :key(:char(_), :plain) { expect @state.circle == was.circle }
 
   requests = @state.circle.requests
   expect not sheet.text(@state.circle, @today).contains("A need")
