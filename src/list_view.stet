@@ -9,7 +9,10 @@ fn list_screen(edit state: App, take shown: Listing, today: Date) {
   search_row(edit shown)
   rows = shown.rows(state.circle, today)
   if rows.is_empty() { ui.label("Nobody is here.", style: muted) }
-  shown.selected = ui.list("requests", rows.size, shown.selected, position => {
+
+  // A search keeps the focus until it ends, so that a name is never taken for commands.
+  takes_focus = not shown.is_typing_query
+  shown.selected = ui.list("requests", rows.size, shown.selected, takes_focus, position => {
     held = state.circle.requests[rows[position]]
     request_row(held, phrases.status(held, today))
   })
@@ -17,7 +20,11 @@ fn list_screen(edit state: App, take shown: Listing, today: Date) {
   selected = rows.get(shown.selected)
   if selected is some(index) {
     ui.panel("", height: :fixed(9), padding: (1, 0), () => {
-      ui.scroll("card {index}", () => request_card(state.circle.requests[index], today))
+      ui.scroll(
+        "card {index}",
+        takes_focus,
+        () => request_card(state.circle.requests[index], today),
+      )
     })
 
     request_keys(edit state, index, today)
@@ -46,10 +53,8 @@ fn search_row(edit shown: Listing) {
   }
 
   ui.autofocus("Find")
-  if field("Find", edit shown.query, "a name, a need or a topic, and then Enter") {
-    shown.is_typing_query = false
-  }
-
+  is_entered = field("Find", edit shown.query, "a name, a need or a topic, and then Enter")
+  if is_entered or ui.is_pressed(:tab) { shown.is_typing_query = false }
   if ui.has_changed("query", shown.query) { shown.selected = 0 }
 }
 

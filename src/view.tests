@@ -230,6 +230,14 @@ test "a name that's typed after / is searched for, even if Tab had left an earli
   expect found.contains("Active 1") and not found.contains("Ann")
 }
 
+test "a click doesn't leave a search, and the arrows move through the list once it ends" {
+  var leader = three()
+  click_on_bo = "\x1b[<0;5;6M\x1b[<0;5;6m"
+  expect leader.press("l/" + click_on_bo + "zxy").contains("Active 0")
+  _ = leader.press(each("\x15\r", escape))
+  expect leader.press("{down}{down}x").contains("Cy: A need")
+}
+
 // Cy is first in line and third to be added, so a mix-up of the two would reach Ann.
 test "each screen records wishes for the person that it shows" {
   var leader = with_expired()
