@@ -111,6 +111,12 @@ test "a card says what may be shared, until that runs out" {
   expect leader.press("").contains("Permission has run out")
 }
 
+test "long notes don't hide that a request is private" {
+  var leader =
+    Leader(circle_of([Details { who: "Ann", need: "A line of her letter\n".repeat(12) }]))
+  expect leader.press("\r").contains("Private.")
+}
+
 test "undoing a mark doesn't bring back a permission that was withdrawn since" {
   var leader = Leader(Circle())
   _ = leader.press("nAnn\tWork\rA friend\r\rp")
