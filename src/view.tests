@@ -141,6 +141,37 @@ fn with_expired() -> Leader {
   Leader(requests)
 }
 
+fn screen_after(requests: Circle, keys: Str) -> Text {
+  var leader = Leader(requests)
+  leader.press(keys)
+}
+
+type Repeats = Int where 1 <= it <= 200
+
+test "every card opens with the person's wishes in sight, however long the notes are" (
+  who: Repeats,
+  need: Repeats,
+  topic: Repeats,
+) {
+  var requests = circle_of([
+    Details { who: "Ann ".repeat(who), need: "Work ".repeat(need), topic: "Jobs ".repeat(topic) },
+  ])
+
+  for keys in ["\r", "l"] { expect screen_after(requests, keys).contains("Private.") }
+
+  share(edit requests, 0, "A friend")
+  for keys in ["\r", "l"] {
+    card = screen_after(requests, keys)
+    expect card.contains("May be shared until") and card.contains("“A friend”")
+  }
+
+  share(edit requests, 0, "A friend", last_day: -1)
+  for keys in ["", "s\r", "sl"] {
+    card = screen_after(requests, keys)
+    expect card.contains("Permission has run out") and card.contains("“A friend”")
+  }
+}
+
 test "it begins by asking about each permission that has run out" {
   var leader = with_expired()
   expect leader.press("").contains("Ask Ann")
