@@ -77,14 +77,15 @@ fn key_row(keys: fn()) { ui.row(gap: 3, keys) }
 
 fn blank_row() { ui.label("") }
 
-// Shows all that's known about one request.
+// Shows all that's known about one request. The wishes come first, where no notes can push them out
+// of sight.
 fn request_card(held: Request, today: Date) {
+  sharing_wishes(held.permission, today)
+  blank_row()
   ui.text(held.details.who, style: strong)
   ui.text(held.details.need)
   blank_row()
   ui.text(phrases.facts(held, today).join(" · "), style: muted)
-  blank_row()
-  sharing_wishes(held.permission, today)
 }
 
 fn sharing_wishes(permission: request.Permission?, today: Date) {
