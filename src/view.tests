@@ -191,6 +191,16 @@ test "fresh permission can be for new words" {
   expect page.contains("Fewer words") and not page.contains("Words 0")
 }
 
+test "looking at an expired wording, or mending it, doesn't put it back on the sheet" {
+  var leader = with_expired()
+  form = leader.press("ss{each("\r", "l")}w{each("", ".")}\r")
+  expect not sheet.text(leader.state.circle, day(0)).contains("Words 0")
+  expect form.contains("That day has passed")
+
+  // Once Ann has been asked, the leader clears the day or types another.
+  expect leader.press("\t\x15\r").contains("May be shared until 8 April 2027")
+}
+
 test "someone who hasn't answered stays off the sheet, and keeps their place in line" {
   var leader = with_expired()
   _ = leader.press("w" + escape)
