@@ -50,6 +50,13 @@ pub fn SharingForm.new(permission: Permission?, today: Date) -> SharingForm {
     if result.permission(today) is some(again) { again.last_day == given.last_day }
   }
 
+  // Whatever is done to the words, a permission that has run out stays so until the day is changed.
+  claim if permission is some(given) and not given.holds_on(today) {
+    every wording: Text {
+      not (SharingForm { ..result, wording }.permission(today) returns some(_))
+    }
+  }
+
   held = permission else return SharingForm {}
   SharingForm {
     wording: held.wording,
