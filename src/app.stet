@@ -73,6 +73,15 @@ pub fn App.open_sharing(edit self, index: Size, today: Date) {
   @mistake = none
 }
 
+// Opens the form for someone who is being asked again, so the day that has passed is left out.
+pub fn App.open_renewal(edit self, index: Size) {
+  claim @circle.requests[index].permission is some(was)
+    and @dialog == :sharing(index, SharingForm { wording: was.wording })
+
+  expired = @circle.requests[index].permission else panic("private requests aren't asked about")
+  @dialog = :sharing(index, SharingForm { wording: expired.wording })
+}
+
 pub fn App.submit_sharing(edit self, index: Size, form: SharingForm, today: Date) {
   // What was typed is stored for this request alone, and a form that's refused changes nothing.
   claim if form.permission(today) succeeds {

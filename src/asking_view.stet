@@ -20,7 +20,7 @@ fn asking_screen(edit state: App, index: Size, today: Date) {
 
   key_row(() => {
     if key(:char('y'), "yes, for {forms.usual_permission_days} days") { state.renew(index, today) }
-    if key(:char('w'), "new words or last day") { state.open_sharing(index, today) }
+    if key(:char('w'), "new words or last day") { state.open_renewal(index) }
     if key(:char('n'), "no, keep it private") { state.keep_private(index, today) }
   })
 

@@ -39,8 +39,7 @@ pub fn DetailsForm.details(self) -> Details {
 
 pub data SharingForm { wording: Text = "", last_day: Text = "" }
 
-// Keeps the last day that the person chose, if it's still ahead, so that mending a word doesn't
-// extend their permission.
+// Keeps the last day that the person chose, so that mending a word doesn't extend their permission.
 pub fn SharingForm.new(permission: Permission?, today: Date) -> SharingForm {
   // The form suggests no words but those that the person gave.
   claim result.wording == if permission is some(given) { given.wording } else { "" }
@@ -58,10 +57,15 @@ pub fn SharingForm.new(permission: Permission?, today: Date) -> SharingForm {
   }
 
   held = permission else return SharingForm {}
-  SharingForm {
-    wording: held.wording,
-    last_day: if held.holds_on(today) { "{held.last_day}" } else { "" },
+
+  // One that a wrong clock dated after today counts as having run out, whatever its last day says.
+  last_day = if today < held.given {
+    today.plus_days(-1) else panic("the year is after 0")
+  } else {
+    held.last_day
   }
+
+  SharingForm { wording: held.wording, last_day: "{last_day}" }
 }
 
 // Whether this is the permission that was typed: those words, from today to that day, or for 90

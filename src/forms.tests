@@ -34,6 +34,11 @@ test "saving the form again doesn't extend a permission that still holds" {
   expect SharingForm(held, day(10)).permission(day(10))?.last_day == day(10)
 }
 
+test "saving the form again doesn't start a permission that a wrong clock dated in the future" {
+  held = Permission { wording: "Ann", given: day(30_000), last_day: day(30_090) }
+  expect SharingForm(held, day(0)).permission(day(0)) fails Mistake.past_date
+}
+
 test "a form that isn't touched gives back the same details" (event: Date?, is_urgent: Bool) {
   details = Details { who: "Ann", need: "Work", topic: "Jobs", event, is_urgent }
   expect DetailsForm(details).details() == details

@@ -30,6 +30,10 @@ pub fn show(edit state: App, today: Date) {
     App.keep_private,
   ]
 
+  // Only the screen that asks for fresh permission offers another 90 days.
+  claim never uses App.renew except [asking_screen]
+  claim never uses App.open_renewal except [asking_screen]
+
   // Outside a sitting, no key loses a request or changes a wait, unless it confirms an erasure.
   claim (old state.screen) is :sitting(_)
     or circle.Circle.erase called

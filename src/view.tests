@@ -294,7 +294,7 @@ test "each screen records wishes for the person that it shows" {
   card = leader.press(each("s", "ss\r", "ssl"))
   expect card.contains("“Words 2”")
   expect leader.press("w").contains("What may be shared for Cy?")
-  _ = leader.press("\x15New words\r")
+  _ = leader.press("\x15New words\t\x15\r")
   wordings = leader.state.circle.requests.filter_map(held => held.permission?.wording)
   expect wordings.join(", ") == "Words 0, Words 1, New words"
 }
