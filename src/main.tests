@@ -170,6 +170,28 @@ test "words withdrawn while saving is failing have left the saved sheet by the e
   })
 }
 
+test "words leave the saved sheet as they're withdrawn, even if an earlier save is failing"
+    with scenarios {
+  scenarios.run(main, autostart: false, () => {
+    program = launch_with_sheet()
+    set_disk_fault(:full)
+    program.type_text("+\rw\x15\r")
+    wait(500ms)
+    expect screen(program).contains("Private.") and not saved_sheet().contains("A friend")
+  })
+}
+
+test "expired words aren't \"Ready to print\" when the computer wakes on a later day"
+    with scenarios {
+  scenarios.run(main, autostart: false, () => {
+    program = launch_with_sheet()
+    press(program, "t", "Ready to print")
+    move_clock(24h * 91)
+    wait(1500ms)
+    expect not saved_sheet().contains("A friend") and not screen(program).contains("A friend")
+  })
+}
+
 test "whatever fails during a save, the earlier requests are still there" with scenarios {
   scenarios.run(main, autostart: false, () => {
     program = launch()
