@@ -192,6 +192,32 @@ test "expired words aren't \"Ready to print\" when the computer wakes on a later
   })
 }
 
+test "however and whenever words stop being allowed, they leave the saved sheet straight away"
+    with scenarios {
+  // They're withdrawn, answered, rested or erased, or else they expire.
+  keys = each("\rw\x15\r", "\ra", "lr", "lxy", "")
+  is_disk_full = each(false, true)
+  pause = each(100ms, 1700ms, 61s)
+  scenarios.run(main, autostart: false, () => {
+    program = launch_with_sheet()
+    if is_disk_full { set_disk_fault(:full) }
+    program.type_text("+")
+    wait(pause)
+    expect saved_sheet().contains("A friend")
+
+    if keys.is_empty() {
+      move_clock(24h * 91)
+      wait(1s)
+    } else {
+      program.type_text(keys)
+    }
+
+    wait(100ms)
+    expect not saved_sheet().contains("A friend")
+    expect is_disk_full or saved_sheet().contains("no requests to take home")
+  })
+}
+
 test "whatever fails during a save, the earlier requests are still there" with scenarios {
   scenarios.run(main, autostart: false, () => {
     program = launch()
