@@ -34,7 +34,7 @@
 - Only active requests are asked about for fresh permission. A "no" deletes the wording.
 - The sheet is in the order that requests were added, so that it doesn't give away topics.
 - While the program is open, it keeps a saved sheet up to date, or removes it if it can't be rewritten.
-  That can take a minute after midnight, or two seconds while a save is failing.
+  It notices a new day within a second, even after the computer has slept.
   One that's left in the folder is only right for the date in its heading.
 - Only one copy of the program can have a circle open. A damaged file is reported and left alone.
 - While a save is failing, the screen says so, it's retried every two seconds, and `Q` replaces `q`.

@@ -6,6 +6,7 @@ import error
 import io
 import screen_io { ScreenIo }
 import system
+import tasks
 import terminal
 import time { Date }
 import zone { Zone }
@@ -36,6 +37,7 @@ claim never uses files except [
 // How long the program has to finish after a signal such as SIGTERM.
 const time_to_stop = 5s
 const retry_interval = 2s
+const clock_interval = 1s
 
 type State {
   app: App,
@@ -43,6 +45,8 @@ type State {
   saved: Circle?,
   // The day on which the sheet's file was found to match the requests as they are now.
   sheet_checked: Date? = none,
+  // The requests and the day of a save that failed, until it's time to try them again.
+  failed: (Circle, Date)? = none,
 }
 
 fn save_requests(folder: Path, edit state: State) {
@@ -98,24 +102,54 @@ fn save_changes(folder: Path, edit state: State, today: Date) {
 }
 
 // Saves a change before it's drawn. After a failure the sitting can go on, and the save is tried
-// again on a timer.
+// again on a timer. A further change doesn't wait for that, since it may take words off the sheet.
 fn autosave(folder: Path, edit state: State, today: Date) {
-  if state.app.save_problem is none or ui.every("retry", retry_interval) {
+  // It only holds back if these very requests have already failed to save today.
+  claim save_changes called or old state.failed == (old state.app.circle, today)
+  claim before save_changes(into, _, day) { into == folder and day == today }
+
+  is_repeat =
+    state.failed is some((requests, day)) and requests == state.app.circle and day == today
+  if not is_repeat {
     save_changes(folder, edit state, today)
+    state.failed = if state.app.save_problem is none { none } else { (state.app.circle, today) }
   }
+
+  if state.failed is not none and ui.every("retry", retry_interval) { state.failed = none }
 }
 
 fn today_in(local: Zone) -> Date { local.to_local(Clock.now()).date }
 
+// This keeps looking at the clock, since a timer for midnight would stop while the computer sleeps.
+fn watch_date(local: Zone, new_day: tasks.Notify) {
+  var seen = today_in(local)
+  while tasks.sleep(clock_interval) is :woke {
+    today = today_in(local)
+    if today != seen { new_day.wake_all() }
+    seen = today
+  }
+}
+
+fn run_view(folder: Path, edit state: State, local: Zone) -> ui.Ending {
+  new_day = tasks.Notify.new()
+  options = ui.Options { redraw_on: new_day }
+  (ending, _) = tasks.race(
+    () => ui.run(edit state, options, (edit draft, edit provider) => with ui.View = edit provider {
+      // This runs several times for a key, but just once for a new day. So the save comes first, or
+      // its warning could go unseen.
+      today = today_in(local)
+      autosave(folder, edit draft, today)
+      view.show(edit draft.app, today)
+    }),
+    () => watch_date(local, new_day),
+  )
+
+  ending
+}
+
 fn run_on_screen(folder: Path, edit state: State, local: Zone) -> ui.Ending {
   (ending, received) = terminal.full_screen(time_to_stop, screen => with ScreenIo = screen.io() {
-    ui.run(edit state, (edit draft, edit provider) => with ui.View = edit provider {
-      // The timer makes the view run again, so that it notices midnight.
-      _ = ui.every("date", 1m)
-      today = today_in(local)
-      view.show(edit draft.app, today)
-      autosave(folder, edit draft, today)
-    })
+    run_view(folder, edit state, local)
   }) catch e {
     fail error.other("can't use the terminal: {e}")
   }

@@ -218,6 +218,19 @@ test "however and whenever words stop being allowed, they leave the saved sheet 
   })
 }
 
+test "a sheet that can't be put right on a new day is reported and retried, with no key pressed"
+    with scenarios {
+  scenarios.run(main, autostart: false, () => {
+    program = launch_with_sheet()
+    set_disk_fault(:error)
+    move_clock(24h * 91)
+    expect becomes_true(2s, () => screen(program).contains("Not saved"))
+    set_disk_fault(:ok)
+    expect becomes_true(3s, () => not screen(program).contains("Not saved"))
+    expect not saved_sheet().contains("A friend")
+  })
+}
+
 test "whatever fails during a save, the earlier requests are still there" with scenarios {
   scenarios.run(main, autostart: false, () => {
     program = launch()
