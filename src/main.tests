@@ -312,3 +312,17 @@ test "whatever fails, a withdrawal that's shown with no warning has reached both
     expect saved_names() == "Ann Bo"
   })
 }
+
+test "a draft that a crash left is removed, unless the requests are damaged" with scenarios {
+  draft = "circle/.take-home-sheet.txt.b66fcd156b657576.saving~"
+  scenarios.run(main, autostart: false, () => {
+    write_file(draft, "* A friend\n")
+    write_file("circle/rota.txt", "The leader's own")
+    write_file("circle/requests.json", "")
+    expect run_command("circle").exit_code == 1 and read_file(draft) is not none
+
+    write_file("circle/requests.json", `{"requests":[]}`)
+    _ = launch()
+    expect read_file(draft) is none and read_file("circle/rota.txt") == "The leader's own"
+  })
+}
