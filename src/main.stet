@@ -29,6 +29,7 @@ Options is cli.Cli { folder as "FOLDER" }
 claim never uses files except [
   files.read,
   storage.open,
+  storage.remove_drafts,
   storage.save,
   storage.save_sheet,
   storage.refresh_sheet,
@@ -163,6 +164,12 @@ fn run(folder: Path) -> u8 {
   local = zone.local(system.time_zone())
   _lock = storage.open(folder)
   saved = storage.load(folder) else Circle()
+
+  // This comes after the load, since a draft could be the only good copy of a damaged file.
+  storage.remove_drafts(folder) catch e {
+    Log.line("prayers: can't remove an unfinished save: {e}")
+  }
+
   var state = State { app: App(saved, today_in(local)), saved }
   ending = run_on_screen(folder, edit state, local)
   as_cleanup(() => save_changes(folder, edit state, today_in(local)))

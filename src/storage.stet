@@ -1,5 +1,6 @@
 // The files in a circle's folder.
 import error
+import file_changes
 import io
 import json
 import time { Date }
@@ -21,6 +22,13 @@ pub fn open(folder: Path) -> io.Lock {
   io.lock("{folder}/", 0s) catch io.Error { reason: :busy, .. } {
     fail error.other("this circle is already open in another window")
   }
+}
+
+// A crash during a save leaves a hidden draft, whose words would outlast their permission.
+pub fn remove_drafts(folder: Path) {
+  claim never uses files except [file_changes.remove_temps]
+
+  _ = file_changes.remove_temps(folder)
 }
 
 // Returns none if nothing has been saved here.
