@@ -315,6 +315,12 @@ test "words leave the sheet's preview as their last day ends" {
   expect leader.press("").contains("no requests to take home")
 }
 
+test "the preview shows all of a wording that has no spaces" {
+  var requests = circle_of([quiet("Ann")])
+  share(edit requests, 0, "お祈りをお願いします。".repeat(5) + "癌")
+  expect screen_after(requests, "t").contains("癌")
+}
+
 // Picks one of the keys or clicks that the screen listens for, other than quitting.
 fn Leader.pick(self, choice: Size) -> tui.Event {
   events = @session.active_events().filter(event => event is not :key(:char('q'), _))
