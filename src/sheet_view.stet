@@ -7,7 +7,7 @@ fn sheet_screen(edit state: App, today: Date) {
   page = sheet.text(state.circle, today)
   rows = page.lines()
   ui.panel("Take-home sheet", height: :fill, padding: (1, 0), () => {
-    ui.scroll_list("sheet", rows.size, row => ui.label(rows[row]))
+    ui.scroll_list("sheet", rows.size, row => ui.text(rows[row]))
   })
 
   permission_reminder(edit state, today)
