@@ -65,6 +65,12 @@ test "the home screen says why each request is in the next sitting" {
   expect leader.press("+g").contains("room for 2, meeting every two weeks")
 }
 
+test "+ does nothing to the longest sitting that a file can ask for" {
+  var leader = three()
+  leader.state.circle.places = 1 << 56
+  expect leader.press("+").contains("room for {1 << 56},")
+}
+
 test "a sitting shows one request at a time, and then what became of each" {
   var leader = three()
   first = leader.press("\r")
