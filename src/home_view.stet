@@ -42,7 +42,10 @@ fn home_screen(edit state: App, today: Date) {
   })
 
   key_row(() => {
-    if key(:char('+'), "longer") { state.circle.places += 1 }
+    if key(:char('+'), "longer") and circle.Places.of(state.circle.places + 1) is some(longer) {
+      state.circle.places = longer
+    }
+
     if key(:char('-'), "shorter") and state.circle.places > 1 { state.circle.places -= 1 }
     if key(:char('g'), "how often you gather") { state.circle.rhythm = state.circle.rhythm.next() }
     quit_key(state)
