@@ -161,6 +161,11 @@ fn run_on_screen(folder: Path, edit state: State, local: Zone) -> ui.Ending {
 }
 
 fn run(folder: Path) -> u8 {
+  // It reads under the lock, and can't get as far as saving over a file that it couldn't read.
+  claim before storage.load(from) { from == folder and storage.open(folder) returned _ }
+  claim before run_on_screen { storage.load returned _ }
+  claim before save_changes { storage.load returned _ }
+
   local = zone.local(system.time_zone())
   _lock = storage.open(folder)
   saved = storage.load(folder) else Circle()

@@ -14,6 +14,13 @@ fn sitting_screen(edit state: App, take current: Sitting, today: Date) {
   claim circle.keeps_waiting_times(old state.circle.requests, state.circle.requests)
     or any key(pressed, _) returned is_down { is_down and pressed is :char('p' | 'c' | 'u') }
 
+  // A skip changes nothing else either.
+  claim state.circle == old state.circle or any key(pressed, _) returned is_down {
+    is_down and pressed is :char('p' | 'c' | 'a' | 'r' | 'u')
+  }
+
+  // No key changes the plan.
+  claim if state.screen is :sitting(next) { next.places == old current.places }
   claim circle.keeps_permissions(old state.circle.requests, state.circle.requests)
 
   is_over = current.current() is none

@@ -96,6 +96,7 @@ pub fn save_sheet(folder: Path, requests: Circle, today: Date) {
 // A sheet that was saved earlier could be printed after a permission has ended, so this brings it
 // up to date. The old one is removed first, so that it's gone even if the disk is full.
 pub fn refresh_sheet(folder: Path, requests: Circle, today: Date) {
+  claim before io.read(path, _) { path == sheet_path(folder) }
   claim before io.remove(path, _) { path == sheet_path(folder) }
   claim before save_sheet(into, given, day) {
     into == folder and given == requests and day == today
@@ -111,6 +112,9 @@ pub fn refresh_sheet(folder: Path, requests: Circle, today: Date) {
     }
 
   claim if succeeds { io.remove never failed }
+  claim if succeeds {
+    after io.remove(_, _) returned _ { save_sheet returned _ }
+  }
 
   is_current = (io.read(sheet_path(folder)) == sheet.text(requests, today).bytes) catch e {
     // If an earlier removal failed to sync, a power cut could still bring the old sheet back.

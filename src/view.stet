@@ -39,6 +39,11 @@ pub fn show(edit state: App, today: Date) {
     or circle.Circle.erase called
     or circle.keeps_waiting_times(old state.circle.requests, state.circle.requests)
 
+  // Anywhere, it takes one of the sitting's keys.
+  claim circle.Circle.erase called
+    or circle.keeps_waiting_times(old state.circle.requests, state.circle.requests)
+    or any key(pressed, _) returned is_down { is_down and pressed is :char('p' | 'c' | 'u') }
+
   claim never uses circle.Circle.erase except [erase_dialog]
 
   ui.column(height: :fill, padding: (2, 0), () => {
