@@ -101,6 +101,26 @@ test "a damaged file is left alone" with scenarios {
   })
 }
 
+// `stet test --thorough` damages this sample too.
+test "a file with every kind of field is read" with scenarios {
+  sample = [
+    `{"places":2,"rhythm":"monthly","requests":[`,
+    `{"details":{"who":"Ann","need":"Work","topic":"Jobs","event":"2027-03-02","is_urgent":true},`,
+    `"standing":{"ticket":2,"added":"2027-01-08","last_turn":"2027-01-15",`,
+    `"status":{"resting":"2027-02-01"},"needs_call":true},`,
+    `"permission":{"wording":"Zoë\nand Ann","given":"2027-01-08","last_day":"2027-03-01"}},`,
+    `{"details":{"who":"Bo","need":"Debt"},`,
+    `"standing":{"ticket":1,"added":"2027-01-08","status":"answered"},`,
+    `"permission":{"wording":"Bo","given":"2027-01-08","last_day":"2027-04-08"}}]}`,
+  ]
+
+  scenarios.run(main, autostart: false, () => {
+    write_file("circle/requests.json", sample.join("\n"))
+    expect run_command("circle --sheet").stdout
+      == "For your prayers\n1 March 2027\n\n* Zoë\n  and Ann\n"
+  })
+}
+
 test "it says so if there's no terminal" with scenarios {
   scenarios.run(main, autostart: false, () => {
     result = run_command("circle")
