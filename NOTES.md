@@ -8,6 +8,17 @@
 - **How long does permission last?** Here it's 90 days, unless the person chooses another last day.
 - **Who is on the sheet?** Here it's every active request with permission, whether or not it was in
   the last sitting. Answered ones are left off, since nobody agreed to have that news printed.
+- **Should it open by asking for fresh permission?** Here it does, if any has run out, and keys that
+  were meant for the first screen answer it. So `n` and "Mary", typed without looking, delete one
+  person's wording and renew the next one's. It could open with just the reminder, and wait for `f`.
+- **Should `--sheet` work while the circle is open?** Here it does, from what was last saved. So while
+  "Not saved" is showing, it can print words that were just withdrawn. It could refuse until you quit.
+- **Should the saved sheet be removed when you quit?** Here it stays, so that it can be printed then.
+  But if it's printed weeks later, it may have words that have expired since.
+- **Is the computer's date to be trusted?** Here it is, so setting it back revives an expired permission.
+  It could go by the latest date that it has seen, but then one wrong date would end every permission.
+- **Should a request that's always skipped go on holding the reserved place?** Here it does, as the spec
+  says. If urgent needs fill the rest, no other quiet request comes up. A second place could be reserved.
 
 ## Rules that must always hold
 1. Every sitting has a place for the active request that has waited longest, however many are urgent.
@@ -31,11 +42,16 @@
 - A permission holds from the day that it's recorded to the end of its last day. A permission or a
   rest that's dated after today doesn't count.
 - Private and expired requests still come up in sittings, with a warning not to share them.
+  A card begins with the person's wishes, however long the notes are.
 - Only active requests are asked about for fresh permission. A "no" deletes the wording.
+- Outside the screen that asks for fresh permission, the form for one that has run out isn't accepted
+  until its last day is changed or cleared, or its words are removed.
+- The sheet's rows break only at spaces, so a wording that has none can run past 70 columns.
 - The sheet is in the order that requests were added, so that it doesn't give away topics.
 - While the program is open, it keeps a saved sheet up to date, or removes it if it can't be rewritten.
   It notices a new day within a second, even after the computer has slept.
   One that's left in the folder is only right for the date in its heading.
 - Only one copy of the program can have a circle open. A damaged file is reported and left alone.
+- Opening a circle removes any hidden draft that a crash left in its folder.
 - While a save is failing, the screen says so, it's retried every two seconds, and `Q` replaces `q`.
   Until it succeeds, `--sheet` goes by what was last saved.
