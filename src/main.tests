@@ -5,6 +5,7 @@ import server/scenarios {
   HostProcess, becomes_true, move_clock, power_loss, read_file, run_command, set_disk_fault,
   start_command, wait, write_file,
 }
+import ./samples { circle_of, day, quiet, share }
 
 const leave_full_screen = "\x1b[?1049l"
 
@@ -344,5 +345,60 @@ test "a draft that a crash left is removed, unless the requests are damaged" wit
     write_file("circle/requests.json", `{"requests":[]}`)
     _ = launch()
     expect read_file(draft) is none and read_file("circle/rota.txt") == "The leader's own"
+  })
+}
+
+// Saves a circle in which each person allows these words, until this many days from today.
+fn write_circle(wishes: [(Str, Str, Int)]) {
+  var requests = circle_of(wishes.map(wish => quiet(wish.0)))
+  today = time.days_between(day(0), Date { year: 2027, month: 3, day: 1 })
+  for index, (_, wording, days_left) in wishes {
+    share(edit requests, index, wording, last_day: today + days_left)
+  }
+
+  write_file("circle/requests.json", json.encode(requests))
+}
+
+fn write_ann_and_bo(ann_days_left: Int = 90, bo_days_left: Int = 90) {
+  write_circle([("Ann", "Ann's knee", ann_days_left), ("Bo", "Bo's job", bo_days_left)])
+}
+
+fn quit(program: HostProcess) {
+  program.type_text("q")
+  expect program.wait_for_exit(1s) == 0
+}
+
+test "what's typed as the circle opens isn't taken for anyone's answer" with scenarios {
+  scenarios.run(main, autostart: false, () => {
+    write_ann_and_bo(-1, -1)
+    before = read_file("circle/requests.json")
+    program = launch()
+    opening = screen(program)
+    program.type_text("nMary")
+    wait(1s)
+    expect read_file("circle/requests.json") == before
+    expect opening.contains("The next sitting")
+    expect opening.contains("2 requests are off the sheet until there's fresh permission")
+    expect screen(program).contains("New request") and screen(program).contains("Who       Mary")
+
+    program.type_text("\x1b")
+    wait(1s)
+    quit(program)
+    expect read_file("circle/requests.json") == before
+    expect run_command("circle --sheet").stdout
+      .contains("There are no requests to take home today.")
+  })
+}
+
+test "the answers that are given after f reach the sheet" with scenarios {
+  scenarios.run(main, autostart: false, () => {
+    write_ann_and_bo(-1, -1)
+    program = launch()
+    press(program, "f", "Ask Ann")
+    press(program, "y", "Ask Bo")
+    press(program, "n", "The next sitting")
+    expect not screen(program).contains("fresh permission")
+    quit(program)
+    expect run_command("circle --sheet").stdout.ends_with("2027\n\n* Ann's knee\n")
   })
 }
