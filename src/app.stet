@@ -30,6 +30,9 @@ pub data App {
 
 // Begins by asking about any permissions that have run out.
 pub fn App.new(requests: Circle, today: Date) -> App {
+  // No question or form is open to take the first keys for an answer.
+  claim result.screen is :home and result.dialog is none and result.circle == requests
+
   var state = App { circle: requests }
   state.ask_from(0, today)
   state

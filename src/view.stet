@@ -34,6 +34,17 @@ pub fn show(edit state: App, today: Date) {
   claim never uses App.renew except [asking_screen]
   claim never uses App.open_renewal except [asking_screen]
 
+  // The questions begin only when the leader presses f.
+  claim if state.screen is :asking(_) {
+    (old state.screen) is :asking(_) or ui.is_pressed(:char('f')) returned true
+  }
+
+  // Outside them, a permission changes only in a dialog, and it takes w or x to open one of those.
+  claim circle.keeps_permissions(old state.circle.requests, state.circle.requests)
+    or (old state.screen) is :asking(_)
+    or (old state.dialog) is some(:sharing(_, _) | :erase(_))
+    or any key(pressed, _) returned is_down { is_down and pressed is :char('w' | 'x') }
+
   // Outside a sitting, no key loses a request or changes a wait, unless it confirms an erasure.
   claim (old state.screen) is :sitting(_)
     or circle.Circle.erase called
