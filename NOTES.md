@@ -8,9 +8,6 @@
 - **How long does permission last?** Here it's 90 days, unless the person chooses another last day.
 - **Who is on the sheet?** Here it's every active request with permission, whether or not it was in
   the last sitting. Answered ones are left off, since nobody agreed to have that news printed.
-- **Should it open by asking for fresh permission?** Here it does, if any has run out, and keys that
-  were meant for the first screen answer it. So `n` and "Mary", typed without looking, delete one
-  person's wording and renew the next one's. It could open with just the reminder, and wait for `f`.
 - **Should `--sheet` work while the circle is open?** Here it does, from what was last saved. So while
   "Not saved" is showing, it can print words that were just withdrawn. It could refuse until you quit.
 - **Should the saved sheet be removed when you quit?** Here it stays, so that it can be printed then.
@@ -27,6 +24,7 @@
 4. The sheet says nothing about a person except the words that they allowed.
 5. A sitting is never longer than the leader asked for, and has no answered or resting request in it.
 6. What the leader has entered isn't lost, and if it can't be saved, they're told.
+7. An expired permission is renewed or deleted only after the leader has chosen to go to it.
 
 ## Other rules
 - Waiting is by the order in which requests were added or last had a turn, whatever the clock said.
@@ -43,6 +41,8 @@
   rest that's dated after today doesn't count.
 - Private and expired requests still come up in sittings, with a warning not to share them.
   A card begins with the person's wishes, however long the notes are.
+- The circle always opens on the first screen, which says how many requests need fresh permission.
+  The questions begin only at `f`, there or on the sheet's preview.
 - Only active requests are asked about for fresh permission. A "no" deletes the wording.
 - Outside the screen that asks for fresh permission, the form for one that has run out isn't accepted
   until its last day is changed or cleared, or its words are removed.

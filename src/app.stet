@@ -28,14 +28,11 @@ pub data App {
   save_problem: Text? = none,
 }
 
-// Begins by asking about any permissions that have run out.
-pub fn App.new(requests: Circle, today: Date) -> App {
+pub fn App.new(requests: Circle) -> App {
   // No question or form is open to take the first keys for an answer.
   claim result.screen is :home and result.dialog is none and result.circle == requests
 
-  var state = App { circle: requests }
-  state.ask_from(0, today)
-  state
+  App { circle: requests }
 }
 
 pub fn App.close_dialog(edit self) {

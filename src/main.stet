@@ -175,7 +175,7 @@ fn run(folder: Path) -> u8 {
     Log.line("prayers: can't remove an unfinished save: {e}")
   }
 
-  var state = State { app: App(saved, today_in(local)), saved }
+  var state = State { app: App(saved), saved }
   ending = run_on_screen(folder, edit state, local)
   as_cleanup(() => save_changes(folder, edit state, today_in(local)))
   if state.app.save_problem is some(problem) {

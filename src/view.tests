@@ -12,7 +12,7 @@ const right = "\x1b[C"
 type Leader { state: App, session: ui.Session, today: Date }
 
 fn Leader.new(requests: Circle) -> Leader {
-  Leader { state: App(requests, day(0)), session: ui.Session.new((80, 24)), today: day(0) }
+  Leader { state: App(requests), session: ui.Session.new((80, 24)), today: day(0) }
 }
 
 // Types the keys, and returns the text on the screen.
@@ -172,15 +172,15 @@ test "every card opens with the person's wishes in sight, however long the notes
   }
 
   share(edit requests, 0, "A friend", last_day: -1)
-  for keys in ["", "s\r", "sl"] {
+  for keys in ["f", "\r", "l"] {
     card = screen_after(requests, keys)
     expect card.contains("Permission has run out") and card.contains("“A friend”")
   }
 }
 
-test "it begins by asking about each permission that has run out" {
+test "f asks about each permission that has run out" {
   var leader = with_expired()
-  expect leader.press("").contains("Ask Ann")
+  expect leader.press(each("f", "tf")).contains("Ask Ann")
   expect leader.press("y").contains("Ask Cy")
   expect not leader.press("n").contains("fresh permission")
 
@@ -191,7 +191,7 @@ test "it begins by asking about each permission that has run out" {
 
 test "fresh permission can be for new words" {
   var leader = with_expired()
-  expect leader.press("w\x15Fewer words\r").contains("Ask Cy")
+  expect leader.press("fw\x15Fewer words\r").contains("Ask Cy")
   _ = leader.press(escape)
   page = leader.press("t")
   expect page.contains("Fewer words") and not page.contains("Words 0")
@@ -199,7 +199,7 @@ test "fresh permission can be for new words" {
 
 test "looking at an expired wording, or mending it, doesn't put it back on the sheet" {
   var leader = with_expired()
-  form = leader.press("ss{each("\r", "l")}w{each("", ".")}\r")
+  form = leader.press("{each("\r", "l")}w{each("", ".")}\r")
   expect not sheet.text(leader.state.circle, day(0)).contains("Words 0")
   expect form.contains("That day has passed")
 
@@ -209,7 +209,7 @@ test "looking at an expired wording, or mending it, doesn't put it back on the s
 
 test "someone who hasn't answered stays off the sheet, and keeps their place in line" {
   var leader = with_expired()
-  _ = leader.press("w" + escape)
+  _ = leader.press("fw" + escape)
   expect leader.press("cs").contains("2 requests are off the sheet")
   expect not leader.press("t").contains("Words 0")
   expect leader.press("f").contains("Ask Ann")
@@ -240,7 +240,6 @@ test "editing a request keeps its waiting time and its wording" {
   var leader = with_expired()
   before = copy leader.state.circle.requests[0]
   leader.today = day(5)
-  _ = leader.press(escape)
   expect leader.press("le Lee\r").contains("Ann Lee")
   after = leader.state.circle.requests[0]
   expect after.standing == before.standing and after.permission == before.permission
@@ -297,7 +296,7 @@ test "each screen records wishes for the person that it shows" {
   for index in 0..2 { leader.state.circle.mark(index, :prayed, day(0)) }
 
   // These lead to Cy on the asking screen, in a sitting and on the list.
-  card = leader.press(each("s", "ss\r", "ssl"))
+  card = leader.press(each("fs", "\r", "l"))
   expect card.contains("“Words 2”")
   expect leader.press("w").contains("What may be shared for Cy?")
   _ = leader.press("\x15New words\t\x15\r")
@@ -316,7 +315,7 @@ test "an edit or an erasure reaches the person who is shown" {
 
 test "words leave the sheet's preview as their last day ends" {
   var leader = with_expired()
-  expect leader.press("sst").contains("* Words 1")
+  expect leader.press("t").contains("* Words 1")
   leader.today = day(1)
   expect leader.press("").contains("no requests to take home")
 }
