@@ -402,3 +402,20 @@ test "the answers that are given after f reach the sheet" with scenarios {
     expect run_command("circle --sheet").stdout.ends_with("2027\n\n* Ann's knee\n")
   })
 }
+
+fn expect_sheet_is_refused() {
+  printed = run_command("circle --sheet")
+  expect printed.stdout == "" and printed.exit_code == 1
+  expect printed.stderr.contains("circle is open")
+  expect printed.stderr.contains("press t there, or quit first")
+}
+
+test "--sheet doesn't print words whose withdrawal hasn't been saved" with scenarios {
+  scenarios.run(main, autostart: false, () => {
+    program = launch_with_sheet()
+    set_disk_fault(:full)
+    press(program, "\rw\x15\r", "Private.")
+    expect screen(program).contains("Not saved")
+    expect_sheet_is_refused()
+  })
+}
