@@ -35,6 +35,9 @@ claim never uses files except [
   storage.refresh_sheet,
 ]
 
+// An open circle may have wishes that aren't in the file yet, so nothing reads that without a lock.
+claim before storage.load(from) { io.lock(storage.lock_path(from)) returned _ }
+
 // How long the program has to finish after a signal such as SIGTERM.
 const time_to_stop = 5s
 const retry_interval = 2s

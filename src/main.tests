@@ -2,8 +2,8 @@
 import json
 import extra/tui
 import server/scenarios {
-  HostProcess, becomes_true, move_clock, power_loss, read_file, run_command, set_disk_fault,
-  start_command, wait, write_file,
+  HostProcess, becomes_true, main_host, move_clock, power_loss, read_file, run_command,
+  set_disk_fault, start_command, wait, write_file,
 }
 import ./samples { circle_of, day, quiet, share }
 
@@ -417,5 +417,52 @@ test "--sheet doesn't print words whose withdrawal hasn't been saved" with scena
     press(program, "\rw\x15\r", "Private.")
     expect screen(program).contains("Not saved")
     expect_sheet_is_refused()
+  })
+}
+
+const both_wordings = "For your prayers\n1 March 2027\n\n* Ann's knee\n\n* Bo's job\n"
+
+fn launch_and_save_sheet() -> HostProcess {
+  program = launch()
+  press(program, "tp", "Ready to print")
+  press(program, "\x1b", "The next sitting")
+  program
+}
+
+test "--sheet and a second copy are refused while the circle is open, and leave its sheet alone"
+    with scenarios {
+  scenarios.run(main, autostart: false, () => {
+    write_ann_and_bo()
+    _ = launch_and_save_sheet()
+    expect_sheet_is_refused()
+    second = run_command("circle", has_terminal: true)
+    expect second.exit_code == 1 and second.stdout.contains("already open")
+    expect saved_sheet() == both_wordings
+  })
+}
+
+test "--sheet is refused for an open circle that has saved nothing yet" with scenarios {
+  scenarios.run(main, autostart: false, () => {
+    _ = launch()
+    expect_sheet_is_refused()
+  })
+}
+
+test "--sheet changes nothing on the disk, and doesn't make a missing folder" with scenarios {
+  has_circle = each(false, true)
+  scenarios.run(main, autostart: false, () => {
+    if has_circle {
+      write_ann_and_bo()
+      write_file("circle/take-home-sheet.txt", "* Old words")
+    }
+
+    before = main_host().edit_disk(disk => (disk.files, disk.folders))
+    printed = run_command("circle --sheet")
+    expect main_host().edit_disk(disk => (disk.files, disk.folders)) == before
+    if has_circle {
+      expect printed.exit_code == 0 and printed.stdout == both_wordings
+    } else {
+      expect printed.exit_code == 1 and printed.stderr.contains("no requests have been saved")
+    }
   })
 }

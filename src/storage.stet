@@ -10,6 +10,7 @@ import ./sheet
 // Tickets go up by one at each turn, so only a damaged file has one that's near overflowing.
 const max_saved_ticket = 1 << 53
 
+pub fn lock_path(folder: Path) -> Path { "{folder}/" }
 fn requests_path(folder: Path) -> Path { "{folder}/requests.json" }
 pub fn sheet_path(folder: Path) -> Path { "{folder}/take-home-sheet.txt" }
 
@@ -19,7 +20,7 @@ pub fn open(folder: Path) -> io.Lock {
   claim never uses files except [io.make_private_folders, io.lock]
 
   io.make_private_folders(folder)
-  io.lock("{folder}/", 0s) catch io.Error { reason: :busy, .. } {
+  io.lock(lock_path(folder), 0s) catch io.Error { reason: :busy, .. } {
     fail error.other("this circle is already open in another window")
   }
 }
