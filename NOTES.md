@@ -8,8 +8,6 @@
 - **How long does permission last?** Here it's 90 days, unless the person chooses another last day.
 - **Who is on the sheet?** Here it's every active request with permission, whether or not it was in
   the last sitting. Answered ones are left off, since nobody agreed to have that news printed.
-- **Should `--sheet` work while the circle is open?** Here it does, from what was last saved. So while
-  "Not saved" is showing, it can print words that were just withdrawn. It could refuse until you quit.
 - **Should the saved sheet be removed when you quit?** Here it stays, so that it can be printed then.
   But if it's printed weeks later, it may have words that have expired since.
 - **Is the computer's date to be trusted?** Here it is, so setting it back revives an expired permission.
@@ -52,6 +50,8 @@
   It notices a new day within a second, even after the computer has slept.
   One that's left in the folder is only right for the date in its heading.
 - Only one copy of the program can have a circle open. A damaged file is reported and left alone.
+- `--sheet` is refused while the circle is open: it prints no sheet, says why, and exits with 1.
+  It never changes the folder.
+- Opening a circle waits up to two seconds for a `--sheet` that's under way, and is then refused.
 - Opening a circle removes any hidden draft that a crash left in its folder.
 - While a save is failing, the screen says so, it's retried every two seconds, and `Q` replaces `q`.
-  Until it succeeds, `--sheet` goes by what was last saved.

@@ -20,7 +20,7 @@ import ./view
 // Plans a prayer circle's sittings. The requests are kept in FOLDER, which is made if it's missing.
 data Options {
   folder: cli.File,
-  sheet: Bool,  // print today's take-home sheet, and exit
+  sheet: Bool,  // print today's take-home sheet for a circle that's closed, and exit
 }
 
 Options is cli.Cli { folder as "FOLDER" }
@@ -29,6 +29,7 @@ Options is cli.Cli { folder as "FOLDER" }
 claim never uses files except [
   files.read,
   storage.open,
+  storage.keep_closed,
   storage.remove_drafts,
   storage.save,
   storage.save_sheet,
@@ -206,8 +207,9 @@ fn print_sheet(folder: Path) -> u8 {
 
   claim never uses Stdout except [io.write_stdout]
 
-  requests =
-    storage.load(folder) else fail error.other("no requests have been saved in that folder")
+  no_circle = error.other("no requests have been saved in that folder")
+  _lock = storage.keep_closed(folder) else fail no_circle
+  requests = storage.load(folder) else fail no_circle
   io.write_stdout(sheet.text(requests, today_in(zone.local(system.time_zone()))))
   0
 }

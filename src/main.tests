@@ -150,12 +150,14 @@ fn launch_with_sheet() -> HostProcess {
   program
 }
 
-test "--sheet prints the same sheet, even while the circle is open" with scenarios {
+test "--sheet prints the same sheet, once the circle is closed" with scenarios {
   scenarios.run(main, autostart: false, () => {
     expect run_command("circle --sheet").exit_code == 1
-    _ = launch_with_sheet()
+    program = launch_with_sheet()
+    page = saved_sheet()
+    quit(program)
     printed = run_command("circle --sheet")
-    expect printed.exit_code == 0 and printed.stdout == saved_sheet()
+    expect printed.exit_code == 0 and printed.stdout == page
 
     move_clock(24h * 91)
     expect run_command("circle --sheet").stdout.contains("no requests to take home")
@@ -273,7 +275,10 @@ test "nothing is saved that would then be refused as damaged" with scenarios {
 
   scenarios.run(main, autostart: false, () => {
     write_file("circle/requests.json", last_ticket)
-    press(launch(), "\rp", "Not saved")
+    program = launch()
+    press(program, "\rp", "Not saved")
+    program.type_text("\x03")
+    expect program.wait_for_exit(1s) == 1
     expect run_command("circle --sheet").exit_code == 0
   })
 }
@@ -435,8 +440,8 @@ test "--sheet and a second copy are refused while the circle is open, and leave 
     write_ann_and_bo()
     _ = launch_and_save_sheet()
     expect_sheet_is_refused()
-    second = run_command("circle", has_terminal: true)
-    expect second.exit_code == 1 and second.stdout.contains("already open")
+    second = start_command("circle", has_terminal: true)
+    expect second.wait_for_exit(1s) == 1 and second.terminal_output().contains("already open")
     expect saved_sheet() == both_wordings
   })
 }

@@ -10,6 +10,10 @@ import ./sheet
 // Tickets go up by one at each turn, so only a damaged file has one that's near overflowing.
 const max_saved_ticket = 1 << 53
 
+// How long opening a circle waits for a --sheet that's under way.
+const time_to_print = 2s
+
+// Without the slash, locking a missing folder would make a file in its place.
 pub fn lock_path(folder: Path) -> Path { "{folder}/" }
 fn requests_path(folder: Path) -> Path { "{folder}/requests.json" }
 pub fn sheet_path(folder: Path) -> Path { "{folder}/take-home-sheet.txt" }
@@ -20,8 +24,30 @@ pub fn open(folder: Path) -> io.Lock {
   claim never uses files except [io.make_private_folders, io.lock]
 
   io.make_private_folders(folder)
-  io.lock(lock_path(folder), 0s) catch io.Error { reason: :busy, .. } {
+
+  // A shared lock is kept out by an open circle, but not by a --sheet, which is worth waiting for.
+  trial = io.lock(lock_path(folder), 0s, shared: true) catch io.Error { reason: :busy, .. } {
     fail error.other("this circle is already open in another window")
+  }
+
+  _ = take trial
+  io.lock(lock_path(folder), time_to_print) catch io.Error { reason: :busy, .. } {
+    fail error.other("this circle is already open, or --sheet is still printing it")
+  }
+}
+
+// Keeps the circle closed until the lock is dropped, but lets other readers in. Returns none if
+// there's no such folder.
+pub fn keep_closed(folder: Path) -> io.Lock? {
+  claim never uses files except [io.lock]
+
+  io.lock(lock_path(folder), 0s, shared: true) catch e {
+    match e.reason {
+      :missing => return none
+      :busy =>
+        fail error.other("this circle is open in another window: press t there, or quit first")
+      else => fail e
+    }
   }
 }
 

@@ -1,5 +1,6 @@
 import file_details
 import system { FakeDisk }
+import tasks
 import ./samples { circle_of, day, quiet, share }
 
 with Fs, Disk, FileInfo, FileControl = FakeDisk.new()
@@ -13,4 +14,23 @@ test "expired words leave a saved sheet that can't be read" {
 
   refresh_sheet("circle", requests, day(1))
   expect io.read_text(sheet_path("circle")).contains("no requests to take home")
+}
+
+test "readers don't keep each other out, and opening the circle waits for them" {
+  io.make_private_folders("circle")
+  began = Clock.monotonic()
+  (_, waited) = tasks.all(
+    () => {
+      _first = keep_closed("circle") else panic("the folder is there")
+      _second = keep_closed("circle") else panic("the folder is there")
+      _ = tasks.sleep(1s)
+    },
+    () => {
+      _ = tasks.sleep(100ms)
+      _lock = open("circle")
+      Clock.monotonic() - began
+    },
+  )
+
+  expect waited >= 1s
 }

@@ -2,9 +2,14 @@
 """Prints the sheet for a list that's far longer than any circle's."""
 import json
 import os
+import select
 import subprocess
 
 COUNT = 100_000
+
+
+def wording(number):
+    return f"Person {number}, who asks for strength in the weeks ahead"
 
 
 def request(number):
@@ -15,7 +20,7 @@ def request(number):
     # A third have permission, a third have one that has expired, and a third are private.
     if number % 3 < 2:
         last_day = ["9999-12-31", "2000-04-01"][number % 3]
-        made["permission"] = {"wording": f"Person {number}", "given": "2000-01-01", "last_day": last_day}
+        made["permission"] = {"wording": wording(number), "given": "2000-01-01", "last_day": last_day}
     return made
 
 
@@ -23,6 +28,14 @@ os.mkdir("circle")
 with open("circle/requests.json", "w") as file:
     json.dump({"requests": [request(number) for number in range(COUNT)]}, file)
 
-sheet = subprocess.check_output([os.environ["PROGRAM"], "circle", "--sheet"], text=True, timeout=60)
+command = [os.environ["PROGRAM"], "circle"]
+with subprocess.Popen(command + ["--sheet"], stdout=subprocess.PIPE, text=True) as printer:
+    # The sheet is more than the pipe's 1 MB. Until it's all written, nobody can open the circle.
+    assert select.select([printer.stdout], [], [], 60)[0]
+    opened = subprocess.run(command, capture_output=True, text=True, timeout=60)
+    assert opened.returncode == 1 and "still printing" in opened.stderr, opened
+    sheet, _ = printer.communicate(timeout=60)
+
+assert printer.returncode == 0
 entries = [line for line in sheet.splitlines()[2:] if line]
-assert entries == [f"* Person {number}" for number in range(0, COUNT, 3)]
+assert entries == [f"* {wording(number)}" for number in range(0, COUNT, 3)]
