@@ -471,3 +471,14 @@ test "--sheet changes nothing on the disk, and doesn't make a missing folder" wi
     }
   })
 }
+
+fn has_sheet() -> Bool { read_file("circle/take-home-sheet.txt") is not none }
+
+test "a saved sheet doesn't outlive its permissions, since quitting removes it" with scenarios {
+  scenarios.run(main, autostart: false, () => {
+    write_ann_and_bo(ann_days_left: 3)
+    quit(launch_and_save_sheet())
+    move_clock(24h * 4)
+    expect not has_sheet()
+  })
+}
