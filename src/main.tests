@@ -482,3 +482,139 @@ test "a saved sheet doesn't outlive its permissions, since quitting removes it" 
     expect not has_sheet()
   })
 }
+
+test "the leader is told to print the sheet before quitting" with scenarios {
+  scenarios.run(main, autostart: false, () => {
+    write_ann_and_bo()
+    program = launch()
+    press(program, "tp", "Ready to print: circle/take-home-sheet.txt")
+    expect screen(program).contains("Print it before you quit, since quitting removes it.")
+  })
+}
+
+// The orderly ways to end the program, and how each exits if nothing has gone wrong.
+table WayOut | exit_code: Int {
+  quit_key   | 0
+  ctrl_c     | 130
+  no_input   | 130
+  sigint     | 130
+  sigterm    | 143
+  sighup     | 129
+}
+
+// Returns the exit code.
+fn end(program: HostProcess, way: WayOut) -> Int? {
+  match way {
+    :quit_key => program.type_text(if screen(program).contains("Q quit") { "Q" } else { "q" })
+    :ctrl_c => program.type_text("\x03")
+    :no_input => program.close_input()
+    :sigint => program.signal(:int)
+    :sigterm => program.signal(:term)
+    :sighup => program.signal(:hup)
+  }
+
+  program.wait_for_exit(10s)
+}
+
+fn warns_of_sheet(program: HostProcess) -> Bool {
+  program.terminal_output()
+    .contains("couldn't be removed. It's still there, and shouldn't be printed")
+}
+
+test "every orderly end removes the sheet for good" with scenarios {
+  way = each(WayOut.all)
+  scenarios.run(main, autostart: false, () => {
+    write_ann_and_bo()
+    program = launch_and_save_sheet()
+    expect end(program, way) == way.exit_code and not warns_of_sheet(program)
+    power_loss()
+    expect not has_sheet()
+    expect run_command("circle --sheet").stdout == both_wordings
+  })
+}
+
+test "a signal while the sheet is being saved leaves no copy of it" with scenarios {
+  pause = 250ms * each(1..6)
+  scenarios.run(main, autostart: false, () => {
+    write_ann_and_bo()
+    program = launch()
+    set_disk_fault(:slow(400ms))
+    program.type_text("tp")
+    wait(pause)
+    expect end(program, :sigterm) == 143
+    expect scenarios.count_files_containing("For your prayers") == 0
+  })
+}
+
+// Puts a folder in the file's place, so that it can't be written or removed.
+fn block(name: Str) {
+  if read_file("circle/{name}") is not none { scenarios.remove_file("circle/{name}") }
+  write_file("circle/{name}/rota.txt", "The leader's own")
+}
+
+test "the sheet is removed even if the requests can't be saved" with scenarios {
+  way = each(WayOut.all)
+  scenarios.run(main, autostart: false, () => {
+    write_ann_and_bo()
+    program = launch_and_save_sheet()
+    block("requests.json")
+    press(program, "\rw\x15\r", "Not saved")
+    expect_sheet_is_refused()
+    press(program, "\x1b", "Q quit without saving")
+    expect end(program, way) == if way is :sigint | :sigterm | :sighup { way.exit_code } else { 1 }
+    expect program.terminal_output().contains("the latest changes weren't saved")
+    expect not has_sheet()
+  })
+}
+
+test "a sheet that can't be removed is reported at every orderly end" with scenarios {
+  way = each(WayOut.all)
+  scenarios.run(main, autostart: false, () => {
+    program = launch_and_save_sheet()
+    block("take-home-sheet.txt")
+    expect end(program, way) == if way is :quit_key { 1 } else { way.exit_code }
+    expect warns_of_sheet(program)
+  })
+}
+
+test "whatever fails while quitting, the leader is warned just if the sheet is still there"
+    with scenarios {
+  is_sheet_saved = each(false, true)
+  scenarios.run(main, autostart: false, () => {
+    program = if is_sheet_saved { launch_and_save_sheet() } else { launch() }
+
+    // These two aren't orderly ends, and leave no chance to warn.
+    simulate(except: [:crash, :power_loss], () => {
+      program.type_text("q")
+      wait(1s)
+    })
+
+    expect program.wait_for_exit(1h) == if has_sheet() { 1 } else { 0 }
+    expect warns_of_sheet(program) == has_sheet()
+  })
+}
+
+test "a sheet that a crash left is put right at the next opening, and removed when that ends"
+    with scenarios {
+  scenarios.run(main, autostart: false, () => {
+    write_ann_and_bo(ann_days_left: 0)
+    launch_and_save_sheet().signal(:kill)
+    move_clock(24h)
+    just_bo = "For your prayers\n2 March 2027\n\n* Bo's job\n"
+    expect run_command("circle --sheet").stdout == just_bo
+    program = launch()
+    expect saved_sheet() == just_bo
+    quit(program)
+    expect not has_sheet()
+  })
+}
+
+test "a sheet that a crash left is removed even if the circle can't be shown" with scenarios {
+  (requests, complaint) = each(("", "is damaged"), (`{"requests":[]}`, "can't use the terminal"))
+  scenarios.run(main, autostart: false, () => {
+    write_file("circle/requests.json", requests)
+    write_file("circle/take-home-sheet.txt", "* A friend")
+    result = run_command("circle")
+    expect result.exit_code == 1 and result.stderr.contains(complaint) and not has_sheet()
+  })
+}
