@@ -8,8 +8,6 @@
 - **How long does permission last?** Here it's 90 days, unless the person chooses another last day.
 - **Who is on the sheet?** Here it's every active request with permission, whether or not it was in
   the last sitting. Answered ones are left off, since nobody agreed to have that news printed.
-- **Should the saved sheet be removed when you quit?** Here it stays, so that it can be printed then.
-  But if it's printed weeks later, it may have words that have expired since.
 - **Is the computer's date to be trusted?** Here it is, so setting it back revives an expired permission.
   It could go by the latest date that it has seen, but then one wrong date would end every permission.
 - **Should a request that's always skipped go on holding the reserved place?** Here it does, as the spec
@@ -18,11 +16,12 @@
 ## Rules that must always hold
 1. Every sitting has a place for the active request that has waited longest, however many are urgent.
 2. A skipped request keeps its waiting time.
-3. A private request, or one whose permission has expired, is never on the printed sheet.
+3. A private request, or one whose permission has expired, is never on the sheet, by either way of printing.
 4. The sheet says nothing about a person except the words that they allowed.
 5. A sitting is never longer than the leader asked for, and has no answered or resting request in it.
 6. What the leader has entered isn't lost, and if it can't be saved, they're told.
 7. An expired permission is renewed or deleted only after the leader has chosen to go to it.
+8. An orderly end leaves no sheet behind without telling the leader.
 
 ## Other rules
 - Waiting is by the order in which requests were added or last had a turn, whatever the clock said.
@@ -48,7 +47,13 @@
 - The sheet is in the order that requests were added, so that it doesn't give away topics.
 - While the program is open, it keeps a saved sheet up to date, or removes it if it can't be rewritten.
   It notices a new day within a second, even after the computer has slept.
-  One that's left in the folder is only right for the date in its heading.
+- The saved sheet is removed when the program ends by `q`, `Q`, Ctrl-C, a request to terminate or the
+  closing of its window, even if the requests can't be saved. "Ready to print" says to print it first.
+- A sheet that a crash or a power cut left is brought up to date at the next opening. It's removed if
+  that opening stops at a damaged file or for want of a terminal. A refused second copy leaves it alone.
+- If the sheet can't be removed at the end, or the disk can't say whether there is one, standard error
+  says that it's still there and shouldn't be printed. `q` and `Q` then exit with 1. Ctrl-C and signals
+  keep their usual exit codes.
 - Only one copy of the program can have a circle open. A damaged file is reported and left alone.
 - `--sheet` is refused while the circle is open: it prints no sheet, says why, and exits with 1.
   It never changes the folder.

@@ -5,6 +5,7 @@ import cli
 import error
 import io
 import screen_io { ScreenIo }
+import sockets
 import system
 import tasks
 import terminal
@@ -34,6 +35,7 @@ claim never uses files except [
   storage.save,
   storage.save_sheet,
   storage.refresh_sheet,
+  storage.remove_sheet,
 ]
 
 // An open circle may have wishes that aren't in the file yet, so nothing reads that without a lock.
@@ -152,44 +154,80 @@ fn run_view(folder: Path, edit state: State, local: Zone) -> ui.Ending {
   ending
 }
 
-fn run_on_screen(folder: Path, edit state: State, local: Zone) -> ui.Ending {
-  (ending, received) = terminal.full_screen(time_to_stop, screen => with ScreenIo = screen.io() {
+// Returns the exit code.
+fn run_on_screen(folder: Path, edit state: State, local: Zone) -> u8 {
+  (ending, _) = terminal.full_screen(time_to_stop, screen => with ScreenIo = screen.io() {
     run_view(folder, edit state, local)
   }) catch e {
-    fail error.other("can't use the terminal: {e}")
-  }
-
-  // If a signal stopped the program, it exits by that signal once main has returned.
-  if received is some(signal) { Signals.exit_with_signal(signal) }
-  ending
-}
-
-fn run(folder: Path) -> u8 {
-  // It reads under the lock, and can't get as far as saving over a file that it couldn't read.
-  claim before storage.load(from) { from == folder and storage.open(folder) returned _ }
-  claim before run_on_screen { storage.load returned _ }
-  claim before save_changes { storage.load returned _ }
-
-  local = zone.local(system.time_zone())
-  _lock = storage.open(folder)
-  saved = storage.load(folder) else Circle()
-
-  // This comes after the load, since a draft could be the only good copy of a damaged file.
-  storage.remove_drafts(folder) catch e {
-    Log.line("prayers: can't remove an unfinished save: {e}")
-  }
-
-  var state = State { app: App(saved), saved }
-  ending = run_on_screen(folder, edit state, local)
-  as_cleanup(() => save_changes(folder, edit state, today_in(local)))
-  if state.app.save_problem is some(problem) {
-    fail error.other("the latest changes weren't saved: {system.unquoted_line(problem)}")
+    return io.report(1, "prayers: can't use the terminal: {e}")
   }
 
   match ending {
     :quit => 0
     :interrupted => 130  // as a shell reports Ctrl-C
   }
+}
+
+// Nothing keeps the sheet up to date once the program has ended. Returns whether it's gone.
+fn discard_sheet(folder: Path) -> Bool {
+  claim result == (storage.remove_sheet(folder) returned _)
+  claim result or Log.line called
+
+  as_cleanup(() => storage.remove_sheet(folder)) catch e {
+    Log.line(
+      "prayers: the sheet couldn't be removed. It's still there, and shouldn't be printed: {e}"
+    )
+    return false
+  }
+
+  true
+}
+
+fn run(folder: Path) -> u8 {
+  // It reads under the lock, and can't get as far as saving over a file that it couldn't read.
+  claim before storage.load(from) { from == folder and storage.open(folder) returned _ }
+  claim before run_on_screen { storage.load returned _ }
+  claim before save_requests { storage.load returned _ }
+
+  // However it ends, it discards the sheet and saves no other, unless another copy has the circle.
+  claim after storage.open returned _ { discard_sheet(folder) called }
+  claim before storage.save_sheet { discard_sheet never called }
+  claim before discard_sheet { storage.open(folder) returned _ }
+
+  local = zone.local(system.time_zone())
+  _lock = storage.open(folder)
+  saved = (storage.load(folder) else Circle()) catch e {
+    _ = discard_sheet(folder)
+    fail e
+  }
+
+  // This comes after the load, since a draft could be the only good copy of a damaged file.
+  as_cleanup(() => storage.remove_drafts(folder)) catch e {
+    Log.line("prayers: can't remove an unfinished save: {e}")
+  }
+
+  var state = State { app: App(saved), saved }
+  exit_code = run_on_screen(folder, edit state, local)
+
+  // The sheet goes first, since a slow save could use up the time that a signal allows.
+  is_sheet_gone = discard_sheet(folder)
+  if state.app.circle != state.saved {
+    as_cleanup(() => save_requests(folder, edit state)) catch e {
+      fail error.other("the latest changes weren't saved: {e}")
+    }
+  }
+
+  if exit_code == 0 and not is_sheet_gone { 1 } else { exit_code }
+}
+
+// Signals are caught before and after the screen is shown too, so that none leaves a sheet behind.
+fn run_until_signal(folder: Path) -> u8 {
+  (exit_code, received) =
+    sockets.until_signal([:term, :int, :hup, :quit], time_to_stop, () => run(folder))
+
+  // If a signal stopped the program, it exits by that signal once main has returned.
+  if received is some(signal) { Signals.exit_with_signal(signal) }
+  exit_code
 }
 
 fn print_sheet(folder: Path) -> u8 {
@@ -217,7 +255,7 @@ fn print_sheet(folder: Path) -> u8 {
 fn main() -> u8 {
   options = cli.read<Options>("prayers") catch e { return cli.report(e) }
   folder = options.folder.path()
-  (if options.sheet { print_sheet(folder) } else { run(folder) }) catch e {
+  (if options.sheet { print_sheet(folder) } else { run_until_signal(folder) }) catch e {
     io.report(1, "prayers: {e}")
   }
 }

@@ -579,9 +579,8 @@ test "a sheet that can't be removed is reported at every orderly end" with scena
 
 test "whatever fails while quitting, the leader is warned just if the sheet is still there"
     with scenarios {
-  is_sheet_saved = each(false, true)
   scenarios.run(main, autostart: false, () => {
-    program = if is_sheet_saved { launch_and_save_sheet() } else { launch() }
+    program = launch_and_save_sheet()
 
     // These two aren't orderly ends, and leave no chance to warn.
     simulate(except: [:crash, :power_loss], () => {
@@ -591,6 +590,22 @@ test "whatever fails while quitting, the leader is warned just if the sheet is s
 
     expect program.wait_for_exit(1h) == if has_sheet() { 1 } else { 0 }
     expect warns_of_sheet(program) == has_sheet()
+  })
+}
+
+test "with no sheet, a failing disk is only reported if it can't say that there's none"
+    with scenarios {
+  can_look = each(true, false)
+  scenarios.run(main, autostart: false, () => {
+    program = launch()
+    if can_look {
+      set_disk_fault(:error)
+    } else {
+      main_host().edit_disk(disk => disk.denied.push("circle/take-home-sheet.txt"))
+    }
+
+    expect end(program, :quit_key) == if can_look { 0 } else { 1 }
+    expect warns_of_sheet(program) != can_look
   })
 }
 

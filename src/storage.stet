@@ -154,3 +154,19 @@ pub fn refresh_sheet(folder: Path, requests: Circle, today: Date) {
   io.remove(sheet_path(folder))
   save_sheet(folder, requests, today)
 }
+
+pub fn remove_sheet(folder: Path) {
+  claim before io.remove(path, _) { path == sheet_path(folder) }
+  claim never uses files except [files.read, io.remove, io.sync_parent]
+
+  // It fails just if the file may still be there.
+  claim succeeds == (io.remove returned _ or io.exists(sheet_path(folder)) returned false)
+
+  // On a read-only disk, this fails even with nothing there to remove.
+  io.remove(sheet_path(folder), durable: false) catch e {
+    if io.exists(sheet_path(folder)) { fail e }
+  }
+
+  // The sheet is gone even if this fails. Only a power cut could then bring it back.
+  io.sync_parent(sheet_path(folder)) catch _ {}
+}

@@ -1,0 +1,38 @@
+#!/usr/bin/env python3
+"""Saves a sheet on a real terminal, and checks that each way of ending the program removes it."""
+import os
+import pty
+import signal
+import termios
+
+SHEET = "circle/take-home-sheet.txt"
+
+
+def wait_for(terminal, word):
+    shown = b""
+    while word not in shown:
+        shown += os.read(terminal, 4096)
+
+
+def check(end, exit_code):
+    program, terminal = pty.fork()
+    if program == 0:
+        termios.tcsetwinsize(0, (24, 80))
+        os.execve(os.environ["PROGRAM"], ["prayers", "circle"], {**os.environ, "TERM": "xterm"})
+
+    wait_for(terminal, b"Forgotten")
+    os.write(terminal, b"tp")
+    wait_for(terminal, b"Ready")
+    assert os.path.exists(SHEET)
+
+    end(program, terminal)
+    _, status = os.waitpid(program, 0)
+    assert not os.path.exists(SHEET)
+    assert os.waitstatus_to_exitcode(status) == exit_code, status
+
+
+signal.alarm(60)
+check(lambda _, terminal: os.write(terminal, b"\x03"), 130)
+check(lambda program, _: os.kill(program, signal.SIGTERM), -signal.SIGTERM)
+check(lambda program, _: os.kill(program, signal.SIGHUP), -signal.SIGHUP)
+check(lambda _, terminal: os.close(terminal), -signal.SIGHUP)  # as closing the window does
