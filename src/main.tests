@@ -633,3 +633,21 @@ test "a sheet that a crash left is removed even if the circle can't be shown" wi
     expect result.exit_code == 1 and result.stderr.contains(complaint) and not has_sheet()
   })
 }
+
+test "a sheet that can't be written isn't reported as lost changes" with scenarios {
+  scenarios.run(main, autostart: false, () => {
+    write_circle([("Ann", "Ann's knee", 90)])
+    block("take-home-sheet.txt")
+    program = launch()
+    add_request(program, "Bo")
+    shown = screen(program)
+    expect not shown.contains("Not saved") and not shown.contains("quit without saving")
+    expect shown.contains("sheet couldn't be updated") and shown.contains("The requests are saved")
+
+    program.type_text("q")
+    expect program.wait_for_exit(1s) == 1 and warns_of_sheet(program)
+    expect not program.terminal_output().contains("weren't saved")
+    expect read_file("circle/take-home-sheet.txt/rota.txt") == "The leader's own"
+    expect screen(launch()).contains("Bo   ")
+  })
+}
