@@ -98,6 +98,9 @@ fn save_changes(folder: Path, edit state: State, today: Date) {
   claim state.app.save_problem is not none
     or (state.saved == state.app.circle and state.sheet_checked == today)
 
+  // The leader is told that the requests aren't saved exactly when saving them failed.
+  claim (state.app.save_problem is not none) == (storage.save failed _)
+
   has_changed = state.app.circle != state.saved
   if has_changed { state.sheet_checked = none }
 

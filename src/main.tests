@@ -651,3 +651,44 @@ test "a sheet that can't be written isn't reported as lost changes" with scenari
     expect screen(launch()).contains("Bo   ")
   })
 }
+
+fn unblock(name: Str) {
+  main_host()
+    .run_function(() => io.remove_tree("circle/{name}") catch _ { panic("the disk works") })
+}
+
+test "each warning is given just when its own file fails, on the screen and at the end"
+    with scenarios {
+  requests_fail = each(false, true)
+  sheet_fails = each(false, true)
+  is_mended = each(false, true)
+  scenarios.run(main, autostart: false, () => {
+    write_ann_and_bo()
+    program = launch_and_save_sheet()
+    if requests_fail { block("requests.json") }
+    if sheet_fails { block("take-home-sheet.txt") }
+    press(program, "+", "room for 7")
+    expect_warnings(program, requests_fail, sheet_fails)
+
+    if is_mended and requests_fail { unblock("requests.json") }
+    if is_mended and sheet_fails { unblock("take-home-sheet.txt") }
+    wait(3s)
+    is_unsaved = requests_fail and not is_mended
+    is_sheet_stuck = sheet_fails and not is_mended
+    expect_warnings(program, is_unsaved, is_sheet_stuck)
+
+    expect end(program, :quit_key) == if is_unsaved or is_sheet_stuck { 1 } else { 0 }
+    expect program.terminal_output().contains("the latest changes weren't saved") == is_unsaved
+    expect warns_of_sheet(program) == is_sheet_stuck
+    expect is_unsaved or screen(launch()).contains("room for 7")
+  })
+}
+
+fn expect_warnings(program: HostProcess, is_unsaved: Bool, is_sheet_stuck: Bool) {
+  shown = screen(program)
+  expect shown.contains("Not saved") == is_unsaved
+  expect shown.contains("Q quit without saving") == is_unsaved
+  expect shown.contains("q quit") != is_unsaved
+  expect shown.contains("sheet couldn't be updated") == is_sheet_stuck
+  expect shown.contains("The requests are saved") == (is_sheet_stuck and not is_unsaved)
+}
