@@ -19,7 +19,7 @@
 3. A private request, or one whose permission has expired, is never on the sheet, by either way of printing.
 4. The sheet says nothing about a person except the words that they allowed.
 5. A sitting is never longer than the leader asked for, and has no answered or resting request in it.
-6. What the leader has entered isn't lost, and if it can't be saved, they're told.
+6. What the leader has entered isn't lost. They're told that it wasn't saved exactly when saving it failed.
 7. An expired permission is renewed or deleted only after the leader has chosen to go to it.
 8. An orderly end leaves no sheet behind without telling the leader.
 
@@ -59,4 +59,7 @@
   It never changes the folder.
 - Opening a circle waits up to two seconds for a `--sheet` that's under way, and is then refused.
 - Opening a circle removes any hidden draft that a crash left in its folder.
-- While a save is failing, the screen says so, it's retried every two seconds, and `Q` replaces `q`.
+- While the requests can't be saved, the screen says "Not saved", and `Q` replaces `q`. They're tried once
+  more at the end. If that fails, it says so, and exits with 1 unless a signal ended it.
+- A sheet that can't be written has its own warning. If only the sheet fails, that adds that the requests
+  are saved, and `q` works. If both fail, both are reported. Either is retried every two seconds.

@@ -26,6 +26,8 @@ pub data App {
   sheet_file: SheetFile = :not_wanted,
   // Why the latest changes aren't on the disk.
   save_problem: Text? = none,
+  // Why the sheet's file couldn't be saved or brought up to date.
+  sheet_problem: Text? = none,
 }
 
 pub fn App.new(requests: Circle) -> App {

@@ -94,9 +94,9 @@ fn save_changes(folder: Path, edit state: State, today: Date) {
     requests == old state.app.circle and day == today
   }
 
-  // If either file is behind, there's a warning.
-  claim state.app.save_problem is not none
-    or (state.saved == state.app.circle and state.sheet_checked == today)
+  // If either file is behind, there's a warning about that file.
+  claim state.app.save_problem is not none or state.saved == state.app.circle
+  claim state.app.sheet_problem is not none or state.sheet_checked == today
 
   // The leader is told that the requests aren't saved exactly when saving them failed.
   claim (state.app.save_problem is not none) == (storage.save failed _)
@@ -105,7 +105,8 @@ fn save_changes(folder: Path, edit state: State, today: Date) {
   if has_changed { state.sheet_checked = none }
 
   state.app.save_problem = none
-  update_sheet(folder, edit state, today) catch e { state.app.save_problem = "{e}" }
+  state.app.sheet_problem = none
+  update_sheet(folder, edit state, today) catch e { state.app.sheet_problem = "{e}" }
   if has_changed {
     save_requests(folder, edit state) catch e { state.app.save_problem = "{e}" }
   }
@@ -122,7 +123,8 @@ fn autosave(folder: Path, edit state: State, today: Date) {
     state.failed is some((requests, day)) and requests == state.app.circle and day == today
   if not is_repeat {
     save_changes(folder, edit state, today)
-    state.failed = if state.app.save_problem is none { none } else { (state.app.circle, today) }
+    has_worked = state.app.save_problem is none and state.app.sheet_problem is none
+    state.failed = if has_worked { none } else { (state.app.circle, today) }
   }
 
   if state.failed is not none and ui.every("retry", retry_interval) { state.failed = none }

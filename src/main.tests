@@ -8,6 +8,7 @@ import server/scenarios {
 import ./samples { circle_of, day, quiet, share }
 
 const leave_full_screen = "\x1b[?1049l"
+const sheet_warning = "sheet couldn't be updated"
 
 fn screen(program: HostProcess) -> Text {
   var pane = tui.Pane.new(80, 24, 0)
@@ -247,9 +248,9 @@ test "a sheet that can't be put right on a new day is reported and retried, with
     program = launch_with_sheet()
     set_disk_fault(:error)
     move_clock(24h * 91)
-    expect becomes_true(2s, () => screen(program).contains("Not saved"))
+    expect becomes_true(2s, () => screen(program).contains(sheet_warning))
     set_disk_fault(:ok)
-    expect becomes_true(3s, () => not screen(program).contains("Not saved"))
+    expect becomes_true(3s, () => not screen(program).contains(sheet_warning))
     expect not saved_sheet().contains("A friend")
   })
 }
@@ -331,8 +332,9 @@ test "whatever fails, a withdrawal that's shown with no warning has reached both
 
     shown = screen(program)
     power_loss()
-    if shown.contains("Private.") and not shown.contains("Not saved") {
-      expect not is_permission_saved() and not saved_sheet().contains("A friend")
+    if shown.contains("Private.") {
+      expect shown.contains("Not saved") or not is_permission_saved()
+      expect shown.contains(sheet_warning) or not saved_sheet().contains("A friend")
     }
 
     expect saved_names() == "Ann Bo"
@@ -642,7 +644,7 @@ test "a sheet that can't be written isn't reported as lost changes" with scenari
     add_request(program, "Bo")
     shown = screen(program)
     expect not shown.contains("Not saved") and not shown.contains("quit without saving")
-    expect shown.contains("sheet couldn't be updated") and shown.contains("The requests are saved")
+    expect shown.contains(sheet_warning) and shown.contains("The requests are saved")
 
     program.type_text("q")
     expect program.wait_for_exit(1s) == 1 and warns_of_sheet(program)
@@ -689,6 +691,6 @@ fn expect_warnings(program: HostProcess, is_unsaved: Bool, is_sheet_stuck: Bool)
   expect shown.contains("Not saved") == is_unsaved
   expect shown.contains("Q quit without saving") == is_unsaved
   expect shown.contains("q quit") != is_unsaved
-  expect shown.contains("sheet couldn't be updated") == is_sheet_stuck
+  expect shown.contains(sheet_warning) == is_sheet_stuck
   expect shown.contains("The requests are saved") == (is_sheet_stuck and not is_unsaved)
 }

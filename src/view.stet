@@ -65,7 +65,7 @@ pub fn show(edit state: App, today: Date) {
     })
 
     ui.separator()
-    if state.save_problem is some(problem) { ui.text("Not saved: {problem}", style: alarm) }
+    file_warnings(state)
     match state.screen {
       :home => home_screen(edit state, today)
       :sitting(current) => sitting_screen(edit state, current, today)
@@ -76,6 +76,14 @@ pub fn show(edit state: App, today: Date) {
   })
 
   open_dialog(edit state, today)
+}
+
+fn file_warnings(state: App) {
+  if state.save_problem is some(problem) { ui.text("Not saved: {problem}", style: alarm) }
+  if state.sheet_problem is some(problem) {
+    ui.text("The take-home sheet couldn't be updated, so don't print it: {problem}", style: alarm)
+    if state.save_problem is none { ui.text("The requests are saved.") }
+  }
 }
 
 // Shows a key and what it does, and returns true when it's pressed.
