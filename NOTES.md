@@ -1,17 +1,8 @@
 # Notes
 
 ## Open questions
-- **Does "needing a call" count as a turn?** Here it does. The request goes to the back of the line,
-  and stays on the list of calls until the call is made. Otherwise it would hold the reserved place
-  at every sitting until someone phoned.
-- **Does a rest end?** Here it ends by itself after four weeks, so that nobody is forgotten.
-- **How long does permission last?** Here it's 90 days, unless the person chooses another last day.
-- **Who is on the sheet?** Here it's every active request with permission, whether or not it was in
-  the last sitting. Answered ones are left off, since nobody agreed to have that news printed.
-- **Is the computer's date to be trusted?** Here it is, so setting it back revives an expired permission.
-  It could go by the latest date that it has seen, but then one wrong date would end every permission.
-- **Should a request that's always skipped go on holding the reserved place?** Here it does, as the spec
-  says. If urgent needs fill the rest, no other quiet request comes up. A second place could be reserved.
+- **Should Ctrl-Z remove the saved sheet too?** Here it doesn't, since that's how a leader with one window
+  gets to print the file. But a program that's left suspended past a last day can't take the words off.
 
 ## Rules that must always hold
 1. Every sitting has a place for the active request that has waited longest, however many are urgent.
@@ -27,13 +18,18 @@
 - Waiting is by the order in which requests were added or last had a turn, whatever the clock said.
 - A request keeps its waiting time through a rest, an edit, and being answered and brought back.
   A call that's noted outside a sitting isn't a turn.
-- A rest isn't cut short by a request's date. The leader can bring it back from the list.
+- Needing a call counts as a turn, so that mark sends a request to the back of the line.
+- A skipped request goes on holding the reserved place, even if urgent needs fill all the others.
+- A rest ends after four weeks, and isn't cut short by a request's date. The leader can bring the request
+  back sooner from the list.
 - A date counts from 7, 14 or 35 days before, for a weekly, fortnightly or monthly circle, up to the
   day itself. A request stays urgent until it's edited.
 - A request that has had a turn today gets no priority for its date or urgency until tomorrow.
 - A request with no topic is grouped by the person's name. Being related never wins a place.
 - A sitting's plan is fixed when it begins. Stopping early counts as skipping the rest.
 - A call stays on the list until it's marked as made, even if the request is answered or resting.
+- The computer's date is trusted, so setting it back can revive an expired permission.
+- Permission lasts 90 days, unless the person chooses another last day.
 - A permission holds from the day that it's recorded to the end of its last day. A permission or a
   rest that's dated after today doesn't count.
 - Private and expired requests still come up in sittings, with a warning not to share them.
@@ -43,6 +39,8 @@
 - Only active requests are asked about for fresh permission. A "no" deletes the wording.
 - Outside the screen that asks for fresh permission, the form for one that has run out isn't accepted
   until its last day is changed or cleared, or its words are removed.
+- The sheet has every active request with permission, whether or not it was in the last sitting.
+  Answered requests stay off it.
 - The sheet's rows break only at spaces, so a wording that has none can run past 70 columns.
 - The sheet is in the order that requests were added, so that it doesn't give away topics.
 - While the program is open, it keeps a saved sheet up to date, or removes it if it can't be rewritten.

@@ -83,6 +83,22 @@ test "a sitting shows one request at a time, and then what became of each" {
   expect leader.press("\r\r").contains("A need of Bo's")
 }
 
+test "a skipped request holds the reserved place, and resting it frees that but keeps its wait" {
+  var leader =
+    Leader(circle_of([quiet("Ann"), quiet("Bo"), Details { ..quiet("Cy"), is_urgent: true }]))
+  leader.state.circle.places = 2
+  for (day_number, first, mark) in [
+    (0, "Ann", "s"),
+    (7, "Ann", "r"),
+    (14, "Bo", "s"),
+    (35, "Ann", "p"),
+  ] {
+    leader.today = day(day_number)
+    expect leader.press("\r").contains("A need of {first}'s")
+    _ = leader.press("{mark}p\r")
+  }
+}
+
 test "a sitting that ends early leaves the rest waiting" {
   var leader = three()
   _ = leader.press("\rp" + escape)
