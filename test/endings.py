@@ -1,7 +1,6 @@
 #!/usr/bin/env python3
 """Saves a sheet on a real terminal, and checks that each way of ending the program removes it."""
 import os
-import pty
 import signal
 import termios
 
@@ -14,10 +13,12 @@ def wait_for(terminal, word):
         shown += os.read(terminal, 4096)
 
 
-def check(end, exit_code):
-    program, terminal = pty.fork()
+def check(end, exit_code, stalls=False):
+    terminal, far_end = os.openpty()
+    termios.tcsetwinsize(far_end, (24, 80))
+    program = os.fork()
     if program == 0:
-        termios.tcsetwinsize(0, (24, 80))
+        os.login_tty(far_end)
         os.execve(os.environ["PROGRAM"], ["prayers", "circle"], {**os.environ, "TERM": "xterm"})
 
     wait_for(terminal, b"Forgotten")
@@ -25,6 +26,8 @@ def check(end, exit_code):
     wait_for(terminal, b"Ready")
     assert os.path.exists(SHEET)
 
+    if stalls:
+        termios.tcflow(far_end, termios.TCOOFF)
     end(program, terminal)
     _, status = os.waitpid(program, 0)
     assert not os.path.exists(SHEET)
@@ -36,3 +39,4 @@ check(lambda _, terminal: os.write(terminal, b"\x03"), 130)
 check(lambda program, _: os.kill(program, signal.SIGTERM), -signal.SIGTERM)
 check(lambda program, _: os.kill(program, signal.SIGHUP), -signal.SIGHUP)
 check(lambda _, terminal: os.close(terminal), -signal.SIGHUP)  # as closing the window does
+check(lambda program, _: os.kill(program, signal.SIGTERM), -signal.SIGTERM, stalls=True)
