@@ -142,18 +142,38 @@ fn watch_date(local: Zone, new_day: tasks.Notify) {
   }
 }
 
+// After a signal, a stalled terminal can block the program as the view ends, until it's too late
+// for `run` to remove the sheet. So this doesn't wait for the view, but leaves any failure for
+// `run` to report.
+fn run_beside_view(folder: Path, local: Zone, new_day: tasks.Notify, view_ended: tasks.Watch) {
+  watch_date(local, new_day)
+  if not view_ended.was_woken() {
+    as_cleanup(() => storage.remove_sheet(folder)) catch _ {}
+  }
+}
+
 fn run_view(folder: Path, edit state: State, local: Zone) -> ui.Ending {
   new_day = tasks.Notify.new()
+  view_ended = tasks.Notify.new()
   options = ui.Options { redraw_on: new_day }
   (ending, _) = tasks.race(
-    () => ui.run(edit state, options, (edit draft, edit provider) => with ui.View = edit provider {
-      // This runs several times for a key, but just once for a new day. So the save comes first, or
-      // its warning could go unseen.
-      today = today_in(local)
-      autosave(folder, edit draft, today)
-      view.show(edit draft.app, today)
-    }),
-    () => watch_date(local, new_day),
+    () => {
+      how = ui.run(
+        edit state,
+        options,
+        (edit draft, edit provider) => with ui.View = edit provider {
+          // This runs several times for a key, but just once for a new day. So the save comes
+          // first, or its warning could go unseen.
+          today = today_in(local)
+          autosave(folder, edit draft, today)
+          view.show(edit draft.app, today)
+        },
+      )
+
+      view_ended.wake_all()
+      how
+    },
+    () => view_ended.watch(watch => run_beside_view(folder, local, new_day, watch)),
   )
 
   ending
@@ -197,7 +217,7 @@ fn run(folder: Path) -> u8 {
   // However it ends, it discards the sheet and saves no other, unless another copy has the circle.
   claim after storage.open returned _ { discard_sheet(folder) called }
   claim before storage.save_sheet { discard_sheet never called }
-  claim before discard_sheet { storage.open(folder) returned _ }
+  claim before storage.remove_sheet { storage.open(folder) returned _ }
 
   local = zone.local(system.time_zone())
   _lock = storage.open(folder)
