@@ -1,8 +1,7 @@
 # Notes
 
 ## Open questions
-- **Should Ctrl-Z remove the saved sheet too?** Here it doesn't, since that's how a leader with one window
-  gets to print the file. But a program that's left suspended past a last day can't take the words off.
+None.
 
 ## Rules that must always hold
 1. Every sitting has a place for the active request that has waited longest, however many are urgent.
@@ -13,6 +12,10 @@
 6. What the leader has entered isn't lost. They're told that it wasn't saved exactly when saving it failed.
 7. An expired permission is renewed or deleted only after the leader has chosen to go to it.
 8. An orderly end leaves no sheet behind without telling the leader.
+9. Urgency never lapses before the request has had a turn since it started.
+10. An active request whose urgency has lapsed is always among the follow-ups.
+11. News and the answers to follow-up questions change nobody's waiting time or permission.
+12. News never reaches the sheet, by either way of printing.
 
 ## Other rules
 - Waiting is by the order in which requests were added or last had a turn, whatever the clock said.
@@ -23,7 +26,21 @@
 - A rest ends after four weeks, and isn't cut short by a request's date. The leader can bring the request
   back sooner from the list.
 - A date counts from 7, 14 or 35 days before, for a weekly, fortnightly or monthly circle, up to the
-  day itself. A request stays urgent until it's edited.
+  day itself.
+- Urgency starts on the day that the form is saved with Urgent newly ticked, or at a follow-up's `y`. It lapses
+  once more than 14 days have passed and the request has had a turn on a later day than it started.
+- Only a turn that's taken after urgency starts counts toward its lapse, whatever date a wrong clock gave an
+  earlier one. Urgency that a wrong clock dated after today holds until it's unticked, or lapses from that date.
+- Resting a request, or answering it and bringing it back, neither pauses nor restarts its urgency.
+- In a circle that was saved before urgency could lapse, it starts on the day that the circle is first shown,
+  and that's saved at once. Neither `--sheet` nor an opening with no terminal starts it.
+- The latest news is the entry that was added last, whatever the clock said. Spaces around an entry are dropped.
+- Removing an entry takes effect when it's confirmed, and Esc doesn't bring it back. The news stays open, with
+  whatever was typed on its line.
+- An active request needs following up if its urgency has lapsed, or if its date is before today and it has no
+  news dated after that date. Private and expired requests count too.
+- The follow-ups' requests and their order are fixed at `o`, and the questions never go back. So a date that comes
+  to need following up during the question about urgency waits for the next `o`.
 - A request that has had a turn today gets no priority for its date or urgency until tomorrow.
 - A request with no topic is grouped by the person's name. Being related never wins a place.
 - A sitting's plan is fixed when it begins. Stopping early counts as skipping the rest.
@@ -47,6 +64,8 @@
   It notices a new day within a second, even after the computer has slept.
 - The saved sheet is removed when the program ends by `q`, `Q`, Ctrl-C, a request to terminate or the
   closing of its window, even if the requests can't be saved. "Ready to print" says to print it first.
+- Ctrl-Z leaves the saved sheet, so that a leader with one window can print it. It isn't kept up to date
+  while the program is suspended.
 - A sheet that a crash or a power cut left is brought up to date at the next opening. It's removed if
   that opening stops at a damaged file or for want of a terminal. A refused second copy leaves it alone.
 - If the sheet can't be removed at the end, or the disk can't say whether there is one, standard error
