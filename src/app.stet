@@ -57,7 +57,7 @@ pub fn App.submit_details(edit self, index: Size?, form: DetailsForm, today: Dat
   }
 
   if index is some(existing) {
-    @circle.set_details(existing, details)
+    @circle.set_details(existing, details, today)
     @close_dialog()
   } else {
     @circle.add(details, today)

@@ -1,7 +1,7 @@
 // All of a circle's requests, and the changes that can be made to them.
 import json { Json }
 import time { Date }
-import ./request { Details, Mark, Permission, Request, Standing }
+import ./request { Details, Mark, Permission, Request, Standing, Urgency }
 
 pub type Places = Size where it >= 1
 
@@ -27,6 +27,9 @@ pub type Circle {
   }
   claim every method except [set_permission, erase] { keeps_permissions(old @requests, @requests) }
   claim every method except [set_details, erase] { keeps_details(old @requests, @requests) }
+  claim every method except [mark, take_turn, take_back, erase] {
+    lapses_no_urgency(old @requests, @requests)
+  }
 
 pub Circle is Json { is_saved = true }
 
@@ -47,6 +50,15 @@ spec fn keeps_details(was: [Request], now: [Request]) -> Bool {
   was.size <= now.size and every index, held in was { now[index].details == held.details }
 }
 
+// No urgency can lapse, on any day, unless it would have done so anyway.
+pub spec fn lapses_no_urgency(was: [Request], now: [Request]) -> Bool {
+  every index, held in now {
+    every day: Date {
+      if held.has_urgency_lapsed(day) { index < was.size and was[index].has_urgency_lapsed(day) }
+    }
+  }
+}
+
 pub spec fn keeps_others(was: [Request], now: [Request], index: Int) -> Bool {
   was.size == now.size and every other, held in was { other == index or now[other] == held }
 }
@@ -59,6 +71,10 @@ fn Circle.next_ticket(self) -> Size {
   var next: Size = 0
   for held in @requests { next = max(next, held.standing.ticket + 1) }
   next
+}
+
+fn new_urgency(details: Details, today: Date) -> Urgency? {
+  if details.is_urgent { Urgency { since: today } } else { none }
 }
 
 pub fn Circle.add(edit self, details: Details, today: Date) {
@@ -75,7 +91,12 @@ pub fn Circle.add(edit self, details: Details, today: Date) {
     earlier.standing.ticket < @requests[@requests.size - 1].standing.ticket
   }
 
-  @requests.push(Request { details, standing: Standing { ticket: @next_ticket(), added: today } })
+  claim if details.is_urgent {
+    @requests[@requests.size - 1].standing.urgency == Urgency { since: today }
+  }
+
+  standing = Standing { ticket: @next_ticket(), added: today, urgency: new_urgency(details, today) }
+  @requests.push(Request { details, standing })
 }
 
 pub fn Circle.mark(edit self, index: Size, mark: Mark, today: Date) {
@@ -104,6 +125,13 @@ pub fn Circle.mark(edit self, index: Size, mark: Mark, today: Date) {
   claim @requests[index].standing.needs_call
     == (mark is :needs_call or (old @requests)[index].standing.needs_call)
 
+  // Only a turn on a later day lets urgency lapse, and no mark restarts it.
+  claim @requests[index].standing.urgency == match (old @requests)[index].standing.urgency {
+    some(was) if mark is :prayed | :needs_call and was.since.day_number() < today.day_number() =>
+      some(Urgency { ..was, has_had_turn: true })
+    else => (old @requests)[index].standing.urgency
+  }
+
   // No mark changes what may be shared.
   claim @requests[index].permission == (old @requests)[index].permission
 
@@ -118,6 +146,9 @@ pub fn Circle.mark(edit self, index: Size, mark: Mark, today: Date) {
       standing.last_turn = today
       standing.status = :open
       if mark is :needs_call { standing.needs_call = true }
+      if edit standing.urgency is some(urgency) and urgency.since < today {
+        urgency.has_had_turn = true
+      }
     }
     :answered => standing.status = :answered
     :resting => standing.status = :resting(today)
@@ -193,12 +224,28 @@ pub fn Circle.bring_back(edit self, index: Size) {
 }
 
 // This changes neither the waiting time nor what may be shared.
-pub fn Circle.set_details(edit self, index: Size, details: Details) {
+pub fn Circle.set_details(edit self, index: Size, details: Details, today: Date) {
   require index < @requests.size
-  claim @requests[index] == Request { ..(old @requests)[index], details }
+
+  // Urgency starts when the box is ticked, and an edit that leaves the box alone doesn't restart
+  // it.
+  spec was = (old @requests)[index]
+  spec urgency = match (was.details.is_urgent, details.is_urgent) {
+    (false, true) => some(Urgency { since: today })
+    (true, false) => none
+    else => was.standing.urgency
+  }
+
+  claim @requests[index]
+    == Request { ..was, details, standing: Standing { ..was.standing, urgency } }
   claim keeps_others(old @requests, @requests, index)
 
-  @requests[index].details = details
+  edit held = @requests[index]
+  if details.is_urgent != held.details.is_urgent {
+    held.standing.urgency = new_urgency(details, today)
+  }
+
+  held.details = details
 }
 
 // Later requests move down by one, so don't hold an index across this call.

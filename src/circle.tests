@@ -1,6 +1,6 @@
 import sim
 import tasks
-import ./samples { circle_of, day, quiet }
+import ./samples { circle_of, day, quiet, urgent }
 
 fn Circle.line(self) -> Text {
   @requests.sorted_by(held => held.standing.ticket).map(held => copy held.details.who).join(" ")
@@ -63,4 +63,43 @@ test "a turn can't be taken back onto another request" {
     changed.take_back(turn)
     changed
   }) fails tasks.StopReport { .. }
+}
+
+fn Circle.has_lapsed_on(self, number: Int) -> Bool { @requests[0].has_urgency_lapsed(day(number)) }
+
+test "urgency lapses after 14 days, but only with a turn on a later day than it started" {
+  var requests = circle_of([urgent("Cy")])
+  mark = each(Mark.all)
+  marked_on = each(-1, 0, 1, 14)
+  requests.mark(0, mark, day(marked_on))
+  expect not requests.has_lapsed_on(14)
+  expect requests.has_lapsed_on(each(15, 30_000))
+    == (mark is :prayed | :needs_call and marked_on > 0)
+}
+
+test "an edit restarts urgency only by ticking the box anew" {
+  var requests = circle_of([urgent("Cy")])
+  requests.mark(0, :prayed, day(7))
+  requests.set_details(0, urgent("Cyril"), day(15))
+  expect requests.has_lapsed_on(15)
+
+  requests.set_details(0, quiet("Cy"), day(15))
+  expect not requests.has_lapsed_on(15)
+  requests.set_details(0, urgent("Cy"), day(16))
+  expect not requests.has_lapsed_on(100)
+  requests.mark(0, :prayed, day(17))
+  expect not requests.has_lapsed_on(30) and requests.has_lapsed_on(31)
+}
+
+test "a turn from before urgency started doesn't count, though a wrong clock dated it later" {
+  var requests = circle_of([quiet("Cy")])
+  requests.mark(0, :prayed, day(each(1, 30_000)))
+  requests.set_details(0, urgent("Cy"), day(0))
+  expect not requests.has_lapsed_on(15)
+}
+
+test "a turn still counts after another that a wrong clock dated earlier" {
+  var requests = circle_of([urgent("Cy")])
+  for on in [7, -20_000] { requests.mark(0, :prayed, day(on)) }
+  expect requests.has_lapsed_on(15)
 }

@@ -24,7 +24,10 @@ spec fn rank(held: Request, rhythm: circle.Rhythm, today: Date) -> (Int, Int, In
       return (1, event.day_number(), held.standing.ticket)
     }
 
-    if held.details.is_urgent { return (2, 0, held.standing.ticket) }
+    has_lapsed = held.standing.urgency is some(urgency)
+      and urgency.has_had_turn
+      and today.day_number() - urgency.since.day_number() > 14
+    if held.details.is_urgent and not has_lapsed { return (2, 0, held.standing.ticket) }
   }
 
   (3, 0, held.standing.ticket)
@@ -142,7 +145,7 @@ fn reason_for(held: Request, rhythm: circle.Rhythm, today: Date) -> Reason {
     return :dated
   }
 
-  if held.details.is_urgent { :urgent } else { :waiting }
+  if held.is_urgent(today) { :urgent } else { :waiting }
 }
 
 // A lower key goes first.

@@ -1,8 +1,6 @@
 import ./request { Details, Mark }
-import ./samples { circle_of, day, quiet }
+import ./samples { circle_of, dated, day, quiet, urgent }
 
-fn urgent(who: Str) -> Details { Details { ..quiet(who), is_urgent: true } }
-fn dated(who: Str, on: Int) -> Details { Details { ..quiet(who), event: day(on) } }
 fn about(who: Str, topic: Str) -> Details { Details { ..quiet(who), topic } }
 
 fn names(requests: Circle, on: Int = 0) -> Text {
@@ -61,8 +59,31 @@ test "answered and resting requests are left out, and a rested one is first when
   expect names(Circle()) == ""
 }
 
+test "a request whose urgency has lapsed is planned and counted as not urgent" {
+  var requests = circle_of([quiet("Ann"), quiet("Bo"), urgent("Cy"), urgent("Di")])
+  requests.places = 2
+  for index in 2..4 { requests.mark(index, :prayed, day(7)) }
+  for (on, planned, left_out) in [(14, "Ann Cy", 1), (15, "Ann Bo", 0)] {
+    expect names(requests, on) == planned
+    expect pressing_left_out(requests, next_sitting(requests, day(on)), day(on)) == left_out
+  }
+}
+
 type Small = Int where 0 <= it <= 9
-data Entry { event: Small?, is_urgent: Bool, topic: Small, mark: Mark, marked_on: Small }
+
+data Entry {
+  days_old: Small,
+  event: Small?,
+  is_urgent: Bool,
+  topic: Small,
+  mark: Mark,
+  marked_on: Small,
+}
+
+fn Entry.is_urgent_on(self, today: Int) -> Bool {
+  has_had_turn = @mark is :prayed | :needs_call and @marked_on > -@days_old
+  @is_urgent and not (has_had_turn and today + @days_old > 14)
+}
 
 fn circle_from(entries: [Entry], places: Small) -> Circle {
   var requests = Circle()
@@ -70,7 +91,7 @@ fn circle_from(entries: [Entry], places: Small) -> Circle {
   for index, entry in entries {
     details = about("Person {index}", "Topic {entry.topic % 3}")
     event = entry.event.map(on => day(on * 2))
-    requests.add(Details { ..details, event, is_urgent: entry.is_urgent }, day(0))
+    requests.add(Details { ..details, event, is_urgent: entry.is_urgent }, day(-entry.days_old))
   }
 
   for index, entry in reverse entries { requests.mark(index, entry.mark, day(entry.marked_on)) }
@@ -103,7 +124,7 @@ test "a sitting has the requests that a plain reading of the rules picks" (
     wanted.extend(fresh.filter(index => all[index].details.event == day(on)))
   }
 
-  wanted.extend(fresh.filter(index => entries[index].is_urgent))
+  wanted.extend(fresh.filter(index => entries[index].is_urgent_on(9)))
   wanted.extend(line)
 
   sitting = next_sitting(requests, day(9))

@@ -2,6 +2,7 @@
 import time { Date }
 
 const rest_days = 28
+const urgent_days = 14
 
 pub type Words = Text where not it.is_blank(), "can't be blank"
 
@@ -13,6 +14,7 @@ pub data Details {
   topic: Text = "",
   // The day of an operation, an exam or another event.
   event: Date? = none,
+  // Whether the box is ticked. It stays so when the urgency lapses.
   is_urgent: Bool = false,
 }
 
@@ -27,6 +29,13 @@ pub table Mark | caption: Str {
   skipped      | "skipped"
 }
 
+pub data Urgency {
+  since: Date,
+  // Whether the request has gone on to have a turn on a later day. `last_turn` can't tell, since a
+  // wrong clock could have dated an earlier turn after `since`.
+  has_had_turn: Bool = false,
+}
+
 // Where a request stands in the line.
 pub data Standing {
   // A lower ticket has waited longer. Dates can't order the line, since many requests have their
@@ -36,6 +45,8 @@ pub data Standing {
   last_turn: Date? = none,
   status: Status = :open,
   needs_call: Bool = false,
+  // It's none unless Urgent is ticked, and in a file that was saved before urgency could lapse.
+  urgency: Urgency? = none,
 }
 
 // A person's leave to share these exact words, on the days from `given` to `last_day`.
@@ -65,6 +76,23 @@ pub fn Request.is_active(self, today: Date) -> Bool {
 }
 
 pub fn Request.waiting_since(self) -> Date { @standing.last_turn else @standing.added }
+
+pub fn Request.has_urgency_lapsed(self, today: Date) -> Bool {
+  claim result
+    == (@details.is_urgent
+      and @standing.urgency is some(urgency)
+      and urgency.has_had_turn
+      and today.day_number() >= urgency.since.day_number() + 15)
+
+  urgency = @standing.urgency else return false
+  @details.is_urgent
+    and urgency.has_had_turn
+    and time.days_between(urgency.since, today) > urgent_days
+}
+
+pub fn Request.is_urgent(self, today: Date) -> Bool {
+  @details.is_urgent and not @has_urgency_lapsed(today)
+}
 
 // A permission dated after today doesn't count either. The clock has been wrong then, so there's no
 // telling whether it has expired.

@@ -9,6 +9,8 @@ pub fn day(number: Int) -> Date {
 }
 
 pub fn quiet(who: Str) -> Details { Details { who, need: "A need of {who}'s" } }
+pub fn urgent(who: Str) -> Details { Details { ..quiet(who), is_urgent: true } }
+pub fn dated(who: Str, on: Int) -> Details { Details { ..quiet(who), event: day(on) } }
 
 // Adds the requests on day 0, in this order.
 pub fn circle_of(requests: [Details]) -> Circle {
