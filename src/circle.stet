@@ -248,6 +248,22 @@ pub fn Circle.set_details(edit self, index: Size, details: Details, today: Date)
   held.details = details
 }
 
+// A file that was saved before urgency could lapse doesn't say when it started.
+pub fn Circle.start_undated_urgency(edit self, today: Date) {
+  claim @requests.size == (old @requests).size and every index, was in old @requests {
+    @requests[index]
+      == if was.details.is_urgent and was.standing.urgency is none {
+        Request { ..was, standing: Standing { ..was.standing, urgency: Urgency { since: today } } }
+      } else {
+        was
+      }
+  }
+
+  for edit held in @requests {
+    if held.standing.urgency is none { held.standing.urgency = new_urgency(held.details, today) }
+  }
+}
+
 // Later requests move down by one, so don't hold an index across this call.
 pub fn Circle.erase(edit self, index: Size) {
   require index < @requests.size

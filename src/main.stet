@@ -153,6 +153,9 @@ fn run_beside_view(folder: Path, local: Zone, new_day: tasks.Notify, view_ended:
 }
 
 fn run_view(folder: Path, edit state: State, local: Zone) -> ui.Ending {
+  // The first frame saves this, like any other change.
+  state.app.circle.start_undated_urgency(today_in(local))
+
   new_day = tasks.Notify.new()
   view_ended = tasks.Notify.new()
   options = ui.Options { redraw_on: new_day }

@@ -5,6 +5,7 @@ import server/scenarios {
   HostProcess, becomes_true, main_host, move_clock, power_loss, read_file, run_command,
   set_disk_fault, start_command, wait, write_file,
 }
+import ./request { Urgency }
 import ./samples { circle_of, day, quiet, share }
 
 const leave_full_screen = "\x1b[?1049l"
@@ -693,4 +694,35 @@ fn expect_warnings(program: HostProcess, is_unsaved: Bool, is_sheet_stuck: Bool)
   expect shown.contains("q quit") != is_unsaved
   expect shown.contains(sheet_warning) == is_sheet_stuck
   expect shown.contains("The requests are saved") == (is_sheet_stuck and not is_unsaved)
+}
+
+// This was saved before urgency could lapse. Cy was added 100 days ago, and prayed for 7 days ago.
+const older_circle = `{"requests":[{"details":{"who":"Cy","need":"Work","topic":"Jobs","event":null,"is_urgent":true},"standing":{"ticket":4,"added":"2026-11-21","last_turn":"2027-02-22","status":"open","needs_call":true},"permission":{"wording":"A friend","given":"2027-02-22","last_day":"2027-05-23"}}],"places":3,"rhythm":"weekly"}`
+
+fn saved_circle() -> Circle {
+  json.decode_saved<Circle>(read_file("circle/requests.json") else panic("the requests are gone"))
+}
+
+test "an older circle's urgency starts on the day that it's first opened" with scenarios {
+  scenarios.run(main, autostart: false, () => {
+    write_file("circle/requests.json", older_circle)
+    before = main_host().edit_disk(disk => (disk.files, disk.folders))
+    expect run_command("circle --sheet").stdout.ends_with("* A friend\n")
+    expect run_command("circle").stderr.contains("can't use the terminal")
+    expect main_host().edit_disk(disk => (disk.files, disk.folders)) == before
+
+    var cy = copy saved_circle().requests[0]
+    first = launch()
+    if each(true, false) { quit(first) } else { power_loss() }
+    cy.standing.urgency = Urgency { since: Date { year: 2027, month: 3, day: 1 } }
+    expect saved_circle().requests == [cy] and saved_circle().places == 3
+
+    move_clock(24h * 7)
+    second = launch()
+    press(second, "\rp\rl", "waiting since today · urgent ·")
+    move_clock(24h * 7)
+    press(second, "", "waiting 7 days · urgent ·")
+    move_clock(24h)
+    press(second, "", "waiting 8 days · urgency has lapsed")
+  })
 }
