@@ -2,7 +2,7 @@
 // caller says what day it is.
 import time { Date }
 import ./circle { Circle }
-import ./forms { DetailsForm, SharingForm }
+import ./forms { DetailsForm, NewsForm, SharingForm }
 import ./listing { Listing }
 import ./sitting { Sitting }
 
@@ -15,6 +15,7 @@ pub type SheetFile = not_wanted | wanted | saved(path: Text)
 pub type Dialog =
   | details(index: Size?, DetailsForm)  // The index is none for a new request.
   | sharing(index: Size, SharingForm)
+  | news(index: Size, NewsForm)
   | erase(index: Size)
 
 pub data App {
@@ -103,6 +104,17 @@ pub fn App.submit_sharing(edit self, index: Size, form: SharingForm, today: Date
   @circle.set_permission(index, permission)
   @close_dialog()
   if @screen is :asking(_) { @ask_from(index + 1, today) }
+}
+
+pub fn App.submit_news(edit self, index: Size, form: NewsForm, today: Date) {
+  claim if form.entry(today) is some(entry) {
+    @circle.requests[index].news == [entry] + (old @circle.requests)[index].news
+  } else {
+    @circle == old @circle
+  }
+
+  if form.entry(today) is some(entry) { @circle.add_news(index, entry) }
+  @close_dialog()
 }
 
 // Goes to the next request that needs fresh permission, or home if there are no more.

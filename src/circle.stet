@@ -1,7 +1,7 @@
 // All of a circle's requests, and the changes that can be made to them.
 import json { Json }
 import time { Date }
-import ./request { Details, Mark, Permission, Request, Standing, Urgency }
+import ./request { Details, Mark, News, Permission, Request, Standing, Urgency }
 
 pub type Places = Size where it >= 1
 
@@ -27,6 +27,7 @@ pub type Circle {
   }
   claim every method except [set_permission, erase] { keeps_permissions(old @requests, @requests) }
   claim every method except [set_details, erase] { keeps_details(old @requests, @requests) }
+  claim every method except [add_news, erase] { keeps_news(old @requests, @requests) }
   claim every method except [mark, take_turn, take_back, erase] {
     lapses_no_urgency(old @requests, @requests)
   }
@@ -48,6 +49,10 @@ pub spec fn keeps_permissions(was: [Request], now: [Request]) -> Bool {
 
 spec fn keeps_details(was: [Request], now: [Request]) -> Bool {
   was.size <= now.size and every index, held in was { now[index].details == held.details }
+}
+
+pub spec fn keeps_news(was: [Request], now: [Request]) -> Bool {
+  was.size <= now.size and every index, held in was { now[index].news == held.news }
 }
 
 // No urgency can lapse, on any day, unless it would have done so anyway.
@@ -262,6 +267,16 @@ pub fn Circle.start_undated_urgency(edit self, today: Date) {
   for edit held in @requests {
     if held.standing.urgency is none { held.standing.urgency = new_urgency(held.details, today) }
   }
+}
+
+pub fn Circle.add_news(edit self, index: Size, entry: News) {
+  require index < @requests.size
+
+  spec was = (old @requests)[index]
+  claim @requests[index].news == [entry] + was.news and @requests[index].standing == was.standing
+  claim keeps_others(old @requests, @requests, index)
+
+  @requests[index].news.insert(0, entry)
 }
 
 // Later requests move down by one, so don't hold an index across this call.

@@ -9,7 +9,7 @@ spec fn may_change(dialog: app.Dialog?, was: [Request], now: [Request]) -> Bool 
   match dialog {
     none => now == was
     some(:details(none, _)) => was.is_prefix_of(now)
-    some(:details(some(index), _)) => circle.keeps_others(was, now, index)
+    some(:details(some(index), _) | :news(index, _)) => circle.keeps_others(was, now, index)
       and circle.keeps_waiting_times(was, now)
       and circle.keeps_permissions(was, now)
     some(:sharing(index, _)) =>
@@ -25,6 +25,7 @@ fn open_dialog(edit state: App, today: Date) {
   match dialog {
     :details(index, form) => details_dialog(edit state, index, form, today)
     :erase(index) => erase_dialog(edit state, index)
+    :news(index, form) => news_dialog(edit state, index, form, today)
     :sharing(index, form) => sharing_dialog(edit state, index, form, today)
   }
 }

@@ -1,7 +1,7 @@
 // What the leader has typed into a form, and how it's checked.
 import time { Date }
 import unicode
-import ./request { Details, Permission, Words }
+import ./request { Details, News, Permission, Words }
 
 pub const usual_permission_days = 90
 
@@ -104,6 +104,16 @@ pub fn SharingForm.permission(self, today: Date) -> Permission? {
 pub fn usual_permission(wording: Words, today: Date) -> Permission {
   last_day = today.plus_days(usual_permission_days) else panic("the year is before 9999")
   Permission { wording, given: today, last_day }
+}
+
+// The line for a new entry, and which of the earlier ones is selected.
+pub data NewsForm { words: Text = "", selected: Size = 0 }
+
+pub fn NewsForm.entry(self, today: Date) -> News? {
+  claim (result is none) == @words.is_blank()
+  claim if result is some(entry) { entry.heard == today and entry.words == unicode.trim(@words) }
+
+  News { heard: today, words: try Words.of(copy unicode.trim(@words)) }
 }
 
 fn parse_date(typed: Str) -> Date { Date.parse(typed.trim()) else fail Mistake.bad_date }

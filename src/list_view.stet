@@ -19,7 +19,7 @@ fn list_screen(edit state: App, take shown: Listing, today: Date) {
 
   selected = rows.get(shown.selected)
   if selected is some(index) {
-    ui.panel("", height: :fixed(9), padding: (1, 0), () => {
+    ui.panel("", height: :fixed(11), padding: (1, 0), () => {
       ui.scroll(
         "card {index}",
         takes_focus,
@@ -53,7 +53,8 @@ fn search_row(edit shown: Listing) {
   }
 
   ui.autofocus("Find")
-  is_entered = field("Find", edit shown.query, "a name, a need or a topic, and then Enter")
+  is_entered =
+    field("Find", edit shown.query, "a name, a need, a topic or some news, and then Enter")
   if is_entered or ui.is_pressed(:tab) { shown.is_typing_query = false }
   if ui.has_changed("query", shown.query) { shown.selected = 0 }
 }
@@ -92,6 +93,7 @@ fn request_keys(edit state: App, index: Size, today: Date) {
 }
 
 fn upkeep_keys(edit state: App, index: Size, today: Date) {
+  news_key(edit state, index)
   if key(:char('e'), "edit") { state.open_details(index) }
   if key(:char('w'), "what may be shared") { state.open_sharing(index, today) }
   if key(:char('x'), "erase") { state.dialog = :erase(index) }

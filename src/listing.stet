@@ -40,7 +40,7 @@ pub fn Listing.shows(self, held: Request, shelf: Shelf, today: Date) -> Bool {
   details = held.details
   [details.who[..], details.need[..], details.topic[..]].any(
     text => text_search.contains(text, @query)
-  )
+  ) or held.news.any(entry => text_search.contains(entry.words, @query))
 }
 
 // Returns the indexes of the requests to show, with the longest-waiting first.

@@ -1,7 +1,7 @@
 // Dates and facts in the words that the leader reads.
 import time { Date }
 import ./plan { Reason }
-import ./request { Request }
+import ./request { News, Request }
 
 pub fn long_date(date: Date) -> Text { "{date.day} {time.month_names[date.month - 1]} {date.year}" }
 
@@ -58,5 +58,7 @@ pub fn facts(held: Request, today: Date) -> List<Text> {
   if held.standing.needs_call { known.push("needs a call") }
   known
 }
+
+pub fn news(entry: News) -> Text { "{long_date(entry.heard)}: {entry.words}" }
 
 expect long_date(Date { year: 2027, month: 12, day: 1 }) == "1 December 2027"

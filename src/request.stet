@@ -52,8 +52,17 @@ pub data Standing {
 // A person's leave to share these exact words, on the days from `given` to `last_day`.
 pub data Permission { wording: Words, given: Date, last_day: Date }
 
-// A request with no permission is private.
-pub data Request { details: Details, standing: Standing, permission: Permission? = none }
+// Something that the leader has heard. It's never printed.
+pub data News { heard: Date, words: Words }
+
+pub data Request {
+  details: Details,
+  standing: Standing,
+  // A request with no permission is private.
+  permission: Permission? = none,
+  // The latest is first.
+  news: List<News> = [],
+}
 
 // Returns how many more days the request rests for. It's 0 once the rest is over, or if a
 // wrong clock dated it after today, which would otherwise hide the request for years.

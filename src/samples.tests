@@ -1,7 +1,7 @@
 // Values that several modules' tests use.
 import time { Date }
 import ./circle { Circle }
-import ./request { Details, Permission }
+import ./request { Details, News, Permission }
 
 // Day 0 is Friday, 8 January 2027.
 pub fn day(number: Int) -> Date {
@@ -22,4 +22,8 @@ pub fn circle_of(requests: [Details]) -> Circle {
 // Records a permission that was given on day -30.
 pub fn share(edit requests: Circle, index: Size, wording: Str, last_day: Int = 60) {
   requests.set_permission(index, Permission { wording, given: day(-30), last_day: day(last_day) })
+}
+
+pub fn hear(edit requests: Circle, index: Size, words: Str, on: Int = 0) {
+  requests.add_news(index, News { heard: day(on), words })
 }

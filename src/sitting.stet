@@ -65,6 +65,9 @@ pub fn Sitting.undo(edit self, edit requests: Circle) {
   // Words that were withdrawn since the mark don't come back.
   claim circle.keeps_permissions(old requests.requests, requests.requests)
 
+  // News that was heard since isn't lost.
+  claim circle.keeps_news(old requests.requests, requests.requests)
+
   last = @turns.pop() else return
   requests.take_back(last)
 }

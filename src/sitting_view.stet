@@ -46,6 +46,7 @@ fn sitting_screen(edit state: App, take current: Sitting, today: Date) {
     }
 
     if current.current() is some(place) {
+      news_key(edit state, place.index)
       if key(:char('e'), "edit") { state.open_details(place.index) }
       if key(:char('w'), "what may be shared") { state.open_sharing(place.index, today) }
     }

@@ -1,12 +1,12 @@
 // What the screen shows, and what each key does. This file has what all of the screens share.
-part home_view, sitting_view, list_view, sheet_view, asking_view, dialogs_view
+part home_view, sitting_view, list_view, sheet_view, asking_view, dialogs_view, news_view
 
 import time { Date }
 import extra/term_ui as ui
 import extra/tui { Style }
 import ./app { App }
 import ./circle
-import ./forms { DetailsForm, SharingForm }
+import ./forms { DetailsForm, NewsForm, SharingForm }
 import ./listing { Listing, Shelf }
 import ./phrases
 import ./plan
@@ -105,8 +105,7 @@ fn key_row(keys: fn()) { ui.row(gap: 3, keys) }
 
 fn blank_row() { ui.label("") }
 
-// Shows all that's known about one request. The wishes come first, where no notes can push them out
-// of sight.
+// Shows one request. The wishes come first, where no notes or news can push them out of sight.
 fn request_card(held: Request, today: Date) {
   sharing_wishes(held.permission, today)
   blank_row()
@@ -114,6 +113,7 @@ fn request_card(held: Request, today: Date) {
   ui.text(held.details.need)
   blank_row()
   ui.text(phrases.facts(held, today).join(" · "), style: muted)
+  if held.news.first() is some(latest) { ui.text(phrases.news(latest)) }
 }
 
 fn sharing_wishes(permission: request.Permission?, today: Date) {

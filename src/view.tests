@@ -2,7 +2,7 @@ import random
 import ./circle { Circle }
 import ./minutes { Minutes }
 import ./request { Details }
-import ./samples { circle_of, day, quiet, share }
+import ./samples { circle_of, day, hear, quiet, share }
 
 const escape = "\x1b"
 const down = "\x1b[B"
@@ -179,6 +179,7 @@ test "every card opens with the person's wishes in sight, however long the notes
     Details { who: "Ann ".repeat(who), need: "Work ".repeat(need), topic: "Jobs ".repeat(topic) },
   ])
 
+  hear(edit requests, 0, "Better ".repeat(need))
   for keys in ["\r", "l"] { expect screen_after(requests, keys).contains("Private.") }
 
   share(edit requests, 0, "A friend")
@@ -342,6 +343,84 @@ test "the preview shows all of a wording that has no spaces" {
   expect screen_after(requests, "t").contains("癌")
 }
 
+fn Leader.news_of(self, index: Size) -> Text {
+  @state.circle.requests[index].news.map(entry => copy entry.words).join(", ")
+}
+
+fn shows_in_order(screen: Str, texts: [Str]) -> Bool {
+  first = texts.first() else return true
+  screen.cut_text(first) is (_, some(rest)) and shows_in_order(rest, texts[1..])
+}
+
+test "news is added for the person who is shown, in a sitting or on any tab of the list" {
+  var leader = three()
+  _ = leader.press("\rpp" + escape)
+  hear(edit leader.state.circle, 2, "Went in")
+  share(edit leader.state.circle, 2, "A friend")
+  leader.today = day(1)
+  _ = leader.press(each("\r", "l", "lc{right}", "lr{right}{right}", "la{right}{right}{right}"))
+  standing = leader.state.circle.requests[2].standing
+
+  card = leader.press("h Came home \r")
+  expect shows_in_order(card, [
+    "“A friend”",
+    "A need of Cy's",
+    "9 January 2027: Came home",
+    "h news",
+  ])
+  expect not card.contains("Went in") and leader.state.circle.requests[2].standing == standing
+  expect shows_in_order(leader.press("h"), [
+    "News of Cy",
+    "9 January 2027: Came home",
+    "8 January 2027: Went in",
+  ])
+}
+
+test "a blank line or Esc closes the news, and adds nothing" {
+  var leader = three()
+  _ = leader.press("\rh" + each("\r", "  \r", "\u{a0}\r", "Better" + escape))
+  expect leader.state.dialog is none and leader.state.screen is :sitting(_)
+  expect leader.state.circle == three().state.circle
+}
+
+test "all of 30 entries can be reached, and none hides that a request is private" {
+  var leader = three()
+  for number in 0..30 { hear(edit leader.state.circle, 0, "Entry {number}.") }
+  expect shows_in_order(leader.press("\r"), ["Private", "Ann", "Entry 29."])
+  for number in reverse 0..30 {
+    screen = leader.press(if number == 29 { "h" } else { down })
+    expect shows_in_order(screen, ["what you've heard", "Entry {number}.", "Esc cancel"])
+  }
+
+  _ = leader.press("\r")
+  expect leader.state.circle.requests[0].news.size == 30
+}
+
+test "an entry that's taller than the screen can be read to its end" {
+  var leader = three()
+  words = List.filled_by(500, number => "<{number}>")
+  for entry in ["Before", words.join(" "), "After"] { hear(edit leader.state.circle, 0, entry) }
+  var seen = leader.press("\rh")
+  for _ in 0..60 { seen.add(leader.press(down)) }
+  expect words.all(word => seen.contains(word)) and seen.contains("Before")
+}
+
+test "news isn't taken for marks, and u doesn't take it back" {
+  var leader = three()
+  leader.today = day(5)
+  expect shows_in_order(leader.press("\rphpass a cup\ru"), ["1 of 3", "Ann", "waiting 5 days"])
+  var expected = three().state.circle
+  hear(edit expected, 1, "pass a cup", on: 5)
+  expect leader.state.circle == expected and leader.news_of(1) == "pass a cup"
+}
+
+test "a search finds any entry of news" {
+  var leader = three()
+  for words in ["Biopsy clear", "Home"] { hear(edit leader.state.circle, 1, words) }
+  found = leader.press("l/biopsy")
+  expect found.contains("Active 1") and found.contains("A need of Bo's")
+}
+
 // Picks one of the keys or clicks that the screen listens for, other than quitting.
 fn Leader.pick(self, choice: Size) -> tui.Event {
   events = @session.active_events().filter(event => event is not :key(:char('q'), _))
@@ -349,7 +428,7 @@ fn Leader.pick(self, choice: Size) -> tui.Event {
 }
 
 fn shows_a_field(state: App) -> Bool {
-  state.dialog is some(:details(_, _) | :sharing(_, _))
+  state.dialog is some(:details(_, _) | :sharing(_, _) | :news(_, _))
     or (state.screen is :list(shown) and shown.is_typing_query)
 }
 

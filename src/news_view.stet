@@ -1,0 +1,55 @@
+// What the leader has heard about a request.
+part of view
+
+const passage_columns = 67
+const passage_rows = 10
+
+// Some or all of the entry at this position. A list can't scroll within an item, so an entry that's
+// taller than the list is shown as several.
+data Passage { position: Size, text: Text }
+
+fn news_key(edit state: App, index: Size) {
+  if key(:char('h'), "news") { state.dialog = :news(index, NewsForm {}) }
+}
+
+fn news_dialog(edit state: App, index: Size, take form: NewsForm, today: Date) {
+  title = "News of {state.circle.requests[index].details.who}"
+  passages = passages_of(state.circle.requests[index].news)
+  ui.dialog("news", title, width: dialog_width, () => {
+    is_entered = field("News", edit form.words, "what you've heard, which is never printed")
+    blank_row()
+    news_list(passages, edit form.selected)
+    blank_row()
+    ui.label("Enter save   Esc cancel   ↑ ↓ choose an entry", style: muted)
+    state.dialog = :news(index, form)
+    if ui.is_pressed(:escape) { state.close_dialog() }
+    if is_entered { state.submit_news(index, form, today) }
+  })
+}
+
+fn passages_of(entries: [request.News]) -> List<Passage> {
+  var passages = List<Passage>()
+  for position, entry in entries {
+    rows = tui.wrap([tui.Run { text: phrases.news(entry) }], passage_columns)
+    for some_rows in rows.chunks(passage_rows) {
+      text = some_rows.flat_map(row => row.map(run => copy run.text)).join("")
+      passages.push(Passage { position, text: text.trim_end() })
+    }
+  }
+
+  passages
+}
+
+// The line keeps the focus, so that news is never taken for commands.
+fn news_list(passages: [Passage], edit selected: Size) {
+  if passages.is_empty() { return ui.label("There's no news yet.", style: muted) }
+
+  selected = ui.list(
+    "entries",
+    passages.size,
+    selected,
+    takes_focus: false,
+    height: :at_most(passage_rows),
+    at => ui.text(passages[at].text),
+  )
+}
