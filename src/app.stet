@@ -16,6 +16,7 @@ pub type Dialog =
   | details(index: Size?, DetailsForm)  // The index is none for a new request.
   | sharing(index: Size, SharingForm)
   | news(index: Size, NewsForm)
+  | remove_news(index: Size, position: Size, NewsForm)  // It then goes back to the form.
   | erase(index: Size)
 
 pub data App {

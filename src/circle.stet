@@ -27,7 +27,7 @@ pub type Circle {
   }
   claim every method except [set_permission, erase] { keeps_permissions(old @requests, @requests) }
   claim every method except [set_details, erase] { keeps_details(old @requests, @requests) }
-  claim every method except [add_news, erase] { keeps_news(old @requests, @requests) }
+  claim every method except [add_news, remove_news, erase] { keeps_news(old @requests, @requests) }
   claim every method except [mark, take_turn, take_back, erase] {
     lapses_no_urgency(old @requests, @requests)
   }
@@ -277,6 +277,17 @@ pub fn Circle.add_news(edit self, index: Size, entry: News) {
   claim keeps_others(old @requests, @requests, index)
 
   @requests[index].news.insert(0, entry)
+}
+
+pub fn Circle.remove_news(edit self, index: Size, position: Size) {
+  require index < @requests.size and position < @requests[index].news.size
+
+  spec was = (old @requests)[index]
+  claim @requests[index].news == was.news.without(position)
+    and @requests[index].standing == was.standing
+  claim keeps_others(old @requests, @requests, index)
+
+  @requests[index].news.remove(position)
 }
 
 // Later requests move down by one, so don't hold an index across this call.

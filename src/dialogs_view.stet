@@ -9,9 +9,10 @@ spec fn may_change(dialog: app.Dialog?, was: [Request], now: [Request]) -> Bool 
   match dialog {
     none => now == was
     some(:details(none, _)) => was.is_prefix_of(now)
-    some(:details(some(index), _) | :news(index, _)) => circle.keeps_others(was, now, index)
-      and circle.keeps_waiting_times(was, now)
-      and circle.keeps_permissions(was, now)
+    some(:details(some(index), _) | :news(index, _) | :remove_news(index, _, _)) =>
+      circle.keeps_others(was, now, index)
+        and circle.keeps_waiting_times(was, now)
+        and circle.keeps_permissions(was, now)
     some(:sharing(index, _)) =>
       circle.keeps_others(was, now, index) and circle.keeps_waiting_times(was, now)
     some(:erase(index)) => now == was or (index < was.size and now == was.without(index))
@@ -26,6 +27,7 @@ fn open_dialog(edit state: App, today: Date) {
     :details(index, form) => details_dialog(edit state, index, form, today)
     :erase(index) => erase_dialog(edit state, index)
     :news(index, form) => news_dialog(edit state, index, form, today)
+    :remove_news(index, position, form) => remove_news_dialog(edit state, index, position, form)
     :sharing(index, form) => sharing_dialog(edit state, index, form, today)
   }
 }

@@ -20,8 +20,12 @@ fn news_dialog(edit state: App, index: Size, take form: NewsForm, today: Date) {
     blank_row()
     news_list(passages, edit form.selected)
     blank_row()
-    ui.label("Enter save   Esc cancel   ↑ ↓ choose an entry", style: muted)
+    ui.label("Enter save   Esc cancel   ↑ ↓ choose an entry   Ctrl-X remove it", style: muted)
     state.dialog = :news(index, form)
+    if passages.get(form.selected) is some(chosen) and ui.is_pressed(:char('x'), mods: :ctrl) {
+      state.dialog = :remove_news(index, chosen.position, form)
+    }
+
     if ui.is_pressed(:escape) { state.close_dialog() }
     if is_entered { state.submit_news(index, form, today) }
   })
@@ -52,4 +56,22 @@ fn news_list(passages: [Passage], edit selected: Size) {
     height: :at_most(passage_rows),
     at => ui.text(passages[at].text),
   )
+}
+
+fn remove_news_dialog(edit state: App, index: Size, position: Size, form: NewsForm) {
+  claim before circle.Circle.remove_news(_, about, removed) {
+    about == index and removed == position and key(:char('y'), _) returned true
+  }
+
+  ui.dialog("remove news", "Remove this entry for good?", width: dialog_width, gap: 1, () => {
+    ui.label(phrases.news(state.circle.requests[index].news[position]))
+    key_row(() => {
+      if key(:char('y'), "remove it") {
+        state.circle.remove_news(index, position)
+        state.dialog = :news(index, form)
+      }
+
+      if key(:escape, "keep it") { state.dialog = :news(index, form) }
+    })
+  })
 }

@@ -56,6 +56,7 @@ pub fn show(edit state: App, today: Date) {
     or any key(pressed, _) returned is_down { is_down and pressed is :char('p' | 'c' | 'u') }
 
   claim never uses circle.Circle.erase except [erase_dialog]
+  claim never uses circle.Circle.remove_news except [remove_news_dialog]
 
   ui.column(height: :fill, padding: (2, 0), () => {
     ui.row(() => {

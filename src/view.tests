@@ -5,6 +5,7 @@ import ./request { Details }
 import ./samples { circle_of, day, hear, quiet, share }
 
 const escape = "\x1b"
+const ctrl_x = "\x18"
 const down = "\x1b[B"
 const right = "\x1b[C"
 
@@ -412,6 +413,37 @@ test "news isn't taken for marks, and u doesn't take it back" {
   var expected = three().state.circle
   hear(edit expected, 1, "pass a cup", on: 5)
   expect leader.state.circle == expected and leader.news_of(1) == "pass a cup"
+}
+
+test "any one entry of news can be removed, after confirming" {
+  var leader = three()
+  for words in ["One", "Two", "Three"] { hear(edit leader.state.circle, 1, words) }
+  (steps, chosen, others) =
+    each((0, "Three", "Two, One"), (1, "Two", "Three, One"), (2, "One", "Three, Two"))
+  question = leader.press("l{down}hFour" + down.repeat(steps) + ctrl_x)
+  expect shows_in_order(question, ["Remove this entry", chosen, "y remove it"])
+  expect leader.press(escape).contains("News of Bo") and leader.news_of(1) == "Three, Two, One"
+  expect leader.press(ctrl_x + "y").contains("News of Bo") and leader.news_of(1) == others
+
+  // What was on the line is still there.
+  _ = leader.press("\r")
+  expect leader.news_of(1) == "Four, {others}"
+}
+
+test "the entry that's removed is the chosen one, even below one that's taller than the list" {
+  var leader = three()
+  for words in ["Short", "Long ".repeat(500)] { hear(edit leader.state.circle, 0, words) }
+  _ = leader.press("\rh" + down.repeat(10) + ctrl_x + "y")
+  expect leader.news_of(0) == "Long ".repeat(500)
+  expect leader.press(ctrl_x + "y" + ctrl_x).contains("no news yet")
+}
+
+test "Tab and clicks leave the keys with the line for news" {
+  var leader = three()
+  hear(edit leader.state.circle, 0, "One")
+  row = each(10..16)
+  _ = leader.press("lh\t\x1b[<0;20;{row}M\x1b[<0;20;{row}mRoxy\r")
+  expect leader.news_of(0) == "Roxy, One"
 }
 
 test "a search finds any entry of news" {
