@@ -1,11 +1,19 @@
 // What the screen shows, and what each key does. This file has what all of the screens share.
-part home_view, sitting_view, list_view, sheet_view, asking_view, dialogs_view, news_view
+part home_view
+part sitting_view
+part list_view
+part sheet_view
+part asking_view
+part follow_up_view
+part dialogs_view
+part news_view
 
 import time { Date }
 import extra/term_ui as ui
 import extra/tui { Style }
 import ./app { App }
 import ./circle
+import ./follow_up
 import ./forms { DetailsForm, NewsForm, SharingForm }
 import ./listing { Listing, Shelf }
 import ./phrases

@@ -2,7 +2,7 @@ import random
 import ./circle { Circle }
 import ./minutes { Minutes }
 import ./request { Details }
-import ./samples { circle_of, day, hear, quiet, share }
+import ./samples { circle_of, day, hear, quiet, share, urgent }
 
 const escape = "\x1b"
 const ctrl_x = "\x18"
@@ -451,6 +451,58 @@ test "a search finds any entry of news" {
   for words in ["Biopsy clear", "Home"] { hear(edit leader.state.circle, 1, words) }
   found = leader.press("l/biopsy")
   expect found.contains("Active 1") and found.contains("A need of Bo's")
+}
+
+const one_follow_up = "1 request needs following up"
+
+fn Leader.plan(self) -> Text {
+  places = plan.next_sitting(@state.circle, @today)
+  places.map(place => copy @state.circle.requests[place.index].details.who).join(" ")
+}
+
+fn is_home_with_no_follow_up(screen: Str) -> Bool {
+  screen.contains("The next sitting") and not screen.contains("following up")
+}
+
+// There's room for two, and Ann and an urgent Cy are prayed for on this day.
+fn after_praying_for_cy(on: Int) -> Leader {
+  var leader = Leader(circle_of([quiet("Ann"), quiet("Bo"), urgent("Cy")]))
+  leader.state.circle.places = 2
+  leader.today = day(on)
+  expect leader.plan() == "Ann Cy"
+  _ = leader.press("\rpp\r")
+  leader
+}
+
+test "the first screen says when urgency has lapsed, and the place goes to a quiet need" {
+  var leader = after_praying_for_cy(7)
+  leader.today = day(14)
+  expect is_home_with_no_follow_up(leader.press("")) and leader.plan() == "Bo Cy"
+  leader.today = day(15)
+  expect leader.press("").contains(one_follow_up) and leader.plan() == "Bo Ann"
+}
+
+test "urgency doesn't lapse by a turn on its first day, a skip or a turn that's undone" {
+  var leader = after_praying_for_cy(0)
+  leader.today = day(35)
+  expect is_home_with_no_follow_up(leader.press("")) and leader.plan() == "Bo Cy"
+
+  (marks, lapses) = each(("s", false), ("pu", false), ("cu", false), ("p", true), ("puc", true))
+  home = leader.press("\rp{marks}" + escape)
+  expect if lapses { home.contains(one_follow_up) } else { is_home_with_no_follow_up(home) }
+}
+
+test "urgency stays lapsed through an edit, news and a rest, until the box is ticked anew" {
+  var leader = after_praying_for_cy(7)
+  leader.today = day(15)
+  for keys in ["l{down}{down}", "e\t!\r", "hBetter\r"] {
+    expect leader.press(keys).contains("urgency has lapsed")
+  }
+
+  expect is_home_with_no_follow_up(leader.press("r" + escape))
+  expect leader.press("l{right}{right}b" + escape).contains(one_follow_up)
+  home = leader.press("l{down}{down}" + "e\t\t\t\t \r".repeat(2) + escape)
+  expect is_home_with_no_follow_up(home) and leader.plan() == "Bo Cy"
 }
 
 // Picks one of the keys or clicks that the screen listens for, other than quitting.
