@@ -2,11 +2,18 @@
 // caller says what day it is.
 import time { Date }
 import ./circle { Circle }
+import ./follow_up { Question }
 import ./forms { DetailsForm, NewsForm, SharingForm }
 import ./listing { Listing }
 import ./sitting { Sitting }
 
-pub type Screen = home | sitting(Sitting) | list(Listing) | sheet | asking(index: Size)
+pub type Screen =
+  | home
+  | sitting(Sitting)
+  | list(Listing)
+  | sheet
+  | asking(index: Size)
+  | following_up(List<Question>)  // The first is being asked, and the others are still to come.
 
 // The view asks for the sheet's file, and main saves it.
 pub type SheetFile = not_wanted | wanted | saved(path: Text)
@@ -61,6 +68,7 @@ pub fn App.submit_details(edit self, index: Size?, form: DetailsForm, today: Dat
   if index is some(existing) {
     @circle.set_details(existing, details, today)
     @close_dialog()
+    @resume_follow_ups(today)
   } else {
     @circle.add(details, today)
     @open_sharing(@circle.requests.size - 1, today)
@@ -116,6 +124,7 @@ pub fn App.submit_news(edit self, index: Size, form: NewsForm, today: Date) {
 
   if form.entry(today) is some(entry) { @circle.add_news(index, entry) }
   @close_dialog()
+  @resume_follow_ups(today)
 }
 
 // Goes to the next request that needs fresh permission, or home if there are no more.
@@ -159,4 +168,39 @@ pub fn App.keep_private(edit self, index: Size, today: Date) {
 
   @circle.set_permission(index, none)
   @ask_from(index + 1, today)
+}
+
+// Goes to the first of these questions that applies, or home if none does.
+pub fn App.follow_up(edit self, questions: [Question], today: Date) {
+  claim @circle == old @circle
+  claim if @screen is :following_up(left) {
+    left.first() is some(asked)
+      and asked.applies(@circle.requests, today)
+      and left.size <= questions.size
+      and left == questions[questions.size - left.size..]
+  } else {
+    @screen is :home
+  }
+
+  // It passes over none that should be asked.
+  claim every at, asked in questions {
+    if asked.applies(@circle.requests, today) {
+      @screen is :following_up(left) and left.size >= questions.size - at
+    }
+  }
+
+  found = questions.find_where(asked => asked.applies(@circle.requests, today))
+  @screen = if found is some(at) { :following_up(questions[at..]) } else { :home }
+}
+
+// Keeps a follow-up's question if it still applies, and otherwise goes on to the next.
+pub fn App.resume_follow_ups(edit self, today: Date) {
+  if @screen is :following_up(questions) { @follow_up(questions, today) }
+}
+
+// Goes on to the next request's follow-up, whatever is left to ask about this one.
+pub fn App.pass_over(edit self, index: Size, today: Date) {
+  if @screen is :following_up(questions) {
+    @follow_up(questions.filter(asked => asked.index != index), today)
+  }
 }

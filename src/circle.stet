@@ -253,6 +253,15 @@ pub fn Circle.set_details(edit self, index: Size, details: Details, today: Date)
   held.details = details
 }
 
+pub fn Circle.restart_urgency(edit self, index: Size, today: Date) {
+  require index < @requests.size and @requests[index].details.is_urgent
+  claim @requests[index].standing
+    == Standing { ..(old @requests)[index].standing, urgency: Urgency { since: today } }
+  claim keeps_others(old @requests, @requests, index)
+
+  @requests[index].standing.urgency = Urgency { since: today }
+}
+
 // A file that was saved before urgency could lapse doesn't say when it started.
 pub fn Circle.start_undated_urgency(edit self, today: Date) {
   claim @requests.size == (old @requests).size and every index, was in old @requests {

@@ -15,6 +15,10 @@ pub fn Subject.applies_to(self, held: Request, today: Date) -> Bool {
   }
 }
 
+pub fn Question.applies(self, requests: [Request], today: Date) -> Bool {
+  @subject.applies_to(requests[@index], today)
+}
+
 pub fn is_needed(held: Request, today: Date) -> Bool {
   spec awaits_news = held.details.event is some(event)
     and event.day_number() < today.day_number()

@@ -1,11 +1,77 @@
 // Asks how each past event went, and whether each lapsed need is still urgent.
 part of view
 
-// Says how many requests need following up, if any do.
-fn follow_up_reminder(state: App, today: Date) {
+fn follow_up_screen(edit state: App, asked: follow_up.Question, today: Date) {
+  claim circle.keeps_waiting_times(old state.circle.requests, state.circle.requests)
+  claim circle.keeps_permissions(old state.circle.requests, state.circle.requests)
+  claim circle.keeps_others(old state.circle.requests, state.circle.requests, asked.index)
+
+  index = asked.index
+  held = state.circle.requests[index]
+  ui.label(phrases.question(asked.subject, held), style: strong)
+  blank_row()
+  ui.panel("", height: :fill, padding: (2, 1), () => {
+    ui.scroll("card {index}", () => request_card(held, today))
+  })
+
+  key_row(() => match asked.subject {
+    :event => event_keys(edit state, index, today)
+    :urgency => urgency_keys(edit state, index, today)
+  })
+
+  key_row(() => {
+    if key(:char('a'), "answered") {
+      state.circle.mark(index, :answered, today)
+      state.pass_over(index, today)
+    }
+
+    if key(:char('c'), "needs a call") {
+      state.circle.set_needs_call(index, true)
+      state.pass_over(index, today)
+    }
+
+    if key(:char('s'), "not asked yet") { state.pass_over(index, today) }
+  })
+
+  key_row(() => {
+    if key(:char('e'), "edit") { state.open_details(index) }
+    if key(:char('w'), "what may be shared") { state.open_sharing(index, today) }
+    if key(:escape, "later") { state.screen = :home }
+  })
+}
+
+fn event_keys(edit state: App, index: Size, today: Date) {
+  news_key(edit state, index)
+  if key(:char('d'), "drop the date") {
+    details = state.circle.requests[index].details
+    state.circle.set_details(index, Details { ..details, event: none }, today)
+    state.resume_follow_ups(today)
+  }
+}
+
+fn urgency_keys(edit state: App, index: Size, today: Date) {
+  if key(:char('y'), "yes, still urgent") {
+    state.circle.restart_urgency(index, today)
+    state.resume_follow_ups(today)
+  }
+
+  if key(:char('n'), "no longer urgent") {
+    details = state.circle.requests[index].details
+    state.circle.set_details(index, Details { ..details, is_urgent: false }, today)
+    state.resume_follow_ups(today)
+  }
+
+  news_key(edit state, index)
+}
+
+// Says how many requests need following up, if any do, and offers to go through them.
+fn follow_up_reminder(edit state: App, today: Date) {
   count = state.circle.requests.count(held => follow_up.is_needed(held, today))
   if count == 0 { return }
 
   subject = count.with_noun("request needs", "requests need")
-  ui.text("{subject} following up.", style: caution)
+  ui.text("{subject} following up. Press o to ask.", style: caution)
+  if ui.is_pressed(:char('o')) {
+    state.follow_up(follow_up.questions(state.circle.requests, today), today)
+  }
 }

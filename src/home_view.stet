@@ -30,7 +30,7 @@ fn home_screen(edit state: App, today: Date) {
 
   call_reminder(edit state)
   permission_reminder(edit state, today)
-  follow_up_reminder(state, today)
+  follow_up_reminder(edit state, today)
   ui.separator()
   key_row(() => {
     if not places.is_empty() and key(:enter, "begin") {

@@ -5,8 +5,8 @@ import server/scenarios {
   HostProcess, becomes_true, main_host, move_clock, power_loss, read_file, run_command,
   set_disk_fault, start_command, wait, write_file,
 }
-import ./request { Urgency }
-import ./samples { circle_of, day, quiet, share }
+import ./request { News, Urgency }
+import ./samples { circle_of, dated, day, quiet, share, urgent }
 
 const leave_full_screen = "\x1b[?1049l"
 const sheet_warning = "sheet couldn't be updated"
@@ -713,6 +713,7 @@ test "an older circle's urgency starts on the day that it's first opened" with s
 
     var cy = copy saved_circle().requests[0]
     first = launch()
+    expect not screen(first).contains("following up")
     if each(true, false) { quit(first) } else { power_loss() }
     cy.standing.urgency = Urgency { since: Date { year: 2027, month: 3, day: 1 } }
     expect saved_circle().requests == [cy] and saved_circle().places == 3
@@ -722,7 +723,57 @@ test "an older circle's urgency starts on the day that it's first opened" with s
     press(second, "\rp\rl", "waiting since today · urgent ·")
     move_clock(24h * 7)
     press(second, "", "waiting 7 days · urgent ·")
+    press(second, "\x1b", "The next sitting")
+    expect not screen(second).contains("following up")
     move_clock(24h)
-    press(second, "", "waiting 8 days · urgency has lapsed")
+    press(second, "", "1 request needs following up")
+    press(second, "o", "waiting 8 days · urgency has lapsed")
+  })
+}
+
+test "news reaches no sheet, and leaves the folder with its request" with scenarios {
+  var requests = circle_of([dated("Ann", 3), urgent("Bo")])
+  share(edit requests, 0, "Ann's knee")
+  share(edit requests, 1, "Bo's job", last_day: 7)
+  requests.mark(1, :prayed, day(7))
+  just_ann = "For your prayers\n1 March 2027\n\n* Ann's knee\n"
+
+  scenarios.run(main, autostart: false, () => {
+    write_file("circle/requests.json", json.encode(requests))
+    first = launch()
+    press(first, "ohBiopsy clear\rhBiopsy clear\r", "1 March 2027: Biopsy clear")
+    expect screen(first).contains("Is Bo's need still urgent?")
+    press(first, "y", "1 request is off the sheet until there's fresh permission")
+    press(first, "tp", "Ready to print")
+    preview = screen(first)
+    expect preview.contains("Ann's knee")
+      and not preview.contains("Biopsy")
+      and not preview.contains("Bo's job")
+    expect saved_sheet() == just_ann
+    press(first, "\x1b", "The next sitting")
+    quit(first)
+    expect run_command("circle --sheet").stdout == just_ann
+
+    second = launch()
+    press(second, "l/Biopsy\r", "Showing “Biopsy”")
+    expect screen(second).contains("Active 2")
+    press(second, "xyxy", "Nobody is here")
+    expect scenarios.count_files_containing("Biopsy") == 0
+  })
+}
+
+test "news that was added before an undo is there at the next opening" with scenarios {
+  scenarios.run(main, autostart: false, () => {
+    write_ann_and_bo()
+    var expected = saved_circle()
+    program = launch()
+    press(program, "\rphpass a cup\r", "2027: pass a cup")
+    press(program, "u", "1 of 2")
+    press(program, "\x1b", "The next sitting")
+    quit(program)
+
+    press(launch(), "\rs", "1 March 2027: pass a cup")
+    expected.add_news(1, News { heard: Date { year: 2027, month: 3, day: 1 }, words: "pass a cup" })
+    expect saved_circle() == expected
   })
 }

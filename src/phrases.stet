@@ -1,5 +1,6 @@
 // Dates and facts in the words that the leader reads.
 import time { Date }
+import ./follow_up { Subject }
 import ./plan { Reason }
 import ./request { News, Request }
 
@@ -60,5 +61,12 @@ pub fn facts(held: Request, today: Date) -> List<Text> {
 }
 
 pub fn news(entry: News) -> Text { "{long_date(entry.heard)}: {entry.words}" }
+
+pub fn question(subject: Subject, held: Request) -> Text {
+  match subject {
+    :event => "How did it go for {held.details.who}?"
+    :urgency => "Is {held.details.who}'s need still urgent?"
+  }
+}
 
 expect long_date(Date { year: 2027, month: 12, day: 1 }) == "1 December 2027"

@@ -18,7 +18,7 @@ import ./forms { DetailsForm, NewsForm, SharingForm }
 import ./listing { Listing, Shelf }
 import ./phrases
 import ./plan
-import ./request { Mark, Request }
+import ./request { Details, Mark, Request }
 import ./sheet
 import ./sitting { Sitting }
 
@@ -53,6 +53,11 @@ pub fn show(edit state: App, today: Date) {
     or (old state.dialog) is some(:sharing(_, _) | :erase(_))
     or any key(pressed, _) returned is_down { is_down and pressed is :char('w' | 'x') }
 
+  // The follow-ups begin only when the leader presses o.
+  claim if state.screen is :following_up(_) {
+    (old state.screen) is :following_up(_) or ui.is_pressed(:char('o')) returned true
+  }
+
   // Outside a sitting, no key loses a request or changes a wait, unless it confirms an erasure.
   claim (old state.screen) is :sitting(_)
     or circle.Circle.erase called
@@ -65,6 +70,7 @@ pub fn show(edit state: App, today: Date) {
 
   claim never uses circle.Circle.erase except [erase_dialog]
   claim never uses circle.Circle.remove_news except [remove_news_dialog]
+  claim never uses circle.Circle.restart_urgency except [urgency_keys]
 
   ui.column(height: :fill, padding: (2, 0), () => {
     ui.row(() => {
@@ -79,6 +85,7 @@ pub fn show(edit state: App, today: Date) {
       :home => home_screen(edit state, today)
       :sitting(current) => sitting_screen(edit state, current, today)
       :asking(index) => asking_screen(edit state, index, today)
+      :following_up(questions) => follow_up_screen(edit state, questions[0], today)
       :list(shown) => list_screen(edit state, shown, today)
       :sheet => sheet_screen(edit state, today)
     }

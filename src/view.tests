@@ -2,7 +2,7 @@ import random
 import ./circle { Circle }
 import ./minutes { Minutes }
 import ./request { Details }
-import ./samples { circle_of, day, hear, quiet, share, urgent }
+import ./samples { circle_of, dated, day, hear, quiet, share, urgent }
 
 const escape = "\x1b"
 const ctrl_x = "\x18"
@@ -503,6 +503,144 @@ test "urgency stays lapsed through an edit, news and a rest, until the box is ti
   expect leader.press("l{right}{right}b" + escape).contains(one_follow_up)
   home = leader.press("l{down}{down}" + "e\t\t\t\t \r".repeat(2) + escape)
   expect is_home_with_no_follow_up(home) and leader.plan() == "Bo Cy"
+}
+
+test "y starts a lapsed urgency afresh, and n unticks it" {
+  var leader = after_praying_for_cy(7)
+  leader.today = day(15)
+  expect leader.press("").contains("{one_follow_up}. Press o to ask.")
+  expect shows_in_order(leader.press("o"), [
+    "Is Cy's need still urgent?",
+    "Private.",
+    "A need of Cy's",
+  ])
+
+  (answer, planned) = each(("y", "Bo Cy"), ("n", "Bo Ann"))
+  expect is_home_with_no_follow_up(leader.press(answer)) and leader.plan() == planned
+  expect leader.state.circle.requests[2].details.is_urgent == (answer == "y")
+  expect shows_in_order(leader.press("l/Cy"), ["A need of Cy's", "waiting 8 days"])
+}
+
+test "a past date is asked about until there's news from after it" {
+  var leader = Leader(circle_of([dated("Bo", 3)]))
+  leader.today = day(3)
+  expect is_home_with_no_follow_up(leader.press("o"))
+  _ = leader.press("lhWent in at nine\r" + escape)
+
+  leader.today = day(4)
+  expect leader.press("o").contains("How did it go for Bo?")
+  expect shows_in_order(leader.press("c"), ["The next sitting", "1 call is", one_follow_up])
+  home = leader.press("ohHome and walking\r")
+  expect is_home_with_no_follow_up(home) and home.contains("1 call is")
+  expect shows_in_order(leader.press("l"), ["waiting 4 days", "Home and walking"])
+  expect shows_in_order(leader.press("h"), ["News of Bo", "Home and walking", "Went in at nine"])
+  _ = leader.press(ctrl_x + "y" + escape)
+  expect leader.press(escape).contains(one_follow_up)
+}
+
+// On day 15, Bo has a past date and a lapsed urgency. Ann has a past date, and a shorter wait.
+fn with_two_follow_ups() -> Leader {
+  var leader = Leader(circle_of([dated("Ann", 3), Details { ..dated("Bo", 3), is_urgent: true }]))
+  for (on, marks) in [(1, "pp"), (2, "ps")] {
+    leader.today = day(on)
+    _ = leader.press("\r{marks}\r")
+  }
+
+  leader.today = day(15)
+  leader
+}
+
+const about_bos_date = "How did it go for Bo?"
+const about_bos_urgency = "Is Bo's need still urgent?"
+const about_anns_date = "How did it go for Ann?"
+
+test "the longest wait is followed up first, and a date before urgency" {
+  var leader = with_two_follow_ups()
+  expect leader.press("").contains("2 requests need following up. Press o to ask.")
+  expect leader.press("o").contains(about_bos_date)
+  expect leader.press("d").contains(about_bos_urgency)
+  expect leader.press("n").contains(about_anns_date)
+  expect is_home_with_no_follow_up(leader.press("e\t\t\t\x15{day(20)}\r"))
+  expect leader.state.circle.requests.map(held => held.details) == [dated("Ann", 20), quiet("Bo")]
+
+  leader.today = day(21)
+  expect leader.press("").contains(one_follow_up) and leader.press("o").contains(about_anns_date)
+}
+
+test "a, c and s go on to the next request from either question, and nobody comes up twice" {
+  var leader = with_two_follow_ups()
+  answer = each("a", "c", "s")
+  expect leader.press(each("o", "od") + answer).contains(about_anns_date)
+  expect leader.press("s").contains(if answer == "a" { one_follow_up } else { "2 requests need" })
+  standing = leader.state.circle.requests[1].standing
+  expect (standing.status is :answered) == (answer == "a")
+    and standing.needs_call == (answer == "c")
+}
+
+test "after e, w or h, a question stays just if it still applies" {
+  var leader = with_two_follow_ups()
+  (keys, question) = each(
+    ("e\t!\r", about_bos_date),
+    ("wA friend\r", about_bos_date),
+    ("h\r", about_bos_date),
+    ("hHome\x1b", about_bos_date),
+    ("hHome\r", about_bos_urgency),
+    ("e\t\t\t\x15\r", about_bos_urgency),
+    ("e\t\t\t\x15\t \r", about_anns_date),
+    ("dhHome\r", about_bos_urgency),
+    ("dwA friend\r", about_bos_urgency),
+    ("de\t\t\t\t \r", about_anns_date),
+    ("hHome\rh\x18y\r", about_bos_urgency),
+  )
+
+  expect leader.press("o" + keys).contains(question) and leader.state.dialog is none
+}
+
+test "one question's answers do nothing at the other, and Esc leaves the rest for later" {
+  var leader = with_two_follow_ups()
+  (opening, others, question) =
+    each(("o", "yn", about_bos_date), ("ohHome\r", "d", about_bos_urgency))
+  _ = leader.press(opening)
+  before = copy leader.state.circle
+  expect leader.press(others).contains(question)
+  expect leader.press(escape).contains("2 requests need") and leader.state.circle == before
+}
+
+test "w in a follow-up doesn't revive a permission that has run out" {
+  var leader = with_two_follow_ups()
+  share(edit leader.state.circle, 1, "Bo's job", last_day: 14)
+  expect leader.press("ow\r").contains("That day has passed")
+}
+
+test "at 80 by 24, no key or reminder is cut off, even below both warnings" {
+  var leader = with_two_follow_ups()
+  for _ in 0..30 {
+    leader.state.circle.add(urgent("Cy"), day(15))
+    hear(edit leader.state.circle, 1, "Much the same. ".repeat(20))
+  }
+
+  share(edit leader.state.circle, 1, "Bo's job", last_day: 14)
+  leader.state.circle.set_needs_call(0, true)
+  leader.state.circle.places = 25
+  leader.state.save_problem = "the disk is full"
+  leader.state.sheet_problem = "the disk is full"
+
+  either = "a answered|c needs a call|s not asked yet|e edit|w what may be shared|Esc later"
+  screens: List<(Text, Text)> = [
+    (
+      "",
+      "to make room.|to see who.|Press f to ask.|Press o to ask.|t take-home sheet|Q quit without saving",
+    ),
+    ("\rc", "s skip|u undo \"needs a call\"|h news|e edit|w what may be shared|Esc stop"),
+    ("l/o\r", "r rest 4 weeks|h news|e edit|w what may be shared|x erase|/ find|Esc show all"),
+    ("o", "h news|d drop the date|{either}"),
+    ("od", "y yes, still urgent|n no longer urgent|h news|{either}"),
+    ("oh", "Not saved|Enter save|Esc cancel|choose an entry|Ctrl-X remove it"),
+    ("oh{ctrl_x}", "y remove it|Esc keep it"),
+  ]
+
+  (keys, listed) = screens[each(0..screens.size)]
+  expect shows_in_order(leader.press(keys), listed.split('|').list())
 }
 
 // Picks one of the keys or clicks that the screen listens for, other than quitting.
