@@ -110,7 +110,9 @@ test "a file with every kind of field is read" with scenarios {
     `{"places":2,"rhythm":"monthly","requests":[`,
     `{"details":{"who":"Ann","need":"Work","topic":"Jobs","event":"2027-03-02","is_urgent":true},`,
     `"standing":{"ticket":2,"added":"2027-01-08","last_turn":"2027-01-15",`,
-    `"status":{"resting":"2027-02-01"},"needs_call":true},`,
+    `"status":{"resting":"2027-02-01"},"needs_call":true,`,
+    `"urgency":{"since":"2027-01-08","has_had_turn":true}},`,
+    `"news":[{"heard":"2027-01-15","words":"An interview"}],`,
     `"permission":{"wording":"Zoë\nand Ann","given":"2027-01-08","last_day":"2027-03-01"}},`,
     `{"details":{"who":"Bo","need":"Debt"},`,
     `"standing":{"ticket":1,"added":"2027-01-08","status":"answered"},`,

@@ -3,14 +3,24 @@
 import time { Date }
 import extra/tui
 import ./app { App }
+import ./follow_up { Question }
 import ./plan { Place }
-import ./request { Permission, Request }
+import ./request { News, Permission, Request }
 import ./sheet
 
-// `line` has the requests' indexes with the longest wait first, and `since` is by index.
-data Waits { line: List<Int>, since: List<Date> }
+// `line` has the requests' indexes with the longest wait first, and the others are by index.
+data Waits { line: List<Int>, since: List<Date>, turns: List<List<Date>> }
 
-pub type Minutes { waits: Waits, wishes: List<Permission?>, before_marks: List<Waits> = [] }
+// When a request was last said to be urgent, and how many turns it had had by then.
+data Tick { on: Date, earlier_turns: Size }
+
+pub type Minutes {
+  waits: Waits,
+  wishes: List<Permission?>,
+  ticks: List<Tick?>,
+  news: List<List<News>>,
+  before_marks: List<Waits> = [],
+}
 
 // Starts from requests that haven't had a turn.
 pub fn Minutes.new(requests: [Request]) -> Minutes {
@@ -18,7 +28,14 @@ pub fn Minutes.new(requests: [Request]) -> Minutes {
     waits: Waits {
       line: List.filled_by(requests.size, index => Int(index)),
       since: requests.map(held => held.standing.added),
+      turns: requests.map(_ => List<Date>()),
     },
+    ticks: requests.map(held => if held.details.is_urgent {
+      some(Tick { on: held.standing.added, earlier_turns: 0 })
+    } else {
+      none
+    }),
+    news: requests.map(held => held.news),
     wishes: requests.map(held => held.permission),
   }
 }
@@ -26,28 +43,53 @@ pub fn Minutes.new(requests: [Request]) -> Minutes {
 // Notes a key that took the program from `was` to `now`.
 pub fn Minutes.note(edit self, key: tui.Key, was: App, now: App, today: Date) {
   match was.dialog {
-    some(:details(none, _)) if key is :enter and now.dialog is some(:sharing(_, _)) => {
+    some(:details(none, form)) if key is :enter and now.dialog is some(:sharing(_, _)) => {
       @waits.line.push(@wishes.size)
       @waits.since.push(today)
+      @waits.turns.push([])
       @wishes.push(none)
+      @news.push([])
+      @ticks.push(none)
+      if form.is_urgent { @note_tick(@ticks.size - 1, today) }
     }
+    some(:details(some(index), form)) if key is :enter and now.dialog is none => {
+      if not form.is_urgent { @ticks[index] = none }
+      if form.is_urgent and @ticks[index] is none { @note_tick(index, today) }
+    }
+    some(:news(index, form)) if key is :enter and not form.words.is_blank() =>
+      @news[index].insert(0, News { heard: today, words: form.words.trim() })
+    some(:remove_news(index, position, _)) if key is :char('y') => { @news[index].remove(position) }
     some(:sharing(index, form)) if key is :enter =>
       @note_wish(index, form.wording, form.last_day, today)
     some(:erase(index)) if key is :char('y') => {
       @waits.line =
         @waits.line.filter(other => other != index).map(other => other - Int(other > index))
       @waits.since.remove(index)
+      @waits.turns.remove(index)
       @wishes.remove(index)
+      @ticks.remove(index)
+      @news.remove(index)
     }
     some(_) => {}
     none => match (was.screen, key) {
       (:asking(index), :char('y')) =>
         @note_wish(index, copy @wishes[index]?.wording else "", "", today)
       (:asking(index), :char('n')) => @wishes[index] = none
+      (:following_up(questions), _) => @note_answer(key, questions[0], today)
       (:sitting(current), _) => @note_mark(key, current.places, today)
       else => @before_marks.clear()
     }
   }
+}
+
+fn Minutes.note_tick(edit self, index: Size, today: Date) {
+  @ticks[index] = Tick { on: today, earlier_turns: @waits.turns[index].size }
+}
+
+fn Minutes.note_answer(edit self, key: tui.Key, asked: Question, today: Date) {
+  if asked.subject is not :urgency { return }
+  if key is :char('y') { @note_tick(asked.index, today) }
+  if key is :char('n') { @ticks[asked.index] = none }
 }
 
 fn Minutes.note_wish(edit self, index: Size, wording: Str, typed_day: Str, today: Date) {
@@ -72,6 +114,7 @@ fn Minutes.note_mark(edit self, key: tui.Key, places: [Place], today: Date) {
     @waits.line.retain(other => other != place.index)
     @waits.line.push(place.index)
     @waits.since[place.index] = today
+    @waits.turns[place.index].push(today)
   }
 }
 
@@ -83,11 +126,42 @@ fn is_waiting(held: Request, today: Date) -> Bool {
   }
 }
 
+fn Minutes.has_lapsed(self, index: Int, today: Date) -> Bool {
+  tick = @ticks[index] else return false
+  time.days_between(tick.on, today) > 14
+    and @waits.turns[index][tick.earlier_turns..].any(turn => turn > tick.on)
+}
+
+fn Minutes.awaits_news(self, index: Int, held: Request, today: Date) -> Bool {
+  event = held.details.event else return false
+  event < today and @news[index].all(entry => entry.heard <= event)
+}
+
+fn Minutes.check_follow_ups(self, was: App, now: App, today: Date) {
+  requests = now.circle.requests
+  for index, held in requests {
+    expect held.news == @news[index] and held.details.is_urgent == (@ticks[index] is not none)
+    expect held.has_urgency_lapsed(today) == @has_lapsed(index, today)
+  }
+
+  active = @waits.line.filter(index => is_waiting(requests[index], today))
+  due = active.filter(
+    index => @has_lapsed(index, today) or @awaits_news(index, requests[index], today)
+  )
+  expect follow_up.due(requests, today).map(index => Int(index)) == due
+
+  if now.screen is :following_up(questions) and was.screen is not :following_up(_) {
+    expect questions[0].index == due[0]
+    expect (questions[0].subject is :event) == @awaits_news(due[0], requests[due[0]], today)
+  }
+}
+
 pub fn Minutes.check(self, was: App, now: App, today: Date) {
   requests = now.circle.requests
   expect requests.map(held => held.waiting_since()) == @waits.since
   expect @waits.line.map(index => requests[index].standing.ticket).is_sorted()
   expect requests.map(held => held.permission) == @wishes
+  @check_follow_ups(was, now, today)
 
   var allowed = List<Text>()
   for index, wish in @wishes {

@@ -710,3 +710,53 @@ test "over months of use, the circle agrees with the minutes" {
     }
   }
 }
+
+// Single random keys seldom let urgency lapse, so this strings together whole errands.
+test "over months of follow-ups, the circle agrees with the minutes" {
+  var requests = circle_of([
+    urgent("Ann"),
+    dated("Bo", 3),
+    quiet("Cy"),
+    Details { ..dated("Di", 20), is_urgent: true },
+  ])
+  share(edit requests, 0, "Words 0", last_day: 30)
+  requests.places = 3
+  var rng = random.new(each(0..20)), leader = Leader(requests), day_number = 0
+  var record = Minutes(requests.requests)
+  toggle = "e\t\t\t\t \r"
+  for _ in 0..60 {
+    day_number += [0, 1, 1, 7, 7, 14, -8][rng.below(7)]
+    leader.today = day(day_number)
+    errands: List<Text> = [
+      "\rppp",
+      "\rpsc",
+      "\rppu",
+      "\rp{toggle}u",
+      "\rphA need\ru",
+      "\rr",
+      "oy",
+      "osy",
+      "on",
+      "ocd",
+      "ohA need\ry",
+      "l{toggle}",
+      "lh{ctrl_x}y",
+      "le\t\t\t\x15{day(day_number + 1)}\r",
+    ]
+
+    for typed in (errands[rng.below(errands.size)] + escape + escape).chars {
+      leader.send_checked(event_for(typed), edit record)
+    }
+  }
+}
+
+fn event_for(typed: Char) -> tui.Event {
+  match typed {
+    '\r' => :key(:enter, :plain)
+    '\t' => :key(:tab, :plain)
+    '\x1b' => :key(:escape, :plain)
+    '\x15' => :key(:char('u'), :ctrl)
+    '\x18' => :key(:char('x'), :ctrl)
+    else => :key(:char(typed), :plain)
+  }
+}
