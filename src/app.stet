@@ -122,6 +122,8 @@ pub fn App.submit_news(edit self, index: Size, form: NewsForm, today: Date) {
     @circle == old @circle
   }
 
+  claim circle.keeps_others(old @circle.requests, @circle.requests, index)
+
   if form.entry(today) is some(entry) { @circle.add_news(index, entry) }
   @close_dialog()
   @resume_follow_ups(today)

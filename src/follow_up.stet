@@ -44,6 +44,8 @@ pub fn due(requests: [Request], today: Date) -> List<Size> {
 
   var indexes = List<Size>()
   for index, held in requests {
+    invariant indexes.all_distinct(each => each) and every earlier in indexes { earlier < index }
+
     if is_needed(held, today) { indexes.push(index) }
   }
 

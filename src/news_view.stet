@@ -13,6 +13,10 @@ fn news_key(edit state: App, index: Size) {
 }
 
 fn news_dialog(edit state: App, index: Size, take form: NewsForm, today: Date) {
+  claim circle.keeps_waiting_times(old state.circle.requests, state.circle.requests)
+  claim circle.keeps_permissions(old state.circle.requests, state.circle.requests)
+  claim circle.keeps_others(old state.circle.requests, state.circle.requests, index)
+
   title = "News of {state.circle.requests[index].details.who}"
   passages = passages_of(state.circle.requests[index].news)
   ui.dialog("news", title, width: dialog_width, () => {
