@@ -16,6 +16,7 @@ def request(number):
     made = {
         "details": {"who": "secret", "need": "secret"},
         "standing": {"ticket": number, "added": "2000-01-01"},
+        "news": [{"heard": "2000-01-02", "words": "secret"}],
     }
     # A third have permission, a third have one that has expired, and a third are private.
     if number % 3 < 2:
