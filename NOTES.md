@@ -1,10 +1,12 @@
 # Notes
 
 ## Open questions
-None.
+- Should a chosen request take even the place that's reserved for the longest wait? The ticket puts it before
+  "any that I haven't chosen", but SPEC.md reserves that place in every sitting. Rule 1 is kept. So with room
+  for 2, two chosen requests and an unchosen one that has waited longer, one chosen request doesn't fit.
 
 ## Rules that must always hold
-1. Every sitting has a place for the active request that has waited longest, however many are urgent.
+1. Every sitting has a place for the active request that has waited longest, however many are urgent or chosen.
 2. A skipped request keeps its waiting time.
 3. A private request, or one whose permission has expired, is never on the sheet, by either way of printing.
 4. The sheet says nothing about a person except the words that they allowed.
@@ -16,13 +18,16 @@ None.
 10. An active request whose urgency has lapsed is always among the follow-ups.
 11. News and the answers to follow-up questions change nobody's waiting time or permission.
 12. News never reaches the sheet, by either way of printing.
+13. Choosing a request, or taking that back, changes nobody's waiting time, urgency or permission, and nothing
+    on the sheet.
+14. A request stays chosen until it has a turn, is rested, answered or erased, or the leader takes the choice back.
 
 ## Other rules
 - Waiting is by the order in which requests were added or last had a turn, whatever the clock said.
 - A request keeps its waiting time through a rest, an edit, and being answered and brought back.
   A call that's noted outside a sitting isn't a turn.
 - Needing a call counts as a turn, so that mark sends a request to the back of the line.
-- A skipped request goes on holding the reserved place, even if urgent needs fill all the others.
+- A skipped request goes on holding the reserved place, even if chosen or urgent ones fill all the others.
 - A rest ends after four weeks, and isn't cut short by a request's date. The leader can bring the request
   back sooner from the list.
 - A date counts from 7, 14 or 35 days before, for a weekly, fortnightly or monthly circle, up to the
@@ -42,6 +47,11 @@ None.
 - The follow-ups' requests and their order are fixed at `o`, and the questions never go back. So a date that comes
   to need following up during the question about urgency waits for the next `o`.
 - A request that has had a turn today gets no priority for its date or urgency until tomorrow.
+  Choosing it still gives it a place.
+- Among chosen requests only the wait counts, and not a date or urgency. One that doesn't fit is counted as
+  chosen, and not again as dated or urgent.
+- If a change of the clock puts a chosen request back into an earlier rest, the choice is kept, but isn't shown
+  or planned for until the request is active again.
 - A request with no topic is grouped by the person's name. Being related never wins a place.
 - A sitting's plan is fixed when it begins. Stopping early counts as skipping the rest.
 - A call stays on the list until it's marked as made, even if the request is answered or resting.
