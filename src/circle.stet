@@ -31,6 +31,9 @@ pub type Circle {
   claim every method except [mark, take_turn, take_back, erase] {
     lapses_no_urgency(old @requests, @requests)
   }
+  claim every method except [set_chosen, mark, take_turn, take_back, erase] {
+    keeps_choices(old @requests, @requests)
+  }
 
 pub Circle is Json { is_saved = true }
 
@@ -53,6 +56,12 @@ spec fn keeps_details(was: [Request], now: [Request]) -> Bool {
 
 pub spec fn keeps_news(was: [Request], now: [Request]) -> Bool {
   was.size <= now.size and every index, held in was { now[index].news == held.news }
+}
+
+pub spec fn keeps_choices(was: [Request], now: [Request]) -> Bool {
+  was.size <= now.size and every index, held in now {
+    held.standing.is_chosen == (index < was.size and was[index].standing.is_chosen)
+  }
 }
 
 // No urgency can lapse, on any day, unless it would have done so anyway.
@@ -137,6 +146,10 @@ pub fn Circle.mark(edit self, index: Size, mark: Mark, today: Date) {
     else => (old @requests)[index].standing.urgency
   }
 
+  // A turn, a rest or an answer ends the choice, and no mark makes one.
+  claim @requests[index].standing.is_chosen
+    == (mark is :skipped and (old @requests)[index].standing.is_chosen)
+
   // No mark changes what may be shared.
   claim @requests[index].permission == (old @requests)[index].permission
 
@@ -145,6 +158,7 @@ pub fn Circle.mark(edit self, index: Size, mark: Mark, today: Date) {
 
   back = @next_ticket()
   edit standing = @requests[index].standing
+  if mark is not :skipped { standing.is_chosen = false }
   match mark {
     :prayed | :needs_call => {
       standing.ticket = back
@@ -217,6 +231,17 @@ pub fn Circle.set_needs_call(edit self, index: Size, needs_call: Bool) {
   claim keeps_others(old @requests, @requests, index)
 
   @requests[index].standing.needs_call = needs_call
+}
+
+// Chooses the request for the next sitting, or takes that back.
+pub fn Circle.set_chosen(edit self, index: Size, is_chosen: Bool) {
+  require index < @requests.size
+
+  spec was = (old @requests)[index]
+  claim @requests[index] == Request { ..was, standing: Standing { ..was.standing, is_chosen } }
+  claim keeps_others(old @requests, @requests, index)
+
+  @requests[index].standing.is_chosen = is_chosen
 }
 
 // Makes an answered or resting request active again, with the waiting time that it had.

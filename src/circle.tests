@@ -103,3 +103,20 @@ test "a turn still counts after another that a wrong clock dated earlier" {
   for on in [7, -20_000] { requests.mark(0, :prayed, day(on)) }
   expect requests.has_lapsed_on(15)
 }
+
+fn Circle.choices(self) -> List<Bool> { @requests.map(held => held.standing.is_chosen) }
+
+test "every mark but a skip ends a choice, and only an undo restores it" {
+  var requests = three()
+  for index in 0..2 { requests.set_chosen(index, true) }
+  mark = each(Mark.all)
+  turn = requests.take_turn(1, mark, day(7))
+  expect requests.choices() == [true, mark is :skipped, false]
+
+  var brought_back = copy requests
+  brought_back.bring_back(1)
+  expect brought_back.choices() == requests.choices()
+
+  requests.take_back(turn)
+  expect requests.choices() == [true, true, false]
+}

@@ -111,7 +111,7 @@ test "a file with every kind of field is read" with scenarios {
     `{"details":{"who":"Ann","need":"Work","topic":"Jobs","event":"2027-03-02","is_urgent":true},`,
     `"standing":{"ticket":2,"added":"2027-01-08","last_turn":"2027-01-15",`,
     `"status":{"resting":"2027-02-01"},"needs_call":true,`,
-    `"urgency":{"since":"2027-01-08","has_had_turn":true}},`,
+    `"urgency":{"since":"2027-01-08","has_had_turn":true},"is_chosen":true},`,
     `"news":[{"heard":"2027-01-15","words":"An interview"}],`,
     `"permission":{"wording":"Zoë\nand Ann","given":"2027-01-08","last_day":"2027-03-01"}},`,
     `{"details":{"who":"Bo","need":"Debt"},`,
@@ -730,6 +730,16 @@ test "an older circle's urgency starts on the day that it's first opened" with s
     move_clock(24h)
     press(second, "", "1 request needs following up")
     press(second, "o", "waiting 8 days · urgency has lapsed")
+  })
+}
+
+test "an older circle opens with nobody chosen" with scenarios {
+  scenarios.run(main, autostart: false, () => {
+    write_file("circle/requests.json", older_circle)
+    program = launch()
+    press(program, "l", "A friend")
+    expect not screen(program).contains("chosen")
+    expect saved_circle().requests.map(held => held.standing.is_chosen) == [false]
   })
 }
 

@@ -47,6 +47,8 @@ pub data Standing {
   needs_call: Bool = false,
   // It's none unless Urgent is ticked, and in a file that was saved before urgency could lapse.
   urgency: Urgency? = none,
+  // Whether the leader has chosen it for the next sitting.
+  is_chosen: Bool = false,
 }
 
 // A person's leave to share these exact words, on the days from `given` to `last_day`.
