@@ -21,13 +21,8 @@ fn home_screen(edit state: App, today: Date) {
     request_row(held, phrases.reason(place.reason, held, today))
   })
 
-  left_out = plan.pressing_left_out(state.circle, places, today)
-  if left_out > 0 {
-    subject =
-      left_out.with_noun("dated or urgent request doesn't", "dated or urgent requests don't")
-    ui.text("{subject} fit. Press + to make room.", style: caution)
-  }
-
+  room_reminder(plan.chosen_left_out(state.circle, places, today), "chosen")
+  room_reminder(plan.pressing_left_out(state.circle, places, today), "dated or urgent")
   call_reminder(edit state)
   permission_reminder(edit state, today)
   follow_up_reminder(edit state, today)
@@ -51,6 +46,13 @@ fn home_screen(edit state: App, today: Date) {
     if key(:char('g'), "how often you gather") { state.circle.rhythm = state.circle.rhythm.next() }
     quit_key(state)
   })
+}
+
+fn room_reminder(left_out: Int, kind: Str) {
+  if left_out == 0 { return }
+
+  subject = left_out.with_noun("{kind} request doesn't", "{kind} requests don't")
+  ui.text("{subject} fit. Press + to make room.", style: caution)
 }
 
 fn call_reminder(edit state: App) {

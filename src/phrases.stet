@@ -27,6 +27,7 @@ pub fn waiting(held: Request, today: Date) -> Text {
 pub fn reason(why: Reason, held: Request, today: Date) -> Text {
   match why {
     :longest_waiting => "waited longest"
+    :chosen => "chosen"
     // The date may have been removed since the sitting was planned.
     :dated => if held.details.event is some(event) {
       "event {relative_day(event, today)}"

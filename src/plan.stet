@@ -5,12 +5,13 @@ import ./circle { Circle }
 import ./request { Request }
 
 // Why a request is in a sitting, from the strongest reason to the weakest.
-pub type Reason = longest_waiting | dated | urgent | waiting
+pub type Reason = longest_waiting | chosen | dated | urgent | waiting
 
 pub data Place { index: Size, reason: Reason }
 
-// Who has the better right to a place, with the lower going first: events by the next gathering,
-// the soonest leading, then urgent needs, and then the rest. The longer wait settles a tie.
+// Who has the better right to a place, with the lower going first: chosen requests, then events by
+// the next gathering, the soonest leading, then urgent needs, and then the rest. The longer wait
+// settles a tie.
 spec fn rank(held: Request, rhythm: circle.Rhythm, today: Date) -> (Int, Int, Int) {
   days_ahead = match rhythm {
     :weekly => 7
@@ -18,19 +19,21 @@ spec fn rank(held: Request, rhythm: circle.Rhythm, today: Date) -> (Int, Int, In
     :monthly => 35
   }
 
+  if held.standing.is_chosen { return (1, 0, held.standing.ticket) }
+
   if held.standing.last_turn != today {
     if held.details.event is some(event)
         and 0 <= event.day_number() - today.day_number() <= days_ahead {
-      return (1, event.day_number(), held.standing.ticket)
+      return (2, event.day_number(), held.standing.ticket)
     }
 
     has_lapsed = held.standing.urgency is some(urgency)
       and urgency.has_had_turn
       and today.day_number() - urgency.since.day_number() > 14
-    if held.details.is_urgent and not has_lapsed { return (2, 0, held.standing.ticket) }
+    if held.details.is_urgent and not has_lapsed { return (3, 0, held.standing.ticket) }
   }
 
-  (3, 0, held.standing.ticket)
+  (4, 0, held.standing.ticket)
 }
 
 pub fn next_sitting(requests: Circle, today: Date) -> List<Place> {
@@ -63,6 +66,20 @@ pub fn next_sitting(requests: Circle, today: Date) -> List<Place> {
         place == result[0]
           or rank(requests.requests[place.index], requests.rhythm, today)
             <= rank(held, requests.rhythm, today)
+      }
+    }
+  }
+
+  // A chosen request loses no place but the reserved one to a request that wasn't chosen, or to one
+  // that has waited less.
+  claim every index, held in requests.requests {
+    if held.is_active(today)
+        and held.standing.is_chosen
+        and not result.any(place => place.index == index) {
+      every place in result {
+        place == result[0]
+          or (requests.requests[place.index].standing.is_chosen
+            and requests.requests[place.index].standing.ticket <= held.standing.ticket)
       }
     }
   }
@@ -138,6 +155,8 @@ fn by_priority(requests: Circle, reserved: Size, today: Date) -> List<Place> {
 }
 
 fn reason_for(held: Request, rhythm: circle.Rhythm, today: Date) -> Reason {
+  if held.standing.is_chosen { return :chosen }
+
   // A second sitting on one day reaches new people.
   if held.standing.last_turn == today { return :waiting }
 
@@ -181,7 +200,13 @@ fn group_of(held: Request) -> Text {
   )
 }
 
-// Counts the dated and urgent requests that the sitting has no room for.
+// Counts the chosen requests that the sitting has no room for.
+pub fn chosen_left_out(requests: Circle, sitting: [Place], today: Date) -> Int {
+  requests.requests.count(held => held.is_chosen(today))
+    - sitting.count(place => requests.requests[place.index].is_chosen(today))
+}
+
+// Counts the dated and urgent requests that the sitting has no room for, apart from chosen ones.
 pub fn pressing_left_out(requests: Circle, sitting: [Place], today: Date) -> Int {
   requests.requests.count(held => is_pressing(held, requests.rhythm, today))
     - sitting.count(place => is_pressing(requests.requests[place.index], requests.rhythm, today))

@@ -69,6 +69,33 @@ test "a request whose urgency has lapsed is planned and counted as not urgent" {
   }
 }
 
+test "chosen requests come just before dated ones, by their wait alone" {
+  var requests =
+    circle_of([quiet("Ann"), dated("Bo", 0), quiet("Cy"), urgent("Di"), dated("Ed", 1)])
+  for index in reverse 2..5 { requests.set_chosen(index, true) }
+  expect names(requests) == "Ann Cy Di Ed Bo"
+}
+
+test "the longest-waiting request has a place, however many are chosen" {
+  var requests = circle_of([quiet("Ann"), quiet("Bo"), urgent("Cy")])
+  for index in 1..3 { requests.set_chosen(index, true) }
+  for (places, planned, left_out) in [(1, "Ann", 2), (2, "Ann Bo", 1), (3, "Ann Bo Cy", 0)] {
+    requests.places = places
+    sitting = next_sitting(requests, day(0))
+    expect names(requests) == planned and chosen_left_out(requests, sitting, day(0)) == left_out
+    expect pressing_left_out(requests, sitting, day(0)) == 0
+  }
+}
+
+test "a choice waits out a rest that a change of the clock brings back" {
+  var requests = circle_of([quiet("Ann"), quiet("Bo"), quiet("Cy")])
+  requests.mark(2, :resting, day(0))
+  expect names(requests, on: 28) == "Ann Bo Cy"
+  requests.set_chosen(2, true)
+  expect names(requests, on: 27) == "Ann Bo" and names(requests, on: 28) == "Ann Cy Bo"
+  expect chosen_left_out(requests, next_sitting(requests, day(27)), day(27)) == 0
+}
+
 type Small = Int where 0 <= it <= 9
 
 data Entry {
@@ -78,6 +105,7 @@ data Entry {
   topic: Small,
   mark: Mark,
   marked_on: Small,
+  is_chosen: Bool,
 }
 
 fn Entry.is_urgent_on(self, today: Int) -> Bool {
@@ -95,6 +123,10 @@ fn circle_from(entries: [Entry], places: Small) -> Circle {
   }
 
   for index, entry in reverse entries { requests.mark(index, entry.mark, day(entry.marked_on)) }
+  for index, entry in entries {
+    if entry.mark is not :answered | :resting { requests.set_chosen(index, entry.is_chosen) }
+  }
+
   requests
 }
 
@@ -120,19 +152,25 @@ test "a sitting has the requests that a plain reading of the rules picks" (
   }
 
   var wanted = copy line.first_items(1)
+  chosen = line.filter(index => entries[index].is_chosen)
+  var pressing = List<Int>()
   for on in 9..=16 {
-    wanted.extend(fresh.filter(index => all[index].details.event == day(on)))
+    pressing.extend(fresh.filter(index => all[index].details.event == day(on)))
   }
 
-  wanted.extend(fresh.filter(index => entries[index].is_urgent_on(9)))
-  wanted.extend(line)
+  pressing.extend(fresh.filter(index => entries[index].is_urgent_on(9)))
+  wanted.extend(chosen + pressing + line)
 
   sitting = next_sitting(requests, day(9))
-  chosen = sitting.map(place => Int(place.index))
-  expect chosen.sorted() == Set.of(wanted).keys().first_items(places + 1).sorted()
+  planned = sitting.map(place => Int(place.index))
+  expect planned.sorted() == Set.of(wanted).keys().first_items(places + 1).sorted()
+
+  expect chosen_left_out(requests, sitting, day(9)) == chosen.count(index => not planned.has(index))
+  expect pressing_left_out(requests, sitting, day(9))
+    == Set.of(pressing).count(index => not planned.has(index) and not chosen.has(index))
 
   // No topic is left and then come back to.
-  var topics = chosen.map(index => copy all[index].details.topic)
+  var topics = planned.map(index => copy all[index].details.topic)
   topics.dedup()
   expect topics.size == Set.of(topics).size
 }

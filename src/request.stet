@@ -105,6 +105,9 @@ pub fn Request.is_urgent(self, today: Date) -> Bool {
   @details.is_urgent and not @has_urgency_lapsed(today)
 }
 
+// A change of the clock can put a chosen request back into a rest, which its choice then waits out.
+pub fn Request.is_chosen(self, today: Date) -> Bool { @standing.is_chosen and @is_active(today) }
+
 // A permission dated after today doesn't count either. The clock has been wrong then, so there's no
 // telling whether it has expired.
 pub fn Permission.holds_on(self, today: Date) -> Bool { @given <= today <= @last_day }

@@ -66,6 +66,19 @@ test "the home screen says why each request is in the next sitting" {
   expect leader.press("+g").contains("room for 2, meeting every two weeks")
 }
 
+test "the home screen counts the chosen requests that don't fit apart from the urgent ones" {
+  var requests = circle_of([quiet("Ann"), urgent("Bo"), quiet("Cy"), urgent("Di")])
+  for index in 2..4 { requests.set_chosen(index, true) }
+  requests.places = 1
+  var leader = Leader(requests)
+  expect shows_in_order(leader.press(""), [
+    "2 chosen requests don't fit. Press + to make room.",
+    "1 dated or urgent request doesn't fit. Press + to make room.",
+  ])
+
+  expect shows_in_order(leader.press("+"), ["Cy's", "chosen", "1 chosen request doesn't fit."])
+}
+
 test "+ does nothing to the longest sitting that a file can ask for" {
   var leader = three()
   leader.state.circle.places = 1 << 56
