@@ -14,7 +14,7 @@ fn list_screen(edit state: App, take shown: Listing, today: Date) {
   takes_focus = not shown.is_typing_query
   shown.selected = ui.list("requests", rows.size, shown.selected, takes_focus, position => {
     held = state.circle.requests[rows[position]]
-    request_row(held, phrases.status(held, today))
+    request_row(held, if held.is_chosen(today) { "chosen" } else { phrases.status(held, today) })
   })
 
   selected = rows.get(shown.selected)
@@ -86,10 +86,18 @@ fn request_keys(edit state: App, index: Size, today: Date) {
 
     if held.is_active(today) {
       if key(:char('r'), "rest 4 weeks") { state.circle.mark(index, :resting, today) }
+      choice_key(edit state, index)
     } else if key(:char('b'), "bring back") {
       state.circle.bring_back(index)
     }
   })
+}
+
+fn choice_key(edit state: App, index: Size) {
+  is_chosen = state.circle.requests[index].standing.is_chosen
+  if key(:char('i'), if is_chosen { "take the choice back" } else { "choose for next sitting" }) {
+    state.circle.set_chosen(index, not is_chosen)
+  }
 }
 
 fn upkeep_keys(edit state: App, index: Size, today: Date) {

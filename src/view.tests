@@ -625,6 +625,118 @@ test "w in a follow-up doesn't revive a permission that has run out" {
   expect leader.press("ow\r").contains("That day has passed")
 }
 
+fn with_room(places: circle.Places, requests: [Details]) -> Leader {
+  var leader = Leader(circle_of(requests))
+  leader.state.circle.places = places
+  leader
+}
+
+fn quiet_ones(names: Str) -> List<Details> { names.words().map(who => quiet(who)) }
+
+// Finds an active request on the list, types the keys there, and goes back to the first screen.
+fn Leader.on_list(edit self, who: Str, keys: Str) -> Text {
+  for typed in ["l/{who}'s\r{keys}", escape] { _ = @press(typed) }
+  @press(escape)
+}
+
+fn Leader.chosen(self) -> Text {
+  chosen = @state.circle.requests.filter(held => held.standing.is_chosen)
+  chosen.map(held => copy held.details.who).join(" ")
+}
+
+// Returns what the first row about this person says at the right.
+fn remark_on(screen: Str, who: Str) -> Text {
+  (_, some(rest)) = screen.cut_text("A need of {who}'s") else panic("{who} isn't shown")
+  rest.lines()[0].trim()
+}
+
+test "i gives a request a place before dated and urgent ones, and i again takes that back" {
+  var leader = with_room(3, [quiet("Ann"), quiet("Bo"), urgent("Cy"), dated("Di", 2), quiet("Ed")])
+  before = copy leader.state.circle
+  expect leader.plan() == "Ann Di Cy"
+
+  list = leader.press("l" + down.repeat(4) + "i")
+  expect remark_on(list, "Ed") == "chosen" and list.contains("chosen for the next sitting")
+  home = leader.press(escape)
+  expect leader.plan() == "Ann Ed Di" and remark_on(home, "Ed") == "chosen"
+  expect home.contains("1 dated or urgent request doesn't fit")
+  expect shows_in_order(leader.press("\rs"), ["2 of 3", "chosen", "chosen for the next sitting"])
+  _ = leader.press(escape)
+
+  expect not leader.on_list("Ed", "i").contains("chosen")
+  expect leader.plan() == "Ann Di Cy" and leader.state.circle == before
+}
+
+test "a skip or stopping early leaves a request chosen, and a turn doesn't" {
+  var leader = with_room(3, quiet_ones("Ann Bo Cy Di Ed"))
+  for who in ["Ed", "Di"] { _ = leader.on_list(who, "i") }
+  expect leader.plan() == "Ann Di Ed"
+
+  leader.today = day(7)
+  _ = leader.press("\rpp" + each("s\r", escape))
+  expect leader.plan() == "Bo Ed Cy" and leader.chosen() == "Ed"
+  expect leader.press("l/Ed's\r").contains("waiting 7 days · chosen for the next sitting")
+}
+
+test "u restores the choice with the mark that it takes back" {
+  var leader = with_room(2, quiet_ones("Ann Bo Cy"))
+  _ = leader.on_list("Cy", "i")
+  (undo, planned, chosen) = each(("u", "Ann Cy", "Cy"), ("", "Ann Bo", ""))
+  _ = leader.press("\rs" + each("p", "c", "a", "r") + undo + escape)
+  expect leader.plan() == planned and leader.chosen() == chosen
+}
+
+test "of too many chosen requests, the longest waits go in, and the others stay chosen" {
+  var leader = with_room(2, quiet_ones("Ann Bo Cy") + [urgent("Di")])
+  for who in ["Di", "Cy", "Ann"] { _ = leader.on_list(who, "i") }
+  home = leader.press("")
+  expect leader.plan() == "Ann Cy"
+  expect remark_on(home, "Ann") == "waited longest" and remark_on(home, "Cy") == "chosen"
+  expect home.contains("1 chosen request doesn't fit") and home.count("Press") == 1
+  expect remark_on(leader.press("l"), "Ann") == "chosen"
+  _ = leader.press(escape)
+
+  (keys, planned, chosen) = each(("+", "Ann Cy Di", "Ann Cy Di"), ("\rpp\r", "Bo Di", "Di"))
+  expect not leader.press(keys).contains("Press")
+  expect leader.plan() == planned and leader.chosen() == chosen
+}
+
+test "a choice counts after a turn today, and ends for good at a rest or an answer" {
+  var leader = with_room(2, quiet_ones("Ann Bo Cy Di"))
+  leader.today = day(7)
+  _ = leader.press("\rpp\r")
+  _ = leader.on_list("Bo", "i")
+  expect leader.plan() == "Cy Bo"
+  leader.today = day(14)
+  expect leader.plan() == "Cy Bo"
+
+  (mark, tabs) = each(("r", 2), ("a", 3))
+  shelved = leader.press("l" + down.repeat(3) + mark + right.repeat(tabs))
+  expect shelved.contains("b bring back") and not shelved.contains(" i ")
+  before = copy leader.state.circle
+  expect leader.press("i") == shelved and leader.state.circle == before
+  _ = leader.press("b")
+  expect leader.plan() == "Cy Di" and leader.chosen() == ""
+}
+
+test "i is offered for private and expired requests, and on the calls while they're active" {
+  var leader = with_expired()
+  for who in ["Ann", "Di"] { _ = leader.on_list(who, "ci") }
+  expect leader.chosen() == "Ann Di"
+  expect remark_on(leader.press("c"), "Di") == "chosen"
+  expect leader.press("i").contains("i choose for next sitting") and leader.chosen() == "Di"
+  expect not leader.press("ri").contains(" i ") and leader.chosen() == "Di"
+}
+
+test "of a follow-up's answers, only a ends a choice" {
+  var leader = with_two_follow_ups()
+  _ = leader.on_list("Bo", "i")
+  keys = each("a", "c", "s", "dy", "dn", "hHome\r", "wA friend\r")
+  expect leader.press("o").contains("chosen for the next sitting")
+  _ = leader.press(keys)
+  expect leader.chosen() == if keys == "a" { "" } else { "Bo" }
+}
+
 test "at 80 by 24, no key or reminder is cut off, even below both warnings" {
   var leader = with_two_follow_ups()
   for _ in 0..30 {
@@ -634,6 +746,7 @@ test "at 80 by 24, no key or reminder is cut off, even below both warnings" {
 
   share(edit leader.state.circle, 1, "Bo's job", last_day: 14)
   leader.state.circle.set_needs_call(0, true)
+  for index in 2..30 { leader.state.circle.set_chosen(index, true) }
   leader.state.circle.places = 25
   leader.state.save_problem = "the disk is full"
   leader.state.sheet_problem = "the disk is full"
@@ -642,10 +755,12 @@ test "at 80 by 24, no key or reminder is cut off, even below both warnings" {
   screens: List<(Text, Text)> = [
     (
       "",
-      "to make room.|to see who.|Press f to ask.|Press o to ask.|t take-home sheet|Q quit without saving",
+      "4 chosen requests don't fit. Press + to make room.|to make room.|to see who.|Press f to ask.|Press o to ask.|t take-home sheet|Q quit without saving",
     ),
     ("\rc", "s skip|u undo \"needs a call\"|h news|e edit|w what may be shared|Esc stop"),
     ("l/o\r", "r rest 4 weeks|h news|e edit|w what may be shared|x erase|/ find|Esc show all"),
+    ("l", "c needs a call|a answered|r rest 4 weeks|i choose for next sitting|Esc back"),
+    ("li", "c needs a call|a answered|r rest 4 weeks|i take the choice back|Esc back"),
     ("o", "h news|d drop the date|{either}"),
     ("od", "y yes, still urgent|n no longer urgent|h news|{either}"),
     ("oh", "Not saved|Enter save|Esc cancel|choose an entry|Ctrl-X remove it"),
