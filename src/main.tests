@@ -5,7 +5,7 @@ import server/scenarios {
   HostProcess, becomes_true, main_host, move_clock, power_loss, read_file, run_command,
   set_disk_fault, start_command, wait, write_file,
 }
-import ./request { News, Urgency }
+import ./request { Details, News, Urgency }
 import ./samples { circle_of, dated, day, quiet, share, urgent }
 
 const leave_full_screen = "\x1b[?1049l"
@@ -787,5 +787,70 @@ test "news that was added before an undo is there at the next opening" with scen
     press(launch(), "\rs", "1 March 2027: pass a cup")
     expected.add_news(1, News { heard: Date { year: 2027, month: 3, day: 1 }, words: "pass a cup" })
     expect saved_circle() == expected
+  })
+}
+
+// Returns the first screen's rows about requests, each as its name and its remark.
+fn plan_rows(program: HostProcess) -> Text {
+  rows = screen(program).lines().filter(row => row.contains("A need of"))
+  rows.map(row => "{row[..22].trim()}: {row[57..].trim()}").join(", ")
+}
+
+test "a choice is still there after an edit, and at the next opening" with scenarios {
+  // The simulated clock starts on day 52.
+  var requests = circle_of([quiet("Ann"), quiet("Bo"), urgent("Cy"), dated("Di", 54), quiet("Ed")])
+  requests.places = 3
+  with_ed = "Ann: waited longest, Ed: chosen, Di: event in 2 days"
+
+  scenarios.run(main, autostart: false, () => {
+    write_file("circle/requests.json", json.encode(requests))
+    first = launch()
+    press(first, "l\x1b[B\x1b[B\x1b[B\x1b[Bie\t knee\r", "chosen for the next sitting")
+    press(first, "\x1b", "1 dated or urgent request doesn't fit")
+    expect plan_rows(first) == with_ed
+    if each(true, false) { quit(first) } else { power_loss() }
+
+    second = launch()
+    expect plan_rows(second) == with_ed
+    expect screen(second).contains("1 dated or urgent request doesn't fit")
+    press(second, "l\x1b[B\x1b[B\x1b[B\x1b[B", "chosen for the next sitting")
+    expect screen(second).contains("Ed's knee") and screen(second).count("chosen") == 2
+    press(second, "i\x1b", "The next sitting")
+    expect plan_rows(second) == "Ann: waited longest, Di: event in 2 days, Cy: urgent"
+  })
+}
+
+test "choosing a private request puts nothing on any sheet" with scenarios {
+  var requests = circle_of([
+    Details { ..quiet("Ann"), topic: "Health" },
+    quiet("Bo"),
+    Details { ..quiet("Cy"), topic: "Health" },
+    quiet("Di"),
+    quiet("Ed"),
+  ])
+
+  requests.places = 4
+  share(edit requests, 0, "Ann's knee")
+  just_ann = "For your prayers\n1 March 2027\n\n* Ann's knee\n"
+
+  scenarios.run(main, autostart: false, () => {
+    write_file("circle/requests.json", json.encode(requests))
+    program = launch()
+    press(program, "l/Ed's\ri", "chosen for the next sitting")
+    (above_card, _) = screen(program).cut_text("Private.")
+    expect above_card.lines().last_items(2)[0].contains("───")
+      and not above_card.contains("next sit")
+    press(program, "\x1b", "Esc back")
+    press(program, "\x1b", "The next sitting")
+    expect plan_rows(program)
+      == "Ann: waited longest, Cy: waiting 52 days, Ed: chosen, Bo: waiting 52 days"
+
+    press(program, "tp", "Ready to print")
+    preview = screen(program)
+    expect preview.contains("* Ann's knee") and preview.count("*") == 1
+    expect saved_sheet() == just_ann
+    press(program, "\x1b", "The next sitting")
+    quit(program)
+    expect run_command("circle --sheet").stdout == just_ann
   })
 }

@@ -3,13 +3,15 @@
 import time { Date }
 import extra/tui
 import ./app { App }
+import ./circle { Circle }
 import ./follow_up { Question }
+import ./listing { Listing }
 import ./plan { Place }
 import ./request { News, Permission, Request }
 import ./sheet
 
 // `line` has the requests' indexes with the longest wait first, and the others are by index.
-data Waits { line: List<Int>, since: List<Date>, turns: List<List<Date>> }
+data Waits { line: List<Int>, since: List<Date>, turns: List<List<Date>>, choices: List<Bool> }
 
 // When a request was last said to be urgent, and how many turns it had had by then.
 data Tick { on: Date, earlier_turns: Size }
@@ -22,13 +24,14 @@ pub type Minutes {
   before_marks: List<Waits> = [],
 }
 
-// Starts from requests that haven't had a turn.
+// Starts from requests that haven't had a turn, and aren't chosen.
 pub fn Minutes.new(requests: [Request]) -> Minutes {
   Minutes {
     waits: Waits {
       line: List.filled_by(requests.size, index => Int(index)),
       since: requests.map(held => held.standing.added),
       turns: requests.map(_ => List<Date>()),
+      choices: requests.map(_ => false),
     },
     ticks: requests.map(held => if held.details.is_urgent {
       some(Tick { on: held.standing.added, earlier_turns: 0 })
@@ -47,6 +50,7 @@ pub fn Minutes.note(edit self, key: tui.Key, was: App, now: App, today: Date) {
       @waits.line.push(@wishes.size)
       @waits.since.push(today)
       @waits.turns.push([])
+      @waits.choices.push(false)
       @wishes.push(none)
       @news.push([])
       @ticks.push(none)
@@ -66,6 +70,7 @@ pub fn Minutes.note(edit self, key: tui.Key, was: App, now: App, today: Date) {
         @waits.line.filter(other => other != index).map(other => other - Int(other > index))
       @waits.since.remove(index)
       @waits.turns.remove(index)
+      @waits.choices.remove(index)
       @wishes.remove(index)
       @ticks.remove(index)
       @news.remove(index)
@@ -77,6 +82,8 @@ pub fn Minutes.note(edit self, key: tui.Key, was: App, now: App, today: Date) {
       (:asking(index), :char('n')) => @wishes[index] = none
       (:following_up(questions), _) => @note_answer(key, questions[0], today)
       (:sitting(current), _) => @note_mark(key, current.places, today)
+      (:list(shown), :char(letter)) if not shown.is_typing_query =>
+        @note_list_key(letter, shown, was.circle, today)
       else => @before_marks.clear()
     }
   }
@@ -86,7 +93,17 @@ fn Minutes.note_tick(edit self, index: Size, today: Date) {
   @ticks[index] = Tick { on: today, earlier_turns: @waits.turns[index].size }
 }
 
+// The listing only says which row the leader is looking at. A new day can shorten it.
+fn Minutes.note_list_key(edit self, letter: Char, shown: Listing, was: Circle, today: Date) {
+  rows = shown.rows(was, today)
+  index = (rows.get(shown.selected) else rows.last()) else return
+  is_active = is_waiting(was.requests[index], today)
+  if letter is 'i' and is_active { @waits.choices[index] = not @waits.choices[index] }
+  if letter is 'a' or (letter is 'r' and is_active) { @waits.choices[index] = false }
+}
+
 fn Minutes.note_answer(edit self, key: tui.Key, asked: Question, today: Date) {
+  if key is :char('a') { @waits.choices[asked.index] = false }
   if asked.subject is not :urgency { return }
   if key is :char('y') { @note_tick(asked.index, today) }
   if key is :char('n') { @ticks[asked.index] = none }
@@ -110,6 +127,7 @@ fn Minutes.note_mark(edit self, key: tui.Key, places: [Place], today: Date) {
 
   place = places.get(@before_marks.size) else return
   @before_marks.push(@waits)
+  if key is not :char('s') { @waits.choices[place.index] = false }
   if key is :char('p' | 'c') {
     @waits.line.retain(other => other != place.index)
     @waits.line.push(place.index)
@@ -161,6 +179,7 @@ pub fn Minutes.check(self, was: App, now: App, today: Date) {
   expect requests.map(held => held.waiting_since()) == @waits.since
   expect @waits.line.map(index => requests[index].standing.ticket).is_sorted()
   expect requests.map(held => held.permission) == @wishes
+  expect requests.map(held => held.standing.is_chosen) == @waits.choices
   @check_follow_ups(was, now, today)
 
   var allowed = List<Text>()
@@ -178,8 +197,12 @@ pub fn Minutes.check(self, was: App, now: App, today: Date) {
 
   if now.screen is :sitting(begun) and was.screen is not :sitting(_) {
     line = @waits.line.filter(index => is_waiting(requests[index], today))
-    chosen = begun.places.map(place => Int(place.index))
-    expect chosen[0] == line[0] and chosen.all(index => line.has(index))
-    expect Set.of(chosen).size == chosen.size and chosen.size == min(line.size, now.circle.places)
+    planned = begun.places.map(place => Int(place.index))
+    expect planned[0] == line[0] and planned.all(index => line.has(index))
+    expect Set.of(planned).size == planned.size
+      and planned.size == min(line.size, now.circle.places)
+
+    chosen = line[1..].filter(index => @waits.choices[index])
+    expect chosen.first_items(now.circle.places - 1).all(index => planned.has(index))
   }
 }

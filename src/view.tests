@@ -878,6 +878,40 @@ test "over months of follow-ups, the circle agrees with the minutes" {
   }
 }
 
+// Single random keys seldom choose a request and then reach it in a sitting.
+test "over months of choices, the circle agrees with the minutes" {
+  var requests = circle_of([urgent("Ann"), dated("Bo", 3)] + quiet_ones("Cy Di Ed Flo"))
+  share(edit requests, 2, "Words 2", last_day: 30)
+  requests.places = 3
+  var rng = random.new(each(0..10)), leader = Leader(requests), day_number = 0
+  var record = Minutes(requests.requests)
+  for _ in 0..40 {
+    day_number += [0, 1, 7, 7, 28, -8][rng.below(6)]
+    leader.today = day(day_number)
+    row = "l" + "↓".repeat(rng.below(6))
+    errands: List<Text> = [
+      "\rppp",
+      "\rssc",
+      "\rspauu",
+      "\rsr",
+      "\rsce!\ru",
+      "oa",
+      "fy",
+      "{row}c",
+      "{row}r",
+      "{row}a",
+      "{row}xy{escape}nGus\tA need\r",
+      "l→i",
+      "l→→ib",
+      "l→→→ib",
+    ]
+
+    for typed in "{row}i{escape}{errands[rng.below(errands.size)]}{escape}{escape}".chars {
+      leader.send_checked(event_for(typed), edit record)
+    }
+  }
+}
+
 fn event_for(typed: Char) -> tui.Event {
   match typed {
     '\r' => :key(:enter, :plain)
@@ -885,6 +919,8 @@ fn event_for(typed: Char) -> tui.Event {
     '\x1b' => :key(:escape, :plain)
     '\x15' => :key(:char('u'), :ctrl)
     '\x18' => :key(:char('x'), :ctrl)
+    '↓' => :key(:down, :plain)
+    '→' => :key(:right, :plain)
     else => :key(:char(typed), :plain)
   }
 }
