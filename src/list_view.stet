@@ -4,6 +4,7 @@ part of view
 fn list_screen(edit state: App, take shown: Listing, today: Date) {
   claim circle.keeps_waiting_times(old state.circle.requests, state.circle.requests)
   claim circle.keeps_permissions(old state.circle.requests, state.circle.requests)
+  claim state.screen is :home | :list(_)
 
   shelf_tabs(state.circle, edit shown, today)
   search_row(edit shown)
@@ -74,6 +75,9 @@ fn shelf_tabs(requests: circle.Circle, edit shown: Listing, today: Date) {
 }
 
 fn request_keys(edit state: App, index: Size, today: Date) {
+  claim circle.keeps_waiting_times(old state.circle.requests, state.circle.requests)
+  claim circle.keeps_permissions(old state.circle.requests, state.circle.requests)
+
   held = state.circle.requests[index]
   key_row(() => {
     if key(:char('c'), if held.standing.needs_call { "call made" } else { "needs a call" }) {
@@ -94,6 +98,20 @@ fn request_keys(edit state: App, index: Size, today: Date) {
 }
 
 fn choice_key(edit state: App, index: Size) {
+  // The key turns this request's choice on or off, and changes nothing else.
+  spec was = (old state.circle.requests)[index]
+  claim state.circle.requests[index]
+    == if key(:char('i'), _) returned true {
+      Request {
+        ..was,
+        standing: request.Standing { ..was.standing, is_chosen: not was.standing.is_chosen },
+      }
+    } else {
+      was
+    }
+
+  claim circle.keeps_others(old state.circle.requests, state.circle.requests, index)
+
   is_chosen = state.circle.requests[index].standing.is_chosen
   if key(:char('i'), if is_chosen { "take the choice back" } else { "choose for next sitting" }) {
     state.circle.set_chosen(index, not is_chosen)

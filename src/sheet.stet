@@ -22,6 +22,17 @@ pub fn text(requests: Circle, today: Date) -> Text {
   lay_out(allowed_wordings(requests.requests, today), today)
 }
 
+// Choosing a request, or taking that back, changes no day's sheet. This is only here for its claim,
+// which can't itself call methods that edit.
+pub fn ignores_choice(was: Circle, index: Size, is_chosen: Bool, day: Date) -> Bool {
+  require index < was.requests.size
+  claim result
+
+  var requests = copy was
+  requests.set_chosen(index, is_chosen)
+  text(requests, day) == text(was, day)
+}
+
 // These stay in the order that they were added. Grouping them would give away their topics.
 fn allowed_wordings(requests: [Request], today: Date) -> List<Text> {
   claim result == requests.filter_map(held => printable(held, today))

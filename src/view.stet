@@ -68,6 +68,14 @@ pub fn show(edit state: App, today: Date) {
     or circle.keeps_waiting_times(old state.circle.requests, state.circle.requests)
     or any key(pressed, _) returned is_down { is_down and pressed is :char('p' | 'c' | 'u') }
 
+  // No choice is made or ended but by i, a mark, an undo or an erasure. A skip leaves it.
+  claim circle.Circle.erase called
+    or circle.keeps_choices(old state.circle.requests, state.circle.requests)
+    or any key(pressed, _) returned is_down {
+      is_down and pressed is :char('i' | 'p' | 'c' | 'a' | 'r' | 'u')
+    }
+
+  claim never uses circle.Circle.set_chosen except [choice_key]
   claim never uses circle.Circle.erase except [erase_dialog]
   claim never uses circle.Circle.remove_news except [remove_news_dialog]
   claim never uses circle.Circle.restart_urgency except [urgency_keys]
