@@ -15,7 +15,7 @@ def wording(number):
 def request(number):
     made = {
         "details": {"who": "secret", "need": "secret"},
-        "standing": {"ticket": number, "added": "2000-01-01"},
+        "standing": {"ticket": number, "added": "2000-01-01", "is_chosen": number % 2 == 0},
         "news": [{"heard": "2000-01-02", "words": "secret"}],
     }
     # A third have permission, a third have one that has expired, and a third are private.
