@@ -854,3 +854,78 @@ test "choosing a private request puts nothing on any sheet" with scenarios {
     expect run_command("circle --sheet").stdout == just_ann
   })
 }
+
+const requests_file = "circle/requests.json"
+const changed_warning = "The circle was changed elsewhere, so quit and open it again."
+
+fn write_ann() { write_circle([("Ann", "Ann knee", 90)]) }
+fn saved_text() -> Text { read_file(requests_file) else panic("the requests are gone") }
+fn with_di_and_no_wording() -> Text { json.encode(circle_of([quiet("Ann"), quiet("Di")])) }
+
+fn rename_folder(from: Str, to: Str) {
+  main_host()
+    .run_function(() => io.rename("./{from}", "./{to}") catch _ { panic("the disk works") })
+}
+
+// Renames the folder, and puts a copy of its requests in its place.
+fn swap_folder_for_copy() {
+  requests = saved_text()
+  rename_folder("circle", "moved")
+  write_file(requests_file, requests)
+}
+
+test "a window doesn't save over what a second one saved in a copy of its folder" with scenarios {
+  scenarios.run(main, autostart: false, () => {
+    write_ann()
+    first = launch()
+    swap_folder_for_copy()
+    second = launch()
+    add_request(second, "Di")
+    press(second, "lw\x15\r", "Private.")
+    press(second, "\x1b", "The next sitting")
+
+    press(first, "+", "Not saved")
+    expect screen(first).contains(changed_warning)
+    first.type_text("Q")
+    expect first.wait_for_exit(1s) == 1
+    quit(second)
+    expect saved_names() == "Ann Di" and saved_circle().places == 6
+    expect saved_circle().requests.all(held => held.permission is none)
+    expect run_command("circle --sheet").stdout.contains("no requests to take home")
+  })
+}
+
+test "requests that were replaced are left alone, and the sheet is removed" with scenarios {
+  replacement = each(with_di_and_no_wording(), `{"requests":[`, "")
+  scenarios.run(main, autostart: false, () => {
+    write_ann()
+    program = launch_and_save_sheet()
+    write_file(requests_file, replacement)
+    press(program, "tp", changed_warning)
+    expect not has_sheet() and not screen(program).contains("Ready to print")
+    press(program, "\x1b", "q quit")
+
+    press(program, "+", "Not saved")
+    program.type_text("Q")
+    expect program.wait_for_exit(1s) == 1 and saved_text() == replacement
+  })
+}
+
+test "an identical copy of the requests isn't a change, and nor is a missing file" with scenarios {
+  scenarios.run(main, autostart: false, () => {
+    write_ann()
+    program = launch()
+    same = saved_text()
+    scenarios.remove_file(requests_file)
+    write_file(requests_file, same)
+    press(program, "+", "room for 7")
+    scenarios.remove_file(requests_file)
+    press(program, "+", "room for 8")
+    for warning in ["Not saved", "elsewhere", sheet_warning] {
+      expect not program.terminal_output().contains(warning)
+    }
+
+    quit(program)
+    expect screen(launch()).contains("room for 8") and saved_names() == "Ann"
+  })
+}
