@@ -929,3 +929,89 @@ test "an identical copy of the requests isn't a change, and nor is a missing fil
     expect screen(launch()).contains("room for 8") and saved_names() == "Ann"
   })
 }
+
+// What the leader does, and what something else does to the requests' file meanwhile.
+type Happening = lengthen | save_sheet | new_day | edited | damaged | deleted | put_back
+
+test "whatever happens to the file, only what the program last read or wrote is saved over" (
+  happenings: List<Happening>,
+) with scenarios {
+  scenarios.run(main, autostart: false, () => {
+    write_ann()
+    program = launch()
+    var own = saved_text(), places = 6, is_unsaved = false, is_told = false, is_printable = false
+    for number, happening in happenings.first_items(12) {
+      match happening {
+        :edited => write_file(requests_file, own.replace("Ann knee", "Ann {number.zero_pad(4)}"))
+        :damaged => write_file(requests_file, own[..number])
+        :deleted => if read_file(requests_file) is not none { scenarios.remove_file(requests_file) }
+        :put_back => write_file(requests_file, own)
+        :lengthen | :save_sheet | :new_day => {}
+      }
+
+      found = read_file(requests_file)
+      match happening {
+        :lengthen => program.type_text("+")
+        :save_sheet => program.type_text("tp\x1b")
+        :new_day => move_clock(24h)
+        :edited | :damaged | :deleted | :put_back => {}
+      }
+
+      wait(3s)
+      if happening is :lengthen { (places, is_unsaved) = (places + 1, true) }
+      if happening is :save_sheet { is_printable = true }
+      if is_told or happening is :lengthen | :save_sheet | :new_day {
+        is_told = found is some(text) and text != own
+      }
+
+      if is_told { is_printable = false }
+      if is_unsaved and not is_told {
+        (own, is_unsaved) = (saved_text(), false)
+        expect saved_circle().places == places and own.contains("Ann knee")
+      } else {
+        expect read_file(requests_file) == found
+      }
+
+      expect has_sheet() == is_printable and screen(program).contains(changed_warning) == is_told
+      expect_warnings(program, is_unsaved, is_sheet_stuck: false)
+    }
+
+    last = read_file(requests_file)
+    expect end(program, :quit_key) == if is_unsaved { 1 } else { 0 }
+    expect read_file(requests_file) == last and not has_sheet()
+  })
+}
+
+test "no orderly end saves a held-back change over the requests" with scenarios {
+  way = each(WayOut.all)
+  scenarios.run(main, autostart: false, () => {
+    write_ann()
+    program = launch()
+    set_disk_fault(:full)
+    press(program, "+", "Not saved")
+    set_disk_fault(:ok)
+    write_file(requests_file, with_di_and_no_wording())
+    code = end(program, way)
+    expect saved_text() == with_di_and_no_wording()
+    expect code == if way is :sigint | :sigterm | :sighup { way.exit_code } else { 1 }
+    expect program.terminal_output().contains("weren't saved: the circle was changed elsewhere")
+  })
+}
+
+test "a save that fails, whether or not it lands, isn't taken for a change from elsewhere"
+    with scenarios {
+  scenarios.run(main, autostart: false, () => {
+    write_ann()
+    program = launch()
+
+    // None of these is a save that fails: each ends the program, or undoes the key.
+    simulate(except: [:crash, :power_loss, :task_panic], () => {
+      program.type_text("++")
+      wait(1s)
+    })
+
+    wait(1m)
+    press(program, "", "q quit")
+    expect saved_circle().places == 8 and not program.terminal_output().contains("elsewhere")
+  })
+}
