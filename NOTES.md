@@ -11,7 +11,8 @@
 3. A private request, or one whose permission has expired, is never on the sheet, by either way of printing.
 4. The sheet says nothing about a person except the words that they allowed.
 5. A sitting is never longer than the leader asked for, and has no answered or resting request in it.
-6. What the leader has entered isn't lost. They're told that it wasn't saved exactly when saving it failed.
+6. What the leader has entered isn't lost. They're told that it wasn't saved exactly when saving it failed
+   or was held back.
 7. An expired permission is renewed or deleted only after the leader has chosen to go to it.
 8. An orderly end leaves no sheet behind without telling the leader.
 9. Urgency never lapses before the request has had a turn since it started.
@@ -21,6 +22,7 @@
 13. Choosing a request, or taking that back, changes nobody's waiting time, urgency or permission, and nothing
     on the sheet.
 14. A request stays chosen until it has a turn, is rested, answered or erased, or the leader takes the choice back.
+15. Requests that were changed elsewhere aren't saved over, and the leader is told when a save is held back.
 
 ## Other rules
 - Waiting is by the order in which requests were added or last had a turn, whatever the clock said.
@@ -88,5 +90,13 @@
 - Opening a circle removes any hidden draft that a crash left in its folder.
 - While the requests can't be saved, the screen says "Not saved", and `Q` replaces `q`. They're tried once
   more at the end. If that fails, it says so, and exits with 1 unless a signal ended it.
+- The requests were changed elsewhere if their file's bytes aren't those that the program last read or wrote.
+  A save of its own that failed may have landed, so those bytes count too. A folder in the file's place counts
+  as no file.
+- That's looked at again every two seconds, so saving resumes if the file is put back as it was, or removed.
+  If no change was held back, `q` still works.
+- On holding back, a window removes the sheet only if it had saved one, or had taken over one that it found.
+  At its end it removes any sheet in the folder, as always.
+- If the requests' file is there but can't be read, nothing is saved. The sheet is removed, with its own warning.
 - A sheet that can't be written has its own warning. If only the sheet fails, that adds that the requests
   are saved, and `q` works. If both fail, both are reported. Either is retried every two seconds.

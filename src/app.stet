@@ -37,6 +37,8 @@ pub data App {
   save_problem: Text? = none,
   // Why the sheet's file couldn't be saved or brought up to date.
   sheet_problem: Text? = none,
+  // Whether nothing can be saved, because the requests on the disk aren't the ones that were there.
+  is_changed_elsewhere: Bool = false,
 }
 
 pub fn App.new(requests: Circle) -> App {

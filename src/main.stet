@@ -50,6 +50,9 @@ type State {
   app: App,
   // What the folder holds. It's none after a failed save, which may or may not have landed.
   saved: Circle?,
+  seen: storage.LastSeen,
+  // Whether this window has saved a sheet, or taken over one that it found, and not withdrawn it.
+  has_sheet: Bool = false,
   // The day on which the sheet's file was found to match the requests as they are now.
   sheet_checked: Date? = none,
   // The requests and the day of a save that failed, until it's time to try them again.
@@ -58,19 +61,41 @@ type State {
 
 fn save_requests(folder: Path, edit state: State) {
   state.saved = none
-  storage.save(folder, state.app.circle)
+  storage.save(folder, state.app.circle, edit state.seen)
   state.saved = state.app.circle
 }
 
+// Removes a sheet that can no longer be trusted. One that isn't this window's may be another's.
+fn withdraw_sheet(folder: Path, edit state: State) {
+  state.app.sheet_file = :not_wanted
+  state.sheet_checked = none
+  if state.has_sheet { storage.remove_sheet(folder) }
+  state.has_sheet = false
+}
+
 fn update_sheet(folder: Path, edit state: State, today: Date) {
+  if state.sheet_checked == today and state.app.sheet_file is not :wanted { return }
+
+  storage.check_unchanged(folder, edit state.seen) catch io.Error(e) {
+    // Requests that can't be read may have been changed, so the sheet can't be kept up to date.
+    withdraw_sheet(folder, edit state)
+    fail e
+  }
+
   if state.sheet_checked != today {
     if state.app.sheet_file is :saved(_) { state.app.sheet_file = :not_wanted }
+    if storage.may_have_sheet(folder) { state.has_sheet = true }
     storage.refresh_sheet(folder, state.app.circle, today)
     state.sheet_checked = today
   }
 
   if state.app.sheet_file is :wanted {
-    storage.save_sheet(folder, state.app.circle, today)
+    storage.save_sheet(folder, state.app.circle, today) catch e {
+      if storage.may_have_sheet(folder) { state.has_sheet = true }
+      fail e
+    }
+
+    state.has_sheet = true
     state.app.sheet_file = :saved("{storage.sheet_path(folder).display()}")
   }
 }
@@ -96,7 +121,21 @@ fn save_changes(folder: Path, edit state: State, today: Date) {
 
   // If either file is behind, there's a warning about that file.
   claim state.app.save_problem is not none or state.saved == state.app.circle
-  claim state.app.sheet_problem is not none or state.sheet_checked == today
+  claim state.app.sheet_problem is not none
+    or state.sheet_checked == today
+    or (state.app.is_changed_elsewhere and not state.has_sheet)
+
+  // No sheet is written from requests that have been replaced.
+  claim before storage.save_sheet {
+    last storage.check_unchanged(from, _) returned _ and from == folder
+  }
+
+  // The leader is told exactly when it has held back, and this window's sheet is then removed.
+  claim state.app.is_changed_elsewhere
+    == (storage.check_unchanged failed storage.ChangedElsewhere(_))
+  claim if state.app.is_changed_elsewhere and old state.has_sheet {
+    storage.remove_sheet(folder) returned _ or state.app.sheet_problem is not none
+  }
 
   // The leader is told that the requests aren't saved exactly when saving them failed.
   claim (state.app.save_problem is not none) == (storage.save failed _)
@@ -106,9 +145,23 @@ fn save_changes(folder: Path, edit state: State, today: Date) {
 
   state.app.save_problem = none
   state.app.sheet_problem = none
-  update_sheet(folder, edit state, today) catch e { state.app.sheet_problem = "{e}" }
+  state.app.is_changed_elsewhere = false
+  update_sheet(folder, edit state, today) catch e {
+    match e {
+      storage.ChangedElsewhere(_) => state.app.is_changed_elsewhere = true
+      io.Error(problem) => state.app.sheet_problem = "{problem}"
+    }
+  }
+
   if has_changed {
-    save_requests(folder, edit state) catch e { state.app.save_problem = "{e}" }
+    save_requests(folder, edit state) catch e {
+      state.app.save_problem = "{e}"
+      if e is storage.ChangedElsewhere(_) { state.app.is_changed_elsewhere = true }
+    }
+  }
+
+  if state.app.is_changed_elsewhere {
+    withdraw_sheet(folder, edit state) catch e { state.app.sheet_problem = "{e}" }
   }
 }
 
@@ -123,7 +176,9 @@ fn autosave(folder: Path, edit state: State, today: Date) {
     state.failed is some((requests, day)) and requests == state.app.circle and day == today
   if not is_repeat {
     save_changes(folder, edit state, today)
-    has_worked = state.app.save_problem is none and state.app.sheet_problem is none
+    has_worked = state.app.save_problem is none
+      and state.app.sheet_problem is none
+      and not state.app.is_changed_elsewhere
     state.failed = if has_worked { none } else { (state.app.circle, today) }
   }
 
@@ -224,7 +279,8 @@ fn run(folder: Path) -> u8 {
 
   local = zone.local(system.time_zone())
   _lock = storage.open(folder)
-  saved = (storage.load(folder) else Circle()) catch e {
+  empty = storage.Loaded { requests: Circle(), seen: storage.LastSeen() }
+  loaded = (storage.load(folder) else empty) catch e {
     _ = discard_sheet(folder)
     fail e
   }
@@ -234,7 +290,7 @@ fn run(folder: Path) -> u8 {
     Log.line("prayers: can't remove an unfinished save: {e}")
   }
 
-  var state = State { app: App(saved), saved }
+  var state = State { app: App(loaded.requests), saved: loaded.requests, seen: loaded.seen }
   exit_code = run_on_screen(folder, edit state, local)
 
   // The sheet goes first, since a slow save could use up the time that a signal allows.
@@ -264,7 +320,7 @@ fn print_sheet(folder: Path) -> u8 {
     last storage.load(from) returned some(loaded)
       and from == folder
       and last today_in returned today
-      and page == sheet.text(loaded, today).bytes
+      and page == sheet.text(loaded.requests, today).bytes
   }
 
   claim if succeeds {
@@ -275,8 +331,8 @@ fn print_sheet(folder: Path) -> u8 {
 
   no_circle = error.other("no requests have been saved in that folder")
   _lock = storage.keep_closed(folder) else fail no_circle
-  requests = storage.load(folder) else fail no_circle
-  io.write_stdout(sheet.text(requests, today_in(zone.local(system.time_zone()))))
+  loaded = storage.load(folder) else fail no_circle
+  io.write_stdout(sheet.text(loaded.requests, today_in(zone.local(system.time_zone()))))
   0
 }
 

@@ -1,4 +1,5 @@
 // These tests run the real main on a simulated machine.
+import file_details
 import json
 import extra/tui
 import server/scenarios {
@@ -1013,5 +1014,69 @@ test "a save that fails, whether or not it lands, isn't taken for a change from 
     wait(1m)
     press(program, "", "q quit")
     expect saved_circle().places == 8 and not program.terminal_output().contains("elsewhere")
+  })
+}
+
+test "a window that has held back leaves alone a sheet that another window saves" with scenarios {
+  had_sheet = each(false, true)
+  scenarios.run(main, autostart: false, () => {
+    write_ann()
+    first = if had_sheet { launch_and_save_sheet() } else { launch() }
+    swap_folder_for_copy()
+    second = launch()
+    add_request(second, "Di")
+    if had_sheet { press(first, "+", changed_warning) }
+    press(second, "tp", "Ready to print")
+    press(first, "+tp", changed_warning)
+    wait(5s)
+    expect saved_sheet().contains("Ann knee")
+  })
+}
+
+test "a sheet that a crash left is withdrawn too, and one that can't be is reported"
+    with scenarios {
+  is_stuck = each(false, true)
+  scenarios.run(main, autostart: false, () => {
+    write_ann()
+    write_file("circle/take-home-sheet.txt", "* Ann knee")
+    program = launch()
+    if is_stuck { block("take-home-sheet.txt") }
+    write_file(requests_file, with_di_and_no_wording())
+    press(program, "tp", changed_warning)
+    expect not has_sheet() and screen(program).contains(sheet_warning) == is_stuck
+    expect not screen(program).contains("The requests are saved")
+  })
+}
+
+test "requests that can't be read aren't saved over, and no sheet is kept from them"
+    with scenarios {
+  scenarios.run(main, autostart: false, () => {
+    write_ann()
+    before = saved_text()
+    program = launch_and_save_sheet()
+    main_host()
+      .run_function(() => file_details.chmod(requests_file, 0) catch _ { panic("it's there") })
+    press(program, "+", "Not saved")
+    expect saved_text() == before and not has_sheet() and screen(program).contains(sheet_warning)
+
+    main_host()
+      .run_function(() => file_details.chmod(requests_file, 0o600) catch _ { panic("it's there") })
+    press(program, "", "q quit")
+    expect saved_circle().places == 7 and not program.terminal_output().contains("elsewhere")
+  })
+}
+
+test "requests that are replaced while the sheet is being rewritten aren't saved over"
+    with scenarios {
+  scenarios.run(main, autostart: false, () => {
+    write_ann()
+    program = launch_and_save_sheet()
+    set_disk_fault(:slow(400ms))
+    program.type_text("lw!\r")
+    expect becomes_true(3s, () => not has_sheet())
+    write_file(requests_file, with_di_and_no_wording())
+    wait(5s)
+    expect saved_text() == with_di_and_no_wording() and not has_sheet()
+    expect screen(program).contains(changed_warning)
   })
 }

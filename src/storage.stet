@@ -58,11 +58,60 @@ pub fn remove_drafts(folder: Path) {
   _ = file_changes.remove_temps(folder)
 }
 
+// What this program last read from requests.json, or wrote there. The lock doesn't keep out a
+// restore or a sync, so anything else in the file is taken to be someone else's work.
+pub type LastSeen {
+  contents: Frozen<List<u8>>? = none,
+  // A save that failed may have landed all the same.
+  attempt: Frozen<List<u8>>? = none,
+}
+
+pub fn LastSeen.new() -> LastSeen { LastSeen {} }
+
+fn LastSeen.matches(self, found: [u8]) -> Bool {
+  (@contents is some(known) and known.value == found)
+    or (@attempt is some(tried) and tried.value == found)
+}
+
+pub data ChangedElsewhere {}
+
+pub ChangedElsewhere is Shown {
+  fn text(self) -> LogLine { "the circle was changed elsewhere" }
+}
+
+// Fails unless the folder has the requests that were last seen there, or has none.
+pub fn check_unchanged(folder: Path, edit seen: LastSeen) {
+  claim before io.read(path, _) { path == requests_path(folder) }
+  claim succeeds
+    == (io.read failed io.Error { reason: :missing | :not_folder | :is_folder, .. }
+      or any io.read(_, _) returned found { (old seen).matches(found) })
+
+  // It never comes to accept contents that it didn't before.
+  claim every other: List<u8> {
+    if seen.matches(other) { (old seen).matches(other) }
+  }
+
+  claim never uses files except [files.read]
+
+  found = io.read(requests_path(folder)) catch e {
+    if e.reason is :missing | :not_folder | :is_folder { return }
+    fail e
+  }
+
+  if not seen.matches(found) { fail ChangedElsewhere {} }
+  seen = LastSeen { contents: Frozen.of(found) }
+}
+
+pub data Loaded { requests: Circle, seen: LastSeen }
+
 // Returns none if nothing has been saved here.
-pub fn load(folder: Path) -> Circle? {
+pub fn load(folder: Path) -> Loaded? {
   claim if succeeds and result is some(loaded) {
     any io.read(path, _) returned saved {
-      path == requests_path(folder) and decode(saved) returns found and found == loaded
+      path == requests_path(folder)
+        and decode(saved) returns found
+        and found == loaded.requests
+        and every other: List<u8> { loaded.seen.matches(other) == (other == saved) }
     }
   }
 
@@ -71,7 +120,7 @@ pub fn load(folder: Path) -> Circle? {
   claim never uses files except [files.read]
 
   saved = io.read(requests_path(folder)) catch io.Error { reason: :missing, .. } { return none }
-  decode(saved)
+  Loaded { requests: decode(saved), seen: LastSeen { contents: Frozen.of(saved) } }
 }
 
 fn has_huge_ticket(requests: Circle) -> Bool {
@@ -99,16 +148,37 @@ fn encode(requests: Circle) -> Text {
   json.pretty(json.encode(requests)) + "\n"
 }
 
-pub fn save(folder: Path, requests: Circle) {
+pub fn save(folder: Path, requests: Circle, edit seen: LastSeen) {
+  claim before io.save_private { check_unchanged(folder, _) returned _ }
+  claim before check_unchanged(_, against) { against == old seen }
   claim before io.save_private(path, saved) {
     path == requests_path(folder)
       and any encode(given) returned text { given == requests and text.bytes == saved }
   }
 
-  claim if succeeds { io.save_private returned _ }
-  claim never uses files except [io.save_private]
+  // From then on it accepts just what it wrote, or after a failure, what was there before too.
+  claim every other: List<u8> {
+    if succeeds { seen.matches(other) == (encode(requests).bytes == other) }
+  }
 
-  io.save_private(requests_path(folder), encode(requests))
+  claim every other: List<u8> {
+    if seen.matches(other) { (old seen).matches(other) or encode(requests).bytes == other }
+  }
+
+  claim if succeeds { io.save_private returned _ }
+  claim never uses files except [files.read, io.save_private]
+
+  // This comes first, to leave as little time as possible between the check and the save.
+  contents = Frozen.of(encode(requests).into_bytes())
+  check_unchanged(folder, edit seen)
+  seen.attempt = contents
+  io.save_private(requests_path(folder), contents.value)
+  seen = LastSeen { contents }
+}
+
+// It's also true if the disk can't say.
+pub fn may_have_sheet(folder: Path) -> Bool {
+  io.exists(sheet_path(folder)) catch _ { true }
 }
 
 pub fn save_sheet(folder: Path, requests: Circle, today: Date) {

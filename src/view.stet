@@ -103,10 +103,16 @@ pub fn show(edit state: App, today: Date) {
 }
 
 fn file_warnings(state: App) {
+  if state.is_changed_elsewhere {
+    ui.text("The circle was changed elsewhere, so quit and open it again.", style: alarm)
+  }
+
   if state.save_problem is some(problem) { ui.text("Not saved: {problem}", style: alarm) }
   if state.sheet_problem is some(problem) {
     ui.text("The take-home sheet couldn't be updated, so don't print it: {problem}", style: alarm)
-    if state.save_problem is none { ui.text("The requests are saved.") }
+    if state.save_problem is none and not state.is_changed_elsewhere {
+      ui.text("The requests are saved.")
+    }
   }
 }
 

@@ -737,7 +737,7 @@ test "of a follow-up's answers, only a ends a choice" {
   expect leader.chosen() == if keys == "a" { "" } else { "Bo" }
 }
 
-test "at 80 by 24, no key or reminder is cut off, even below both warnings" {
+test "at 80 by 24, no key or reminder is cut off, even below all the warnings" {
   var leader = with_two_follow_ups()
   for _ in 0..30 {
     leader.state.circle.add(urgent("Cy"), day(15))
@@ -750,6 +750,7 @@ test "at 80 by 24, no key or reminder is cut off, even below both warnings" {
   leader.state.circle.places = 25
   leader.state.save_problem = "the disk is full"
   leader.state.sheet_problem = "the disk is full"
+  leader.state.is_changed_elsewhere = true
 
   either = "a answered|c needs a call|s not asked yet|e edit|w what may be shared|Esc later"
   screens: List<(Text, Text)> = [
