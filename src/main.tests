@@ -1080,3 +1080,36 @@ test "requests that are replaced while the sheet is being rewritten aren't saved
     expect screen(program).contains(changed_warning)
   })
 }
+
+fn warns_of_moved_sheet(program: HostProcess) -> Bool {
+  program.terminal_output()
+    .contains("A sheet may be left in the moved folder, and shouldn't be printed")
+}
+
+test "every orderly end warns of a sheet in a folder that was renamed" with scenarios {
+  way = each(WayOut.all)
+  scenarios.run(main, autostart: false, () => {
+    write_ann()
+    program = launch_and_save_sheet()
+    rename_folder("circle", "moved")
+    code = end(program, way)
+    expect warns_of_moved_sheet(program)
+    expect code == if way is :quit_key { 1 } else { way.exit_code }
+  })
+}
+
+test "q says nothing if no sheet was saved, or if the leader has deleted it" with scenarios {
+  scenarios.run(main, autostart: false, () => {
+    write_ann()
+    is_saved = each(false, true)
+    program = if is_saved { launch_and_save_sheet() } else { launch() }
+    if is_saved {
+      scenarios.remove_file("circle/take-home-sheet.txt")
+    } else {
+      rename_folder("circle", "moved")
+    }
+
+    quit(program)
+    expect not program.terminal_output().contains("prayers:")
+  })
+}
