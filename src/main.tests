@@ -1113,3 +1113,42 @@ test "q says nothing if no sheet was saved, or if the leader has deleted it" wit
     expect not program.terminal_output().contains("prayers:")
   })
 }
+
+type Errand = lengthen | withdraw | save_sheet | new_day | move_folder
+
+test "wherever the folder has gone, an orderly end warns just if it leaves a sheet" (
+  starts_with_sheet: Bool,
+  errands: List<Errand>,
+  way: WayOut,
+) with scenarios {
+  scenarios.run(main, autostart: false, () => {
+    write_ann()
+    if starts_with_sheet { write_file("circle/take-home-sheet.txt", "* Ann knee") }
+    program = launch()
+    var here = "circle", there = "moved"
+    for errand in errands.first_items(8) {
+      match errand {
+        :lengthen => program.type_text("+")
+        :withdraw => program.type_text("lw\x15\r\x1b")
+        :save_sheet => program.type_text("tp\x1b")
+        :new_day => move_clock(24h)
+        :move_folder => {
+          rename_folder(here, there)
+          swap(edit here, edit there)
+        }
+      }
+
+      wait(3s)
+    }
+
+    is_unsaved = screen(program).contains("Not saved")
+    code = end(program, way)
+    is_left = read_file("{here}/take-home-sheet.txt") is not none
+    expect warns_of_moved_sheet(program) == is_left and not has_sheet()
+    expect code == match way {
+      :quit_key if is_left or is_unsaved => 1
+      :ctrl_c | :no_input if is_unsaved => 1
+      else => way.exit_code
+    }
+  })
+}
