@@ -14,7 +14,7 @@
 6. What the leader has entered isn't lost. They're told that it wasn't saved exactly when saving it failed
    or was held back.
 7. An expired permission is renewed or deleted only after the leader has chosen to go to it.
-8. An orderly end leaves no sheet behind without telling the leader.
+8. An orderly end leaves no sheet behind without telling the leader, within the limit that README.md gives.
 9. Urgency never lapses before the request has had a turn since it started.
 10. An active request whose urgency has lapsed is always among the follow-ups.
 11. News and the answers to follow-up questions change nobody's waiting time or permission.
@@ -83,7 +83,10 @@
 - If the sheet can't be removed at the end, or the disk can't say whether there is one, standard error
   says that it's still there and shouldn't be printed. `q` and `Q` then exit with 1. Ctrl-C and signals
   keep their usual exit codes.
-- Only one copy of the program can have a circle open. A damaged file is reported and left alone.
+- The warning about a moved folder is given if the window had saved a sheet or taken one over, unless it has
+  withdrawn that since. It's given even if the leader had deleted the sheet or the whole folder.
+- Only one copy of the program can have a circle open, unless its folder is swapped for another.
+  A damaged file is reported and left alone.
 - `--sheet` is refused while the circle is open: it prints no sheet, says why, and exits with 1.
   It never changes the folder.
 - Opening a circle waits up to two seconds for a `--sheet` that's under way, and is then refused.

@@ -69,7 +69,7 @@ fn save_requests(folder: Path, edit state: State) {
 fn withdraw_sheet(folder: Path, edit state: State) {
   state.app.sheet_file = :not_wanted
   state.sheet_checked = none
-  if state.has_sheet { storage.remove_sheet(folder) }
+  if state.has_sheet { _ = storage.remove_sheet(folder) }
   state.has_sheet = false
 }
 
@@ -203,7 +203,7 @@ fn watch_date(local: Zone, new_day: tasks.Notify) {
 fn run_beside_view(folder: Path, local: Zone, new_day: tasks.Notify, view_ended: tasks.Watch) {
   watch_date(local, new_day)
   if not view_ended.was_woken() {
-    as_cleanup(() => storage.remove_sheet(folder)) catch _ {}
+    _ = as_cleanup(() => storage.remove_sheet(folder)) catch _ { false }
   }
 }
 
@@ -252,13 +252,24 @@ fn run_on_screen(folder: Path, edit state: State, local: Zone) -> u8 {
 }
 
 // Nothing keeps the sheet up to date once the program has ended. Returns whether it's gone.
-fn discard_sheet(folder: Path) -> Bool {
-  claim result == (storage.remove_sheet(folder) returned _)
+fn discard_sheet(folder: Path, had_sheet: Bool) -> Bool {
+  claim result
+    == (storage.remove_sheet(folder) returned _
+      and (not had_sheet
+        or storage.remove_sheet returned true
+        or storage.may_have_moved(folder) returned false))
   claim result or Log.line called
 
-  as_cleanup(() => storage.remove_sheet(folder)) catch e {
+  was_found = as_cleanup(() => storage.remove_sheet(folder)) catch e {
     Log.line(
       "prayers: the sheet couldn't be removed. It's still there, and shouldn't be printed: {e}"
+    )
+    return false
+  }
+
+  if had_sheet and not was_found and storage.may_have_moved(folder) {
+    Log.line(
+      "prayers: the circle's folder is gone. A sheet may be left in the moved folder, and shouldn't be printed."
     )
     return false
   }
@@ -273,7 +284,7 @@ fn run(folder: Path) -> u8 {
   claim before save_requests { storage.load returned _ }
 
   // However it ends, it discards the sheet and saves no other, unless another copy has the circle.
-  claim after storage.open returned _ { discard_sheet(folder) called }
+  claim after storage.open returned _ { discard_sheet(folder, _) called }
   claim before storage.save_sheet { discard_sheet never called }
   claim before storage.remove_sheet { storage.open(folder) returned _ }
 
@@ -281,7 +292,7 @@ fn run(folder: Path) -> u8 {
   _lock = storage.open(folder)
   empty = storage.Loaded { requests: Circle(), seen: storage.LastSeen() }
   loaded = (storage.load(folder) else empty) catch e {
-    _ = discard_sheet(folder)
+    _ = discard_sheet(folder, had_sheet: false)
     fail e
   }
 
@@ -294,7 +305,7 @@ fn run(folder: Path) -> u8 {
   exit_code = run_on_screen(folder, edit state, local)
 
   // The sheet goes first, since a slow save could use up the time that a signal allows.
-  is_sheet_gone = discard_sheet(folder)
+  is_sheet_gone = discard_sheet(folder, state.has_sheet)
   if state.app.circle != state.saved {
     as_cleanup(() => save_requests(folder, edit state)) catch e {
       fail error.other("the latest changes weren't saved: {e}")

@@ -177,6 +177,14 @@ pub fn save(folder: Path, requests: Circle, edit seen: LastSeen) {
 }
 
 // It's also true if the disk can't say.
+pub fn may_have_moved(folder: Path) -> Bool {
+  claim not result
+    == any io.stat(path) returned some(found) { path == folder and found.kind is :folder }
+
+  (io.stat(folder)?.kind != :folder) catch _ { true }
+}
+
+// It's also true if the disk can't say.
 pub fn may_have_sheet(folder: Path) -> Bool {
   io.exists(sheet_path(folder)) catch _ { true }
 }
@@ -225,18 +233,30 @@ pub fn refresh_sheet(folder: Path, requests: Circle, today: Date) {
   save_sheet(folder, requests, today)
 }
 
-pub fn remove_sheet(folder: Path) {
-  claim before io.remove(path, _) { path == sheet_path(folder) }
-  claim never uses files except [files.read, io.remove, io.sync_parent]
+// Returns false if it found none, as happens too when the folder has been moved.
+pub fn remove_sheet(folder: Path) -> Bool {
+  claim before file_changes.remove_file(path, _) { path == sheet_path(folder) }
+  claim never uses files except [files.read, file_changes.remove_file, io.sync_parent]
 
   // It fails just if the file may still be there.
-  claim succeeds == (io.remove returned _ or io.exists(sheet_path(folder)) returned false)
+  claim succeeds
+    == (file_changes.remove_file returned _
+      or file_changes.remove_file failed io.Error { reason: :missing | :not_folder, .. }
+      or io.exists(sheet_path(folder)) returned false)
+  claim if succeeds {
+    result
+      == (file_changes.remove_file never failed io.Error { reason: :missing | :not_folder, .. })
+  }
 
-  // On a read-only disk, this fails even with nothing there to remove.
-  io.remove(sheet_path(folder), durable: false) catch e {
-    if io.exists(sheet_path(folder)) { fail e }
+  var was_found = true
+  file_changes.remove_file(sheet_path(folder), durable: false) catch e {
+    was_found = e.reason is not :missing | :not_folder
+
+    // On a read-only disk, it can fail even with nothing there to remove.
+    if was_found and io.exists(sheet_path(folder)) { fail e }
   }
 
   // The sheet is gone even if this fails. Only a power cut could then bring it back.
   io.sync_parent(sheet_path(folder)) catch _ {}
+  was_found
 }
