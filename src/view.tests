@@ -291,6 +291,21 @@ test "erasing asks first" {
   expect leader.press("xyxy").contains("Nobody is here")
 }
 
+const private_warning = "Private. Pray without sharing the details."
+
+fn at_length(who: Str) -> Details {
+  Details { who, need: "A line about {who}\n".repeat(6).trim() }
+}
+
+test "after an erasure, the next card starts at its top" {
+  var leader = Leader(circle_of([at_length("Ann"), at_length("Bo")]))
+  share(edit leader.state.circle, 0, "Ann knee")
+  for keys in ["l", "\t", down] { _ = leader.press(keys) }
+  expect not leader.press(down).contains("May be shared")
+  _ = leader.press("x")
+  expect shows_in_order(leader.press("y"), [private_warning, "A line about Bo"])
+}
+
 test "typing a search marks nobody, and Enter gives the keys back to the list" {
   var leader = Leader(circle_of([quiet("Ann"), quiet("Cára"), quiet("Carl"), quiet("Di")]))
   before = copy leader.state.circle
