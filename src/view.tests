@@ -928,6 +928,49 @@ test "over months of choices, the circle agrees with the minutes" {
   }
 }
 
+// Returns whose card is on the screen, going by the notes inside its frame.
+fn card_owner(screen: Str, names: [Text]) -> Text? {
+  card = screen.lines().filter(row => row.contains("│")).join("\n")
+  copy names.first_where(who => card.contains("A line about {who}"))
+}
+
+const wishes_openings: List<Text> = ["Private.", "May be shared until", "Permission has run out"]
+
+// Keys that come together have no frame between them, so a card can follow one on another screen.
+test "on every screen, a card starts at its top whenever it comes to show another request" {
+  names: List<Text> = ["Ann", "Bo", "Cy", "Di", "Ed"]
+  var requests = circle_of(names.map(who => Details {
+    ..dated(who, -1),
+    need: "A line about {who}\n".repeat(30),
+  }))
+
+  for index in [0, 2, 3] { share(edit requests, index, "Words", last_day: -1) }
+  requests.mark(each(0..2), :prayed, day(0))
+
+  (opening, moves) = each(
+    ("l", "xy|a|r|\t{down}|/Di\r|c{right}"),
+    ("\r", "p|s|a|su|ssu"),
+    ("f", "y|n|s|c"),
+    ("o", "d|a|s|hHome\r"),
+  )
+  whole_escape = "\x1b[27u"
+  elsewhere = ["l", "\r", "f", "o"].map(keys => whole_escape + keys)
+  choices = moves.split('|').map(keys => copy keys) + elsewhere
+
+  var leader = Leader(requests)
+  var owner = card_owner(leader.press(opening), names)
+  for _ in 0..2 {
+    if leader.session.focused_name() == "requests" { _ = leader.press("\t") }
+    scrolled = leader.press(down.repeat(5))
+    expect not wishes_openings.any(wishes => scrolled.contains(wishes))
+
+    screen = leader.press(choices[each(0..choices.size)])
+    shown = card_owner(screen, names) else return
+    expect shown == owner or wishes_openings.any(wishes => screen.contains(wishes))
+    owner = shown
+  }
+}
+
 fn event_for(typed: Char) -> tui.Event {
   match typed {
     '\r' => :key(:enter, :plain)
