@@ -23,6 +23,7 @@
     on the sheet.
 14. A request stays chosen until it has a turn, is rested, answered or erased, or the leader takes the choice back.
 15. Requests that were changed elsewhere aren't saved over, and the leader is told when a save is held back.
+16. Every request's card opens with that person's wishes in sight.
 
 ## Other rules
 - Waiting is by the order in which requests were added or last had a turn, whatever the clock said.
@@ -63,6 +64,7 @@
   rest that's dated after today doesn't count.
 - Private and expired requests still come up in sittings, with a warning not to share them.
   A card begins with the person's wishes, however long the notes are.
+- On every screen, a card starts at its top whenever it comes to show another request.
 - The circle always opens on the first screen, which says how many requests need fresh permission.
   The questions begin only at `f`, there or on the sheet's preview.
 - Only active requests are asked about for fresh permission. A "no" deletes the wording.

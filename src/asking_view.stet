@@ -15,7 +15,7 @@ fn asking_screen(edit state: App, index: Size, today: Date) {
   ui.label("Ask {held.details.who}: may we go on sharing this?", style: strong)
   blank_row()
   ui.panel("", height: :fill, padding: (2, 1), () => {
-    ui.scroll("card {index}", () => request_card(held, today))
+    scrolling_card(state.circle.requests, index, today)
   })
 
   key_row(() => {

@@ -11,7 +11,7 @@ fn follow_up_screen(edit state: App, asked: follow_up.Question, today: Date) {
   ui.label(phrases.question(asked.subject, held), style: strong)
   blank_row()
   ui.panel("", height: :fill, padding: (2, 1), () => {
-    ui.scroll("card {index}", () => request_card(held, today))
+    scrolling_card(state.circle.requests, index, today)
   })
 
   key_row(() => match asked.subject {

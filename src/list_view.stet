@@ -21,11 +21,7 @@ fn list_screen(edit state: App, take shown: Listing, today: Date) {
   selected = rows.get(shown.selected)
   if selected is some(index) {
     ui.panel("", height: :fixed(11), padding: (1, 0), () => {
-      ui.scroll(
-        "card {index}",
-        takes_focus,
-        () => request_card(state.circle.requests[index], today),
-      )
+      scrolling_card(state.circle.requests, index, today, takes_focus)
     })
 
     request_keys(edit state, index, today)

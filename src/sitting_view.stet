@@ -25,7 +25,7 @@ fn sitting_screen(edit state: App, take current: Sitting, today: Date) {
 
   is_over = current.current() is none
   if current.current() is some(place) {
-    turn_card(state.circle.requests[place.index], place.reason, current, today)
+    turn_card(state.circle.requests, place, current, today)
   } else {
     sitting_summary(state.circle, current)
   }
@@ -57,16 +57,17 @@ fn sitting_screen(edit state: App, take current: Sitting, today: Date) {
   state.screen = if is_leaving or ui.is_pressed(:escape) { :home } else { :sitting(current) }
 }
 
-fn turn_card(held: Request, why: plan.Reason, current: Sitting, today: Date) {
+fn turn_card(requests: [Request], place: plan.Place, current: Sitting, today: Date) {
+  held = requests[place.index]
   ui.row(gap: 2, () => {
     ui.label("{current.turns.size + 1} of {current.places.size}", style: strong)
     ui.progress_bar(current.turns.size, current.places.size, style: accent)
-    ui.label(phrases.reason(why, held, today), align: :right, width: :fixed(19))
+    ui.label(phrases.reason(place.reason, held, today), align: :right, width: :fixed(19))
   })
 
   blank_row()
   ui.panel("", height: :fill, padding: (2, 1), () => {
-    ui.scroll("card {current.turns.size}", () => request_card(held, today))
+    scrolling_card(requests, place.index, today)
   })
 }
 

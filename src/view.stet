@@ -79,6 +79,7 @@ pub fn show(edit state: App, today: Date) {
   claim never uses circle.Circle.erase except [erase_dialog]
   claim never uses circle.Circle.remove_news except [remove_news_dialog]
   claim never uses circle.Circle.restart_urgency except [urgency_keys]
+  claim never uses request_card except [scrolling_card]
 
   ui.column(height: :fill, padding: (2, 0), () => {
     ui.row(() => {
@@ -134,6 +135,16 @@ fn key(pressed: tui.Key, does: Str) -> Bool {
 fn key_row(keys: fn()) { ui.row(gap: 3, keys) }
 
 fn blank_row() { ui.label("") }
+
+// A scroll keeps its place for as long as its name stays the same. An erasure gives an index to
+// another request, so the name has the count too.
+fn scrolling_card(requests: [Request], index: Size, today: Date, takes_focus: Bool = true) {
+  ui.scroll(
+    "card {index} of {requests.size}",
+    takes_focus,
+    () => request_card(requests[index], today),
+  )
+}
 
 // Shows one request. The wishes come first, where no notes or news can push them out of sight.
 fn request_card(held: Request, today: Date) {
