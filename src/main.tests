@@ -1152,3 +1152,52 @@ test "wherever the folder has gone, an orderly end warns just if it leaves a she
     }
   })
 }
+
+fn pasted(text: Str) -> Text { "\x1b[200~{text}\x1b[201~" }
+
+test "a pasted wording is private once its words are deleted, though its mark is left"
+    with scenarios {
+  scenarios.run(main, autostart: false, () => {
+    program = launch()
+    press(program, "nTom\tWork\r{pasted("\u{200e}Pray for Tom")}\rtp", "Ready to print")
+    expect saved_sheet().ends_with("\n\n* Pray for Tom\n")
+    press(program, "\x1b", "The next sitting")
+    press(program, "lw{"\x7f".repeat(12)}\r", "Private.")
+    expect saved_sheet().contains("no requests to take home")
+  })
+}
+
+test "a wording with nothing to see is private, whether it's pasted or was saved earlier"
+    with scenarios {
+  wording = each("\u{200e}", "\u{202a} \u{202c}", "\u{200e} \u{200b}")
+  is_pasted = each(false, true)
+  scenarios.run(main, autostart: false, () => {
+    write_circle([("Tom", if is_pasted { "Pray for Tom" } else { wording }, 90)])
+    program = launch()
+    press(program, if is_pasted { "lw\x15{pasted(wording)}\r" } else { "l" }, "Private.")
+    press(program, "\x1b", "The next sitting")
+    quit(program)
+    expect run_command("circle --sheet").stdout.contains("no requests to take home")
+  })
+}
+
+test "direction marks are left off every sheet, and an emoji keeps its joiners" with scenarios {
+  family = "The 👨\u{200d}👩\u{200d}👧 next door"
+  (wording, printed) = each(
+    (
+      "Please pray for \u{202a}Bo Lee\u{202c} after his operation",
+      "Please pray for Bo Lee after his operation",
+    ),
+    (family[..], family[..]),
+  )
+
+  scenarios.run(main, autostart: false, () => {
+    program = launch()
+    press(program, "nBo\tWork\r{pasted(wording)}\rtp", "Ready to print")
+    page = "For your prayers\n1 March 2027\n\n* {printed}\n"
+    expect screen(program).contains("* {printed}") and saved_sheet() == page
+    press(program, "\x1b", "The next sitting")
+    quit(program)
+    expect run_command("circle --sheet").stdout == page
+  })
+}
