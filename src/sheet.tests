@@ -93,3 +93,19 @@ test "a reader finds each wording whole, under a star of its own" (entries: List
   found = text(requests, day(0)).split_text("\n* ").map(words => squeezed(words))
   expect found[1..] == wordings.map(wording => squeezed(wording))
 }
+
+test "just the direction marks are left off, and other unsafe characters are still replaced" {
+  marks = "\u{61c}\u{200e}\u{200f}\u{202a}\u{202b}\u{202c}\u{202d}\u{202e}\u{2066}\u{2067}\u{2068}\u{2069}"
+  for code in 11..0x2100 {
+    char = Char.of(u32(code)) else panic("these are all characters")
+    printed = if marks.chars.any(mark => mark == char) {
+      ""
+    } else if char.is_unsafe_to_print() {
+      "\u{fffd}"
+    } else {
+      "{char}"
+    }
+
+    expect wrapped("a{char}b") == ["a{printed}b"]
+  }
+}

@@ -971,6 +971,60 @@ test "on every screen, a card starts at its top whenever it comes to show anothe
   }
 }
 
+// What a wording can be made of, whether a reader would see it, and what it puts on the sheet.
+table Scrap   | text: Str  | is_seen: Bool | printed: Str {
+  space       | " "        | false         | " "
+  wide_space  | "\u{3000}" | false         | "\u{3000}"
+  mark        | "\u{200f}" | false         | ""
+  embedding   | "\u{202b}" | false         | ""
+  isolate     | "\u{2069}" | false         | ""
+  arabic_mark | "\u{61c}"  | false         | ""
+  joiner      | "\u{200d}" | false         | "\u{200d}"
+  selector    | "\u{fe0f}" | false         | "\u{fe0f}"
+  accent      | "\u{301}"  | false         | "\u{301}"
+  soft_hyphen | "\u{ad}"   | false         | "\u{ad}"
+  filler      | "\u{3164}" | false         | "\u{3164}"
+  word        | "שלום"     | true          | "שלום"
+  unknown     | "\u{fffd}" | true          | "\u{fffd}"
+}
+
+type Scraps = List<Scrap> where it.size <= 5
+
+test "a request is private everywhere just if there's nothing to see in its wording" (
+  scraps: Scraps,
+  was_saved: Bool,
+  has_expired: Bool,
+) {
+  // The form drops the spaces around a wording, so these keep them in.
+  wording = "\u{200e}{scraps.map(scrap => scrap.text).join("")}\u{200e}"
+  is_private = not scraps.any(scrap => scrap.is_seen)
+  var leader = Leader(circle_of([dated("Tom", -1)]))
+  if was_saved {
+    share(edit leader.state.circle, 0, wording, last_day: 90)
+  } else {
+    _ = leader.press("lw\x1b[200~{wording}\x1b[201~\r" + escape)
+  }
+
+  if has_expired { leader.today = day(91) }
+  expect leader.press("").contains("fresh permission") == (has_expired and not is_private)
+  for keys in ["l", "\r", "o"] {
+    expect leader.press(keys).contains(private_warning) == is_private
+    _ = leader.press(escape)
+  }
+
+  printed = scraps.map(scrap => scrap.printed).join("").words().list().join(" ")
+  entries =
+    sheet.text(leader.state.circle, leader.today).split_text("\n* ").map(entry => copy entry)
+  expect entries[1..].join("|") == if is_private or has_expired { "" } else { "{printed}\n" }
+
+  // New words start afresh, as they do for anyone who is private.
+  if is_private {
+    _ = leader.press("lwA friend\r")
+    expect leader.state.circle.requests[0].permission
+      == forms.usual_permission("A friend", leader.today)
+  }
+}
+
 fn event_for(typed: Char) -> tui.Event {
   match typed {
     '\r' => :key(:enter, :plain)
