@@ -58,6 +58,10 @@
 - A request with no topic is grouped by the person's name. Being related never wins a place.
 - A sitting's plan is fixed when it begins. Stopping early counts as skipping the rest.
 - A call stays on the list until it's marked as made, even if the request is answered or resting.
+- A wording counts as empty if it has only spaces and characters that take no room: those of no width, such as
+  controls and lone accents, and those that Unicode calls ignorable, such as a soft hyphen. One that was saved
+  earlier stays in the file, but its request is private, and isn't asked about for fresh permission.
+- Direction marks are left off the sheet and its preview, but stay in the saved wording.
 - The computer's date is trusted, so setting it back can revive an expired permission.
 - Permission lasts 90 days, unless the person chooses another last day.
 - A permission holds from the day that it's recorded to the end of its last day. A permission or a

@@ -81,9 +81,9 @@ pub fn App.open_sharing(edit self, index: Size, today: Date) {
   // The form starts from this person's own wishes, and never from the leader's notes.
   claim @dialog is some(:sharing(about, form))
     and about == index
-    and form == SharingForm(@circle.requests[index].permission, today)
+    and form == SharingForm(@circle.requests[index].wishes(), today)
 
-  @dialog = :sharing(index, SharingForm(@circle.requests[index].permission, today))
+  @dialog = :sharing(index, SharingForm(@circle.requests[index].wishes(), today))
   @mistake = none
 }
 

@@ -1,7 +1,7 @@
 // What the leader has typed into a form, and how it's checked.
 import time { Date }
 import unicode
-import ./request { Details, News, Permission, Words }
+import ./request { Details, News, Permission, Words, looks_empty }
 
 pub const usual_permission_days = 90
 
@@ -71,8 +71,8 @@ pub fn SharingForm.new(permission: Permission?, today: Date) -> SharingForm {
 // Whether this is the permission that was typed: those words, from today to that day, or for 90
 // days if no day was typed. With no words, there's no permission.
 pub spec fn SharingForm.says(self, permission: Permission?, today: Date) -> Bool {
-  given = permission else return @wording.is_blank()
-  not @wording.is_blank()
+  given = permission else return looks_empty(@wording)
+  not looks_empty(@wording)
     and given.wording == unicode.trim(@wording)
     and given.given == today
     and if @last_day.is_blank() {
@@ -88,12 +88,14 @@ pub fn SharingForm.permission(self, today: Date) -> Permission? {
 
   // Only a last day that's mistyped or past is refused, and it can't stop words being withdrawn.
   claim succeeds
-    == (@wording.is_blank()
+    == (looks_empty(@wording)
       or @last_day.is_blank()
       or (time.parsed_date(@last_day.trim()) is some(typed)
         and today.day_number() <= typed.day_number()))
 
-  wording = try Words.of(copy unicode.trim(@wording))
+  if looks_empty(@wording) { return none }
+
+  wording = Words.of(copy unicode.trim(@wording)) else panic("a blank wording looks empty")
   if @last_day.is_blank() { return usual_permission(wording, today) }
 
   last_day = parse_date(@last_day)

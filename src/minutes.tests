@@ -1,6 +1,7 @@
 // A plain record of a circle, as someone who watched the leader's keys would keep it. The tests of
 // random keys compare the program with it, so it uses none of the program's rules.
 import time { Date }
+import unicode
 import extra/tui
 import ./app { App }
 import ./circle { Circle }
@@ -110,7 +111,7 @@ fn Minutes.note_answer(edit self, key: tui.Key, asked: Question, today: Date) {
 }
 
 fn Minutes.note_wish(edit self, index: Size, wording: Str, typed_day: Str, today: Date) {
-  if wording.is_blank() {
+  if unicode.words(wording).all(word => unicode.display_width(word) == 0) {
     @wishes[index] = none
     return
   }

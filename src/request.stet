@@ -1,5 +1,6 @@
 // One prayer request.
 import time { Date }
+import unicode
 
 const rest_days = 28
 const urgent_days = 14
@@ -60,7 +61,7 @@ pub data News { heard: Date, words: Words }
 pub data Request {
   details: Details,
   standing: Standing,
-  // A request with no permission is private.
+  // A request with no permission is private. To see what may be shared, ask `wishes`.
   permission: Permission? = none,
   // The latest is first.
   news: List<News> = [],
@@ -108,21 +109,34 @@ pub fn Request.is_urgent(self, today: Date) -> Bool {
 // A change of the clock can put a chosen request back into a rest, which its choice then waits out.
 pub fn Request.is_chosen(self, today: Date) -> Bool { @standing.is_chosen and @is_active(today) }
 
+// Whether it has only spaces and characters that take no room, which pasted text can bring along.
+pub fn looks_empty(wording: Str) -> Bool {
+  wording.is_blank()
+    or wording.chars.all(
+      char => char.is_space() or unicode.char_width(char) == 0 or unicode.is_default_ignorable(char)
+    )
+}
+
+// Returns none if the request is private. Earlier versions could save a wording that looks empty.
+pub fn Request.wishes(self) -> read Permission? {
+  if @permission is some(given) and not looks_empty(given.wording) { given } else { none }
+}
+
 // A permission dated after today doesn't count either. The clock has been wrong then, so there's no
 // telling whether it has expired.
 pub fn Permission.holds_on(self, today: Date) -> Bool { @given <= today <= @last_day }
 
 // Returns the words that may go on today's sheet.
 pub fn Request.shared_wording(self, today: Date) -> Text? {
-  permission = try @permission
+  permission = try @wishes()
   if permission.holds_on(today) and @is_active(today) { permission.wording } else { none }
 }
 
 pub fn Request.needs_fresh_permission(self, today: Date) -> Bool {
   // An active request that isn't private is either on the sheet or asked about.
-  claim if @is_active(today) and @permission is not none {
+  claim if @is_active(today) and @wishes() is not none {
     result == (@shared_wording(today) is none)
   }
 
-  @is_active(today) and @permission is some(permission) and not permission.holds_on(today)
+  @is_active(today) and @wishes() is some(permission) and not permission.holds_on(today)
 }

@@ -4,13 +4,15 @@ import time { Date }
 import unicode
 import ./circle { Circle }
 import ./phrases
-import ./request { Request }
+import ./request { Request, looks_empty }
 
 const text_columns = 68
 
 // The words that a request puts on the sheet, if any.
 spec fn printable(held: Request, today: Date) -> Text? {
   permission = held.permission else return none
+  if looks_empty(permission.wording) { return none }
+
   is_current =
     permission.given.day_number() <= today.day_number() <= permission.last_day.day_number()
   if is_current and held.is_active(today) { permission.wording } else { none }
@@ -43,6 +45,8 @@ fn allowed_wordings(requests: [Request], today: Date) -> List<Text> {
       held.permission is some(allowed) and allowed.wording == wording and today <= allowed.last_day
     }
   }
+
+  claim every wording in result { not looks_empty(wording) }
 
   requests.filter_map(held => held.shared_wording(today))
 }
@@ -99,9 +103,30 @@ fn made_safe(line: Str) -> Text {
   claim result.chars.remaining()
     == without_tabs(line).chars
       .remaining()
+      .filter(char => not is_direction_mark(char))
       .map(char => if char.is_unsafe_to_print() { '\u{fffd}' } else { char })
 
-  printf.replace_control_chars(without_tabs(line))
+  printf.replace_control_chars(without_marks(without_tabs(line)))
+}
+
+fn is_direction_mark(char: Char) -> Bool {
+  char is '\u{61c}' | '\u{200e}' | '\u{200f}' | '\u{202a}'..='\u{202e}' | '\u{2066}'..='\u{2069}'
+}
+
+fn without_marks(line: Str) -> Text {
+  claim result.chars.remaining()
+    == line.chars.remaining().filter(char => not is_direction_mark(char))
+
+  var kept = ""
+  for char in line.chars {
+    invariant kept.chars.remaining()
+        + _rest.chars.remaining().filter(each => not is_direction_mark(each))
+      == line.chars.remaining().filter(each => not is_direction_mark(each))
+
+    if not is_direction_mark(char) { kept.push_char(char) }
+  }
+
+  kept
 }
 
 fn without_tabs(line: Str) -> Text {

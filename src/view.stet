@@ -148,7 +148,7 @@ fn scrolling_card(requests: [Request], index: Size, today: Date, takes_focus: Bo
 
 // Shows one request. The wishes come first, where no notes or news can push them out of sight.
 fn request_card(held: Request, today: Date) {
-  sharing_wishes(held.permission, today)
+  sharing_wishes(held.wishes(), today)
   blank_row()
   ui.text(held.details.who, style: strong)
   ui.text(held.details.need)
