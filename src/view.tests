@@ -79,6 +79,16 @@ test "the home screen counts the chosen requests that don't fit apart from the u
   expect shows_in_order(leader.press("+"), ["Cy's", "chosen", "1 chosen request doesn't fit."])
 }
 
+test "a need's line breaks are a space on its row, and stay on its card" {
+  breaks = "\n".repeat(each(1, 2))
+  var leader = Leader(Circle())
+  expect leader.press("nAnn\tKnee operation{breaks}Tuesday?\r\r")
+    .contains("Knee operation Tuesday?")
+  list = leader.press("l")
+  expect shows_in_order(list, ["Knee operation Tuesday?", "│ Knee operation  ", "│ Tuesday?"])
+  expect leader.state.circle.requests[0].details.need == "Knee operation{breaks}Tuesday?"
+}
+
 test "+ does nothing to the longest sitting that a file can ask for" {
   var leader = three()
   leader.state.circle.places = 1 << 56
