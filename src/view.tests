@@ -1035,6 +1035,31 @@ test "a request is private everywhere just if there's nothing to see in its word
   }
 }
 
+table LineBreak       | text: Str {
+  line_feed           | "\n"
+  carriage_return     | "\r"
+  vertical_tab        | "\x0b"
+  form_feed           | "\x0c"
+  next_line           | "\u{85}"
+  line_separator      | "\u{2028}"
+  paragraph_separator | "\u{2029}"
+}
+
+type Breaks = List<LineBreak> where 1 <= it.size <= 4
+
+test "wherever a need is shown on one row, each run of line breaks is one space" (
+  first: Breaks,
+  second: Breaks,
+) {
+  runs = [first, second].map(run => run.map(each_break => each_break.text).join(""))
+  requests = circle_of([Details { who: "Ann", need: "Knee{runs[0]}or  hip?{runs[1]}Tuesday" }])
+
+  // These lead to the plan, the list, the summary of a sitting and the question before erasing.
+  for (keys, lead) in [("", "  "), ("l", "  "), ("\rp", "  "), ("lx", "Ann: ")] {
+    expect screen_after(requests, keys).contains("{lead}Knee or  hip? Tuesday ")
+  }
+}
+
 fn event_for(typed: Char) -> tui.Event {
   match typed {
     '\r' => :key(:enter, :plain)
