@@ -68,6 +68,8 @@
   rest that's dated after today doesn't count.
 - Private and expired requests still come up in sittings, with a warning not to share them.
   A card begins with the person's wishes, however long the notes are.
+- Wherever a need is shown on one row, each run of line breaks is one space. That's in the plan, on the list,
+  in a sitting's summary and in the question before erasing. Its card and what's saved keep the breaks.
 - On every screen, a card starts at its top whenever it comes to show another request.
 - The circle always opens on the first screen, which says how many requests need fresh permission.
   The questions begin only at `f`, there or on the sheet's preview.

@@ -104,7 +104,7 @@ fn erase_dialog(edit state: App, index: Size) {
 
   ui.dialog("erase", "Erase this request for good?", gap: 1, () => {
     details = state.circle.requests[index].details
-    ui.label("{details.who}: {details.need}")
+    ui.label("{details.who}: {phrases.on_one_row(details.need)}")
     key_row(() => {
       if key(:char('y'), "erase it") {
         state.circle.erase(index)

@@ -1,5 +1,6 @@
 // Dates and facts in the words that the leader reads.
 import time { Date }
+import unicode
 import ./follow_up { Subject }
 import ./plan { Reason }
 import ./request { News, Request }
@@ -60,6 +61,13 @@ pub fn facts(held: Request, today: Date) -> List<Text> {
   if not held.details.topic.is_empty() { known.push("topic: {held.details.topic}") }
   if held.standing.needs_call { known.push("needs a call") }
   known
+}
+
+// Makes each run of line breaks one space, since a label would draw them as question marks.
+pub fn on_one_row(need: Str) -> Text {
+  lines =
+    unicode.split_where(need, char => char is '\n'..='\r' | '\u{85}' | '\u{2028}' | '\u{2029}')
+  lines.filter(line => not line.is_empty()).join(" ")
 }
 
 pub fn news(entry: News) -> Text { "{long_date(entry.heard)}: {entry.words}" }

@@ -176,7 +176,7 @@ fn sharing_wishes(permission: request.Permission?, today: Date) {
 fn request_row(held: Request, remark: Str) {
   ui.row(gap: 2, () => {
     ui.label(held.details.who, style: strong, width: :fixed(18))
-    ui.label(held.details.need, width: :fill)
+    ui.label(phrases.on_one_row(held.details.need), width: :fill)
     ui.label(remark, style: muted, width: :fixed(19))
   })
 }
