@@ -95,7 +95,7 @@ pub fn SharingForm.permission(self, today: Date) -> Permission? {
 
   if looks_empty(@wording) { return none }
 
-  wording = Words.of(copy unicode.trim(@wording)) else panic("a blank wording looks empty")
+  wording = try Words.of(copy unicode.trim(@wording))
   if @last_day.is_blank() { return usual_permission(wording, today) }
 
   last_day = parse_date(@last_day)
