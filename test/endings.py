@@ -1,5 +1,6 @@
 #!/usr/bin/env python3
-"""Saves a sheet on a real terminal, and checks that each way of ending the program removes it."""
+"""Saves a sheet on a real terminal, and checks that each way of ending the program removes it,
+or warns of it if the folder has moved."""
 import os
 import signal
 import termios
@@ -13,7 +14,7 @@ def wait_for(terminal, word):
         shown += os.read(terminal, 4096)
 
 
-def check(end, exit_code, stalls=False):
+def check(end, exit_code, stalls=False, moves=False):
     terminal, far_end = os.openpty()
     termios.tcsetwinsize(far_end, (24, 80))
     program = os.fork()
@@ -28,7 +29,11 @@ def check(end, exit_code, stalls=False):
 
     if stalls:
         termios.tcflow(far_end, termios.TCOOFF)
+    if moves:
+        os.rename("circle", f"moved-{program}")
     end(program, terminal)
+    if moves:
+        wait_for(terminal, b"may be left in the moved folder")
     _, status = os.waitpid(program, 0)
     assert not os.path.exists(SHEET)
     assert os.waitstatus_to_exitcode(status) == exit_code, status
@@ -40,3 +45,5 @@ check(lambda program, _: os.kill(program, signal.SIGTERM), -signal.SIGTERM)
 check(lambda program, _: os.kill(program, signal.SIGHUP), -signal.SIGHUP)
 check(lambda _, terminal: os.close(terminal), -signal.SIGHUP)  # as closing the window does
 check(lambda program, _: os.kill(program, signal.SIGTERM), -signal.SIGTERM, stalls=True)
+check(lambda _, terminal: os.write(terminal, b"\x03"), 130, moves=True)
+check(lambda program, _: os.kill(program, signal.SIGTERM), -signal.SIGTERM, moves=True)
