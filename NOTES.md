@@ -1,9 +1,7 @@
 # Notes
 
 ## Open questions
-- Should a chosen request take even the place that's reserved for the longest wait? The ticket puts it before
-  "any that I haven't chosen", but SPEC.md reserves that place in every sitting. Rule 1 is kept. So with room
-  for 2, two chosen requests and an unchosen one that has waited longer, one chosen request doesn't fit.
+None.
 
 ## Rules that must always hold
 1. Every sitting has a place for the active request that has waited longest, however many are urgent or chosen.
@@ -73,7 +71,7 @@
 - On every screen, a card starts at its top whenever it comes to show another request.
 - The circle always opens on the first screen, which says how many requests need fresh permission.
   The questions begin only at `f`, there or on the sheet's preview.
-- Only active requests are asked about for fresh permission. A "no" deletes the wording.
+- Only active requests are asked about for fresh permission. A "no" deletes the wording, and no answer has an undo.
 - Outside the screen that asks for fresh permission, the form for one that has run out isn't accepted
   until its last day is changed or cleared, or its words are removed.
 - The sheet has every active request with permission, whether or not it was in the last sitting.
@@ -84,10 +82,12 @@
   It notices a new day within a second, even after the computer has slept.
 - The saved sheet is removed when the program ends by `q`, `Q`, Ctrl-C, a request to terminate or the
   closing of its window, even if the requests can't be saved. "Ready to print" says to print it first.
+- Ctrl-C ends the program at once, even in a form.
 - Ctrl-Z leaves the saved sheet, so that a leader with one window can print it. It isn't kept up to date
   while the program is suspended.
 - A sheet that a crash or a power cut left is brought up to date at the next opening. It's removed if
-  that opening stops at a damaged file or for want of a terminal. A refused second copy leaves it alone.
+  that opening stops at a damaged file or for want of a terminal. A refused second copy leaves it alone,
+  and so does an opening that stops at an unknown time zone.
 - If the sheet can't be removed at the end, or the disk can't say whether there is one, standard error
   says that it's still there and shouldn't be printed. `q` and `Q` then exit with 1. Ctrl-C and signals
   keep their usual exit codes.
