@@ -104,8 +104,8 @@ None.
 - The requests were changed elsewhere if their file's bytes aren't those that the program last read or wrote.
   A save of its own that failed may have landed, so those bytes count too. A folder in the file's place counts
   as no file.
-- That's looked at again every two seconds, so saving resumes if the file is put back as it was, or removed.
-  If no change was held back, `q` still works.
+- After holding back, it looks again every two seconds, so saving resumes if the file is put back as it was,
+  or is removed. If no change was held back, `q` still works.
 - On holding back, a window removes the sheet only if it had saved one, or had taken over one that it found.
   At its end it removes any sheet in the folder, as always.
 - If the requests' file is there but can't be read, nothing is saved. The sheet is removed, with its own warning.
