@@ -1201,3 +1201,61 @@ test "direction marks are left off every sheet, and an emoji keeps its joiners" 
     expect run_command("circle --sheet").stdout == page
   })
 }
+
+fn mode_of(path: Str) -> Int? {
+  main_host().run_function(() => {
+    inside = Path.inside(".", path) else panic("the path is a plain one")
+    file_details.metadata(inside, follow: false)?.mode catch _ { panic("the disk works") }
+  })
+}
+
+test "a change keeps the sheet up to date and private, but no longer \"Ready to print\""
+    with scenarios {
+  scenarios.run(main, autostart: false, () => {
+    move_clock(24h * -52)
+    program = launch()
+    press(program, "nAnn\tWork\rAnn knee\rtp", "Ready to print")
+    press(program, "\x1b", "The next sitting")
+    press(program, "t", "Ready to print")
+    press(program, "\x1b", "The next sitting")
+    press(program, "nBo\tWork\rBo job\rt", "* Bo job")
+    expect not screen(program).contains("Ready to print")
+    expect saved_sheet() == "For your prayers\n8 January 2027\n\n* Ann knee\n\n* Bo job\n"
+    expect mode_of("circle/take-home-sheet.txt") == 0o600 and mode_of(requests_file) == 0o600
+    expect mode_of("circle") == 0o700
+  })
+}
+
+test "a need that has only an invisible mark is accepted, and saved as it was" with scenarios {
+  scenarios.run(main, autostart: false, () => {
+    move_clock(24h * -52)
+    first = launch()
+    press(first, "nAnn\t{pasted("\u{200e}")}\rAnn knee\r", "waited longest")
+    quit(first)
+    before = saved_text()
+
+    second = launch()
+    expect screen(second).contains("Ann") and screen(second).contains("waited longest")
+    press(second, "+", "room for 7")
+    press(second, "-", "room for 6")
+    quit(second)
+    expect saved_text() == before
+    expect run_command("circle --sheet").stdout
+      == "For your prayers\n8 January 2027\n\n* Ann knee\n"
+  })
+}
+
+test "a wrong command line is explained on standard error" with scenarios {
+  (arguments, complaint) = each(("", "FOLDER"), ("--nope", "--nope"), ("circle --nope", "--nope"))
+  scenarios.run(main, autostart: false, () => {
+    result = run_command(arguments)
+    expect result.exit_code == 2 and result.stderr.contains(complaint) and result.stdout == ""
+  })
+}
+
+test "--help gives the usage" with scenarios {
+  scenarios.run(main, autostart: false, () => {
+    result = run_command("--help")
+    expect result.exit_code == 0 and result.stdout.starts_with("usage: prayers [options] FOLDER")
+  })
+}

@@ -1072,3 +1072,78 @@ fn event_for(typed: Char) -> tui.Event {
     else => :key(:char(typed), :plain)
   }
 }
+
+test "a date counts from 35 days before for a monthly circle, and g goes round to weekly" {
+  var leader = with_room(6, [quiet("Ann"), quiet("Bo"), dated("Cy", 36), dated("Di", 35)])
+  home = leader.press("gg")
+  expect home.contains("meeting every month") and leader.plan() == "Ann Di Bo Cy"
+  expect remark_on(home, "Di") == "event in 35 days"
+  expect leader.press("g").contains("meeting every week") and leader.plan() == "Ann Bo Cy Di"
+}
+
+test "a card gives all of its facts in order, over two rows" {
+  requests = circle_of([Details { ..dated("Ann", -1), topic: "Health", is_urgent: true }])
+  rows = screen_after(requests, "lci").lines().map(row => copy row.replace("│", "").trim())
+  first = rows.find_where(row => row.starts_with("waiting")) else panic("the card is shown")
+  expect rows[first..first + 2].join(" ")
+    == "waiting since today · chosen for the next sitting · urgent · event on 7 January 2027 (yesterday) · topic: Health · needs a call"
+}
+
+test "a sitting's summary ignores h, e and w, and Esc leaves it though it isn't listed" {
+  var leader = with_room(6, quiet_ones("Ann Bo"))
+  summary = leader.press("\rcc")
+  expect summary.contains("The sitting is over") and not summary.contains("Esc")
+  for keys in ["h", "e", "w"] { expect leader.press(keys) == summary }
+  expect shows_in_order(leader.press(escape), ["The next sitting", "2 calls are still to be made"])
+}
+
+test "a call stays on the list when its request is answered" {
+  var leader = with_room(6, quiet_ones("Ann Bo"))
+  _ = leader.press("\rcc" + escape)
+  calls = leader.press("ca")
+  expect calls.contains("Calls 2") and calls.contains("Answered 1")
+  expect remark_on(calls, "Ann") == "answered"
+}
+
+test "saving the form answers a question about permission, and Esc leaves it standing" {
+  var leader = with_room(6, quiet_ones("Ann Bo"))
+  for index, wording in ["Ann knee", "Bo job"] {
+    share(edit leader.state.circle, index, wording, last_day: -1)
+  }
+
+  expect leader.press("tfw" + escape).contains("Ask Ann")
+  expect leader.press("w\x15\r").contains("Ask Bo")
+  home = leader.press("w\r")
+  expect home.contains("The next sitting") and not home.contains("permission")
+  expect leader.state.circle.requests[0].permission is none
+  expect leader.state.circle.requests[1].permission?.last_day == Date.of(2027, 4, 8)
+  expect sheet.text(leader.state.circle, day(0)).ends_with("2027\n\n* Bo job\n")
+}
+
+test "a search covers every tab, and Esc ends it on the tab that's shown" {
+  var leader = with_room(6, [
+    Details { ..quiet("Ann"), topic: "Health" },
+    Details { ..quiet("Cy"), topic: "Health" },
+    Details { ..quiet("Bo"), topic: "Work" },
+  ])
+
+  active = leader.press("lr/health\r")
+  expect active.contains("Active 1") and active.contains("Resting 1")
+  expect active.contains("Cy's") and not active.contains("Ann") and not active.contains("Bo")
+
+  resting = leader.press(right + right)
+  expect resting.contains("Showing “health”") and remark_on(resting, "Ann") == "back in 28 days"
+  expect not resting.contains("Cy") and not resting.contains("Bo")
+
+  all = leader.press(escape)
+  expect all.contains("Active 2") and not all.contains("Showing")
+  expect remark_on(all, "Ann") == "back in 28 days"
+}
+
+test "if the clock is set back during a follow-up, e and h go on, and w keeps the question" {
+  var leader = with_room(6, [dated("Bo", -1)])
+  (opening, stays) = each(("e", false), ("h", false), ("w", true))
+  _ = leader.press("o" + opening)
+  leader.today = day(-1)
+  expect leader.press("\r").contains(if stays { about_bos_date } else { "The next sitting" })
+}
