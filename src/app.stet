@@ -5,6 +5,7 @@ import ./circle { Circle }
 import ./follow_up { Question }
 import ./forms { DetailsForm, NewsForm, SharingForm }
 import ./listing { Listing }
+import ./sheet_file { SheetFile }
 import ./sitting { Sitting }
 
 pub type Screen =
@@ -14,9 +15,6 @@ pub type Screen =
   | sheet
   | asking(index: Size)
   | following_up(List<Question>)  // The first is being asked, and the others are still to come.
-
-// The view asks for the sheet's file, and main saves it.
-pub type SheetFile = not_wanted | wanted | saved(path: Text)
 
 // A form or a question that covers the screen.
 pub type Dialog =
@@ -32,7 +30,7 @@ pub data App {
   dialog: Dialog? = none,
   // Why the open form wasn't accepted.
   mistake: forms.Mistake? = none,
-  sheet_file: SheetFile = :not_wanted,
+  sheet_file: SheetFile = SheetFile(),
   // Why the latest changes aren't on the disk.
   save_problem: Text? = none,
   // Why the sheet's file couldn't be saved or brought up to date.

@@ -15,6 +15,7 @@ import extra/term_ui as ui
 import ./app { App }
 import ./circle { Circle }
 import ./sheet
+import ./sheet_file { SheetFile }
 import ./storage
 import ./view
 
@@ -51,10 +52,6 @@ type State {
   // What the folder holds. It's none after a failed save, which may or may not have landed.
   saved: Circle?,
   seen: storage.LastSeen,
-  // Whether this window has saved a sheet, or taken over one that it found, and not withdrawn it.
-  has_sheet: Bool = false,
-  // The day on which the sheet's file was found to match the requests as they are now.
-  sheet_checked: Date? = none,
   // The requests and the day of a save that failed, until it's time to try them again.
   failed: (Circle, Date)? = none,
 }
@@ -65,39 +62,23 @@ fn save_requests(folder: Path, edit state: State) {
   state.saved = state.app.circle
 }
 
-// Removes a sheet that can no longer be trusted. One that isn't this window's may be another's.
-fn withdraw_sheet(folder: Path, edit state: State) {
-  state.app.sheet_file = :not_wanted
-  state.sheet_checked = none
-  if state.has_sheet { _ = storage.remove_sheet(folder) }
-  state.has_sheet = false
+// Requests that can't be read may have been changed, so no sheet is kept from them.
+fn check_requests(folder: Path, edit state: State) {
+  storage.check_unchanged(folder, edit state.seen) catch io.Error(e) {
+    state.app.sheet_file.withdraw(folder)
+    fail e
+  }
 }
 
 fn update_sheet(folder: Path, edit state: State, today: Date) {
-  if state.sheet_checked == today and state.app.sheet_file is not :wanted { return }
-
-  storage.check_unchanged(folder, edit state.seen) catch io.Error(e) {
-    // Requests that can't be read may have been changed, so the sheet can't be kept up to date.
-    withdraw_sheet(folder, edit state)
-    fail e
+  is_unchecked = state.app.sheet_file.checked_on() != today
+  is_wanted = state.app.sheet_file.is_wanted
+  if is_unchecked or is_wanted { check_requests(folder, edit state) }
+  if is_unchecked {
+    state.app.sheet_file.refresh(folder, state.app.circle, today)
   }
 
-  if state.sheet_checked != today {
-    if state.app.sheet_file is :saved(_) { state.app.sheet_file = :not_wanted }
-    if storage.may_have_sheet(folder) { state.has_sheet = true }
-    storage.refresh_sheet(folder, state.app.circle, today)
-    state.sheet_checked = today
-  }
-
-  if state.app.sheet_file is :wanted {
-    storage.save_sheet(folder, state.app.circle, today) catch e {
-      if storage.may_have_sheet(folder) { state.has_sheet = true }
-      fail e
-    }
-
-    state.has_sheet = true
-    state.app.sheet_file = :saved("{storage.sheet_path(folder).display()}")
-  }
+  if is_wanted { state.app.sheet_file.save(folder, state.app.circle, today) }
 }
 
 // Each file is tried even if the other fails. The sheet goes first, so that a crash between the two
@@ -110,8 +91,8 @@ fn save_changes(folder: Path, edit state: State, today: Date) {
     (held == old state.saved and storage.save never called) or storage.save(folder, held) returned _
   }
 
-  claim if state.sheet_checked == today {
-    (state.app.circle == old state.saved and old state.sheet_checked == today)
+  claim if state.app.sheet_file.checked_on() == today {
+    (state.app.circle == old state.saved and (old state.app.sheet_file).checked_on() == today)
       or storage.refresh_sheet(folder, state.app.circle, today) returned _
   }
 
@@ -122,8 +103,8 @@ fn save_changes(folder: Path, edit state: State, today: Date) {
   // If either file is behind, there's a warning about that file.
   claim state.app.save_problem is not none or state.saved == state.app.circle
   claim state.app.sheet_problem is not none
-    or state.sheet_checked == today
-    or (state.app.is_changed_elsewhere and not state.has_sheet)
+    or state.app.sheet_file.checked_on() == today
+    or (state.app.is_changed_elsewhere and not state.app.sheet_file.is_own())
 
   // No sheet is written from requests that have been replaced.
   claim before storage.save_sheet {
@@ -133,7 +114,7 @@ fn save_changes(folder: Path, edit state: State, today: Date) {
   // The leader is told exactly when it has held back, and this window's sheet is then removed.
   claim state.app.is_changed_elsewhere
     == (storage.check_unchanged failed storage.ChangedElsewhere(_))
-  claim if state.app.is_changed_elsewhere and old state.has_sheet {
+  claim if state.app.is_changed_elsewhere and (old state.app.sheet_file).is_own() {
     storage.remove_sheet(folder) returned _ or state.app.sheet_problem is not none
   }
 
@@ -141,7 +122,7 @@ fn save_changes(folder: Path, edit state: State, today: Date) {
   claim (state.app.save_problem is not none) == (storage.save failed _)
 
   has_changed = state.app.circle != state.saved
-  if has_changed { state.sheet_checked = none }
+  if has_changed { state.app.sheet_file.mark_unchecked() }
 
   state.app.save_problem = none
   state.app.sheet_problem = none
@@ -161,7 +142,7 @@ fn save_changes(folder: Path, edit state: State, today: Date) {
   }
 
   if state.app.is_changed_elsewhere {
-    withdraw_sheet(folder, edit state) catch e { state.app.sheet_problem = "{e}" }
+    state.app.sheet_file.withdraw(folder) catch e { state.app.sheet_problem = "{e}" }
   }
 }
 
@@ -203,7 +184,7 @@ fn watch_date(local: Zone, new_day: tasks.Notify) {
 fn run_beside_view(folder: Path, local: Zone, new_day: tasks.Notify, view_ended: tasks.Watch) {
   watch_date(local, new_day)
   if not view_ended.was_woken() {
-    _ = as_cleanup(() => storage.remove_sheet(folder)) catch _ { false }
+    as_cleanup(() => { _ = storage.remove_sheet(folder) }) catch _ {}
   }
 }
 
@@ -251,32 +232,6 @@ fn run_on_screen(folder: Path, edit state: State, local: Zone) -> u8 {
   }
 }
 
-// Nothing keeps the sheet up to date once the program has ended. Returns whether it's gone.
-fn discard_sheet(folder: Path, had_sheet: Bool) -> Bool {
-  claim result
-    == (storage.remove_sheet(folder) returned _
-      and (not had_sheet
-        or storage.remove_sheet returned true
-        or storage.may_have_moved(folder) returned false))
-  claim result or Log.line called
-
-  was_found = as_cleanup(() => storage.remove_sheet(folder)) catch e {
-    Log.line(
-      "prayers: the sheet couldn't be removed. It's still there, and shouldn't be printed: {e}"
-    )
-    return false
-  }
-
-  if had_sheet and not was_found and storage.may_have_moved(folder) {
-    Log.line(
-      "prayers: the circle's folder is gone. A sheet may be left in the moved folder, and shouldn't be printed."
-    )
-    return false
-  }
-
-  true
-}
-
 fn run(folder: Path) -> u8 {
   // It reads under the lock, and can't get as far as saving over a file that it couldn't read.
   claim before storage.load(from) { from == folder and storage.open(folder) returned _ }
@@ -284,15 +239,15 @@ fn run(folder: Path) -> u8 {
   claim before save_requests { storage.load returned _ }
 
   // However it ends, it discards the sheet and saves no other, unless another copy has the circle.
-  claim after storage.open returned _ { discard_sheet(folder, _) called }
-  claim before storage.save_sheet { discard_sheet never called }
+  claim after storage.open returned _ { SheetFile.discard(_, folder) called }
+  claim before storage.save_sheet { SheetFile.discard never called }
   claim before storage.remove_sheet { storage.open(folder) returned _ }
 
   local = zone.local(system.time_zone())
   _lock = storage.open(folder)
   empty = storage.Loaded { requests: Circle(), seen: storage.LastSeen() }
   loaded = (storage.load(folder) else empty) catch e {
-    _ = discard_sheet(folder, had_sheet: false)
+    _ = SheetFile().discard(folder)
     fail e
   }
 
@@ -305,14 +260,14 @@ fn run(folder: Path) -> u8 {
   exit_code = run_on_screen(folder, edit state, local)
 
   // The sheet goes first, since a slow save could use up the time that a signal allows.
-  is_sheet_gone = discard_sheet(folder, state.has_sheet)
+  discarded = state.app.sheet_file.discard(folder)
   if state.app.circle != state.saved {
     as_cleanup(() => save_requests(folder, edit state)) catch e {
       fail error.other("the latest changes weren't saved: {e}")
     }
   }
 
-  if exit_code == 0 and not is_sheet_gone { 1 } else { exit_code }
+  if exit_code == 0 and discarded is :may_be_left { 1 } else { exit_code }
 }
 
 // Signals are caught before and after the screen is shown too, so that none leaves a sheet behind.

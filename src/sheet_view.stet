@@ -11,13 +11,13 @@ fn sheet_screen(edit state: App, today: Date) {
   })
 
   permission_reminder(edit state, today)
-  if state.sheet_file is :saved(path) {
+  if state.sheet_file.ready_path() is some(path) {
     ui.text("Ready to print: {path}", style: allowed)
     ui.text("Print it before you quit, since quitting removes it.", style: caution)
   }
 
   key_row(() => {
-    if key(:char('p'), "save it for printing") { state.sheet_file = :wanted }
+    if key(:char('p'), "save it for printing") { state.sheet_file.ask() }
     if key(:escape, "back") { state.screen = :home }
   })
 }

@@ -233,8 +233,10 @@ pub fn refresh_sheet(folder: Path, requests: Circle, today: Date) {
   save_sheet(folder, requests, today)
 }
 
-// Returns false if it found none, as happens too when the folder has been moved.
-pub fn remove_sheet(folder: Path) -> Bool {
+// No sheet is found in a folder that has been moved, though it may still have one.
+pub type Removal = removed | not_found
+
+pub fn remove_sheet(folder: Path) -> Removal {
   claim before file_changes.remove_file(path, _) { path == sheet_path(folder) }
   claim never uses files except [files.read, file_changes.remove_file, io.sync_parent]
 
@@ -244,7 +246,7 @@ pub fn remove_sheet(folder: Path) -> Bool {
       or file_changes.remove_file failed io.Error { reason: :missing | :not_folder, .. }
       or io.exists(sheet_path(folder)) returned false)
   claim if succeeds {
-    result
+    (result is :removed)
       == (file_changes.remove_file never failed io.Error { reason: :missing | :not_folder, .. })
   }
 
@@ -258,5 +260,5 @@ pub fn remove_sheet(folder: Path) -> Bool {
 
   // The sheet is gone even if this fails. Only a power cut could then bring it back.
   io.sync_parent(sheet_path(folder)) catch _ {}
-  was_found
+  if was_found { :removed } else { :not_found }
 }
