@@ -16,6 +16,12 @@ pub type Screen =
   | asking(index: Size)
   | following_up(List<Question>)  // The first is being asked, and the others are still to come.
 
+// What can go wrong in a save. One save can raise any mix of these.
+pub type Warning =
+  | changed_elsewhere  // Nothing can be saved, since the requests on the disk were replaced.
+  | not_saved          // The latest changes aren't on the disk.
+  | sheet_behind       // The sheet couldn't be saved, brought up to date or removed.
+
 // A form or a question that covers the screen.
 pub type Dialog =
   | details(index: Size?, DetailsForm)  // The index is none for a new request.
@@ -31,12 +37,8 @@ pub data App {
   // Why the open form wasn't accepted.
   mistake: forms.Mistake? = none,
   sheet_file: SheetFile = SheetFile(),
-  // Why the latest changes aren't on the disk.
-  save_problem: Text? = none,
-  // Why the sheet's file couldn't be saved or brought up to date.
-  sheet_problem: Text? = none,
-  // Whether nothing can be saved, because the requests on the disk aren't the ones that were there.
-  is_changed_elsewhere: Bool = false,
+  // What went wrong in the latest save, each with its reason.
+  warnings: Map<Warning, Text> = Map(),
 }
 
 pub fn App.new(requests: Circle) -> App {

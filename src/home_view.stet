@@ -68,10 +68,10 @@ fn call_reminder(edit state: App) {
 
 // The usual key doesn't work while quitting would lose something.
 fn quit_key(state: App) {
-  is_quitting = if state.save_problem is none {
-    key(:char('q'), "quit")
-  } else {
+  is_quitting = if state.warnings.has(:not_saved) {
     key(:char('Q'), "quit without saving")
+  } else {
+    key(:char('q'), "quit")
   }
 
   if is_quitting { ui.quit() }

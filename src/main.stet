@@ -101,10 +101,10 @@ fn save_changes(folder: Path, edit state: State, today: Date) {
   }
 
   // If either file is behind, there's a warning about that file.
-  claim state.app.save_problem is not none or state.saved == state.app.circle
-  claim state.app.sheet_problem is not none
+  claim state.app.warnings.has(:not_saved) or state.saved == state.app.circle
+  claim state.app.warnings.has(:sheet_behind)
     or state.app.sheet_file.checked_on() == today
-    or (state.app.is_changed_elsewhere and not state.app.sheet_file.is_own())
+    or (state.app.warnings.has(:changed_elsewhere) and not state.app.sheet_file.is_own())
 
   // No sheet is written from requests that have been replaced.
   claim before storage.save_sheet {
@@ -112,37 +112,35 @@ fn save_changes(folder: Path, edit state: State, today: Date) {
   }
 
   // The leader is told exactly when it has held back, and this window's sheet is then removed.
-  claim state.app.is_changed_elsewhere
+  claim state.app.warnings.has(:changed_elsewhere)
     == (storage.check_unchanged failed storage.ChangedElsewhere(_))
-  claim if state.app.is_changed_elsewhere and (old state.app.sheet_file).is_own() {
-    storage.remove_sheet(folder) returned _ or state.app.sheet_problem is not none
+  claim if state.app.warnings.has(:changed_elsewhere) and (old state.app.sheet_file).is_own() {
+    storage.remove_sheet(folder) returned _ or state.app.warnings.has(:sheet_behind)
   }
 
   // The leader is told that the requests aren't saved exactly when saving them failed.
-  claim (state.app.save_problem is not none) == (storage.save failed _)
+  claim state.app.warnings.has(:not_saved) == (storage.save failed _)
 
   has_changed = state.app.circle != state.saved
   if has_changed { state.app.sheet_file.mark_unchecked() }
 
-  state.app.save_problem = none
-  state.app.sheet_problem = none
-  state.app.is_changed_elsewhere = false
+  state.app.warnings.clear()
   update_sheet(folder, edit state, today) catch e {
     match e {
-      storage.ChangedElsewhere(_) => state.app.is_changed_elsewhere = true
-      io.Error(problem) => state.app.sheet_problem = "{problem}"
+      storage.ChangedElsewhere(_) => state.app.warnings[:changed_elsewhere] = "{e}"
+      io.Error(problem) => state.app.warnings[:sheet_behind] = "{problem}"
     }
   }
 
   if has_changed {
     save_requests(folder, edit state) catch e {
-      state.app.save_problem = "{e}"
-      if e is storage.ChangedElsewhere(_) { state.app.is_changed_elsewhere = true }
+      state.app.warnings[:not_saved] = "{e}"
+      if e is storage.ChangedElsewhere(_) { state.app.warnings[:changed_elsewhere] = "{e}" }
     }
   }
 
-  if state.app.is_changed_elsewhere {
-    state.app.sheet_file.withdraw(folder) catch e { state.app.sheet_problem = "{e}" }
+  if state.app.warnings.has(:changed_elsewhere) {
+    state.app.sheet_file.withdraw(folder) catch e { state.app.warnings[:sheet_behind] = "{e}" }
   }
 }
 
@@ -157,10 +155,7 @@ fn autosave(folder: Path, edit state: State, today: Date) {
     state.failed is some((requests, day)) and requests == state.app.circle and day == today
   if not is_repeat {
     save_changes(folder, edit state, today)
-    has_worked = state.app.save_problem is none
-      and state.app.sheet_problem is none
-      and not state.app.is_changed_elsewhere
-    state.failed = if has_worked { none } else { (state.app.circle, today) }
+    state.failed = if state.app.warnings.is_empty() { none } else { (state.app.circle, today) }
   }
 
   if state.failed is not none and ui.every("retry", retry_interval) { state.failed = none }

@@ -11,7 +11,7 @@ part news_view
 import time { Date }
 import extra/term_ui as ui
 import extra/tui { Style }
-import ./app { App }
+import ./app { App, Warning }
 import ./circle
 import ./follow_up
 import ./forms { DetailsForm, NewsForm, SharingForm }
@@ -89,7 +89,7 @@ pub fn show(edit state: App, today: Date) {
     })
 
     ui.separator()
-    file_warnings(state)
+    file_warnings(state.warnings)
     match state.screen {
       :home => home_screen(edit state, today)
       :sitting(current) => sitting_screen(edit state, current, today)
@@ -103,17 +103,20 @@ pub fn show(edit state: App, today: Date) {
   open_dialog(edit state, today)
 }
 
-fn file_warnings(state: App) {
-  if state.is_changed_elsewhere {
-    ui.text("The circle was changed elsewhere, so quit and open it again.", style: alarm)
+fn file_warnings(warnings: Map<Warning, Text>) {
+  for warning in Warning.all {
+    reason = warnings.get(warning) else continue
+    ui.text(warning_text(warning, reason), style: alarm)
   }
 
-  if state.save_problem is some(problem) { ui.text("Not saved: {problem}", style: alarm) }
-  if state.sheet_problem is some(problem) {
-    ui.text("The take-home sheet couldn't be updated, so don't print it: {problem}", style: alarm)
-    if state.save_problem is none and not state.is_changed_elsewhere {
-      ui.text("The requests are saved.")
-    }
+  if warnings.keys() == [:sheet_behind] { ui.text("The requests are saved.") }
+}
+
+fn warning_text(warning: Warning, reason: Str) -> Text {
+  match warning {
+    :changed_elsewhere => "The circle was changed elsewhere, so quit and open it again."
+    :not_saved => "Not saved: {reason}"
+    :sheet_behind => "The take-home sheet couldn't be updated, so don't print it: {reason}"
   }
 }
 

@@ -773,9 +773,7 @@ test "at 80 by 24, no key or reminder is cut off, even below all the warnings" {
   leader.state.circle.set_needs_call(0, true)
   for index in 2..30 { leader.state.circle.set_chosen(index, true) }
   leader.state.circle.places = 25
-  leader.state.save_problem = "the disk is full"
-  leader.state.sheet_problem = "the disk is full"
-  leader.state.is_changed_elsewhere = true
+  for warning in Warning.all { leader.state.warnings[warning] = "the disk is full" }
 
   either = "a answered|c needs a call|s not asked yet|e edit|w what may be shared|Esc later"
   screens: List<(Text, Text)> = [
