@@ -12,8 +12,8 @@ import terminal
 import time { Date }
 import zone { Zone }
 import extra/term_ui as ui
-import ./app { App }
 import ./circle { Circle }
+import ./saving { OpenCircle }
 import ./sheet
 import ./sheet_file { SheetFile }
 import ./storage
@@ -44,122 +44,7 @@ claim before storage.load(from) { io.lock(storage.lock_path(from)) returned _ }
 
 // How long the program has to finish after a signal such as SIGTERM.
 const time_to_stop = 5s
-const retry_interval = 2s
 const clock_interval = 1s
-
-type State {
-  app: App,
-  // What the folder holds. It's none after a failed save, which may or may not have landed.
-  saved: Circle?,
-  seen: storage.LastSeen,
-  // The requests and the day of a save that failed, until it's time to try them again.
-  failed: (Circle, Date)? = none,
-}
-
-fn save_requests(folder: Path, edit state: State) {
-  state.saved = none
-  storage.save(folder, state.app.circle, edit state.seen)
-  state.saved = state.app.circle
-}
-
-// Requests that can't be read may have been changed, so no sheet is kept from them.
-fn check_requests(folder: Path, edit state: State) {
-  storage.check_unchanged(folder, edit state.seen) catch io.Error(e) {
-    state.app.sheet_file.withdraw(folder)
-    fail e
-  }
-}
-
-fn update_sheet(folder: Path, edit state: State, today: Date) {
-  is_unchecked = state.app.sheet_file.checked_on() != today
-  is_wanted = state.app.sheet_file.is_wanted
-  if is_unchecked or is_wanted { check_requests(folder, edit state) }
-  if is_unchecked {
-    state.app.sheet_file.refresh(folder, state.app.circle, today)
-  }
-
-  if is_wanted { state.app.sheet_file.save(folder, state.app.circle, today) }
-}
-
-// Each file is tried even if the other fails. The sheet goes first, so that a crash between the two
-// can't leave a request on it that's been saved as private.
-fn save_changes(folder: Path, edit state: State, today: Date) {
-  claim state.app.circle == old state.app.circle
-
-  // It only believes that the folder holds what it held before, or what a save has just put there.
-  claim if state.saved is some(held) {
-    (held == old state.saved and storage.save never called) or storage.save(folder, held) returned _
-  }
-
-  claim if state.app.sheet_file.checked_on() == today {
-    (state.app.circle == old state.saved and (old state.app.sheet_file).checked_on() == today)
-      or storage.refresh_sheet(folder, state.app.circle, today) returned _
-  }
-
-  claim before storage.save_sheet(_, requests, day) {
-    requests == old state.app.circle and day == today
-  }
-
-  // If either file is behind, there's a warning about that file.
-  claim state.app.warnings.has(:not_saved) or state.saved == state.app.circle
-  claim state.app.warnings.has(:sheet_behind)
-    or state.app.sheet_file.checked_on() == today
-    or (state.app.warnings.has(:changed_elsewhere) and not state.app.sheet_file.is_own())
-
-  // No sheet is written from requests that have been replaced.
-  claim before storage.save_sheet {
-    last storage.check_unchanged(from, _) returned _ and from == folder
-  }
-
-  // The leader is told exactly when it has held back, and this window's sheet is then removed.
-  claim state.app.warnings.has(:changed_elsewhere)
-    == (storage.check_unchanged failed storage.ChangedElsewhere(_))
-  claim if state.app.warnings.has(:changed_elsewhere) and (old state.app.sheet_file).is_own() {
-    storage.remove_sheet(folder) returned _ or state.app.warnings.has(:sheet_behind)
-  }
-
-  // The leader is told that the requests aren't saved exactly when saving them failed.
-  claim state.app.warnings.has(:not_saved) == (storage.save failed _)
-
-  has_changed = state.app.circle != state.saved
-  if has_changed { state.app.sheet_file.mark_unchecked() }
-
-  state.app.warnings.clear()
-  update_sheet(folder, edit state, today) catch e {
-    match e {
-      storage.ChangedElsewhere(_) => state.app.warnings[:changed_elsewhere] = "{e}"
-      io.Error(problem) => state.app.warnings[:sheet_behind] = "{problem}"
-    }
-  }
-
-  if has_changed {
-    save_requests(folder, edit state) catch e {
-      state.app.warnings[:not_saved] = "{e}"
-      if e is storage.ChangedElsewhere(_) { state.app.warnings[:changed_elsewhere] = "{e}" }
-    }
-  }
-
-  if state.app.warnings.has(:changed_elsewhere) {
-    state.app.sheet_file.withdraw(folder) catch e { state.app.warnings[:sheet_behind] = "{e}" }
-  }
-}
-
-// Saves a change before it's drawn. After a failure the sitting can go on, and the save is tried
-// again on a timer. A further change doesn't wait for that, since it may take words off the sheet.
-fn autosave(folder: Path, edit state: State, today: Date) {
-  // It only holds back if these very requests have already failed to save today.
-  claim save_changes called or old state.failed == (old state.app.circle, today)
-  claim before save_changes(into, _, day) { into == folder and day == today }
-
-  is_repeat =
-    state.failed is some((requests, day)) and requests == state.app.circle and day == today
-  if not is_repeat {
-    save_changes(folder, edit state, today)
-    state.failed = if state.app.warnings.is_empty() { none } else { (state.app.circle, today) }
-  }
-
-  if state.failed is not none and ui.every("retry", retry_interval) { state.failed = none }
-}
 
 fn today_in(local: Zone) -> Date { local.to_local(Clock.now()).date }
 
@@ -183,7 +68,7 @@ fn run_beside_view(folder: Path, local: Zone, new_day: tasks.Notify, view_ended:
   }
 }
 
-fn run_view(folder: Path, edit state: State, local: Zone) -> ui.Ending {
+fn run_view(folder: Path, edit state: OpenCircle, local: Zone) -> ui.Ending {
   // The first frame saves this, like any other change.
   state.app.circle.start_undated_urgency(today_in(local))
 
@@ -199,7 +84,7 @@ fn run_view(folder: Path, edit state: State, local: Zone) -> ui.Ending {
           // This runs several times for a key, but just once for a new day. So the save comes
           // first, or its warning could go unseen.
           today = today_in(local)
-          autosave(folder, edit draft, today)
+          draft.autosave(folder, today)
           view.show(edit draft.app, today)
         },
       )
@@ -214,7 +99,7 @@ fn run_view(folder: Path, edit state: State, local: Zone) -> ui.Ending {
 }
 
 // Returns the exit code.
-fn run_on_screen(folder: Path, edit state: State, local: Zone) -> u8 {
+fn run_on_screen(folder: Path, edit state: OpenCircle, local: Zone) -> u8 {
   (ending, _) = terminal.full_screen(time_to_stop, screen => with ScreenIo = screen.io() {
     run_view(folder, edit state, local)
   }) catch e {
@@ -231,7 +116,7 @@ fn run(folder: Path) -> u8 {
   // It reads under the lock, and can't get as far as saving over a file that it couldn't read.
   claim before storage.load(from) { from == folder and storage.open(folder) returned _ }
   claim before run_on_screen { storage.load returned _ }
-  claim before save_requests { storage.load returned _ }
+  claim before OpenCircle.save_requests { storage.load returned _ }
 
   // However it ends, it discards the sheet and saves no other, unless another copy has the circle.
   claim after storage.open returned _ { SheetFile.discard(_, folder) called }
@@ -251,13 +136,13 @@ fn run(folder: Path) -> u8 {
     Log.line("prayers: can't remove an unfinished save: {e}")
   }
 
-  var state = State { app: App(loaded.requests), saved: loaded.requests, seen: loaded.seen }
+  var state = OpenCircle(loaded)
   exit_code = run_on_screen(folder, edit state, local)
 
   // The sheet goes first, since a slow save could use up the time that a signal allows.
   discarded = state.app.sheet_file.discard(folder)
-  if state.app.circle != state.saved {
-    as_cleanup(() => save_requests(folder, edit state)) catch e {
+  if state.has_unsaved_changes() {
+    as_cleanup(() => state.save_requests(folder)) catch e {
       fail error.other("the latest changes weren't saved: {e}")
     }
   }
