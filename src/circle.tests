@@ -1,12 +1,8 @@
 import sim
 import tasks
-import ./samples { circle_of, day, quiet, urgent }
+import ./samples { circle_of, day, names, quiet, three, urgent }
 
-fn Circle.line(self) -> Text {
-  @requests.sorted_by(held => held.standing.ticket).map(held => copy held.details.who).join(" ")
-}
-
-fn three() -> Circle { circle_of([quiet("Ann"), quiet("Bo"), quiet("Cy")]) }
+fn Circle.line(self) -> Text { names(@requests.sorted_by(held => held.standing.ticket)) }
 
 test "a turn sends a request to the back of the line, and its wait starts again" {
   var requests = three()

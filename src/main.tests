@@ -6,8 +6,10 @@ import server/scenarios {
   HostProcess, becomes_true, main_host, move_clock, power_loss, read_file, run_command,
   set_disk_fault, start_command, wait, write_file,
 }
-import ./request { Details, News, Urgency }
-import ./samples { circle_of, dated, day, quiet, share, urgent }
+import ./request { News, Urgency }
+import ./samples {
+  about, circle_of, dated, day, names, quiet, quiet_ones, share, urgent, with_room,
+}
 
 const leave_full_screen = "\x1b[?1049l"
 const sheet_warning = "sheet couldn't be updated"
@@ -34,7 +36,7 @@ fn add_request(program: HostProcess, who: Str) { press(program, "n{who}\tWork\r\
 
 fn saved_names() -> Text {
   saved = read_file("circle/requests.json") else return ""
-  json.decode<Circle>(saved).requests.map(held => copy held.details.who).join(" ")
+  names(json.decode<Circle>(saved).requests)
 }
 
 test "a mark that has been shown survives a power cut" with scenarios {
@@ -799,8 +801,8 @@ fn plan_rows(program: HostProcess) -> Text {
 
 test "a choice is still there after an edit, and at the next opening" with scenarios {
   // The simulated clock starts on day 52.
-  var requests = circle_of([quiet("Ann"), quiet("Bo"), urgent("Cy"), dated("Di", 54), quiet("Ed")])
-  requests.places = 3
+  var requests =
+    with_room(3, [quiet("Ann"), quiet("Bo"), urgent("Cy"), dated("Di", 54), quiet("Ed")])
   with_ed = "Ann: waited longest, Ed: chosen, Di: event in 2 days"
 
   scenarios.run(main, autostart: false, () => {
@@ -822,15 +824,13 @@ test "a choice is still there after an edit, and at the next opening" with scena
 }
 
 test "choosing a private request puts nothing on any sheet" with scenarios {
-  var requests = circle_of([
-    Details { ..quiet("Ann"), topic: "Health" },
+  var requests = with_room(4, [
+    about("Ann", "Health"),
     quiet("Bo"),
-    Details { ..quiet("Cy"), topic: "Health" },
+    about("Cy", "Health"),
     quiet("Di"),
     quiet("Ed"),
   ])
-
-  requests.places = 4
   share(edit requests, 0, "Ann's knee")
   just_ann = "For your prayers\n1 March 2027\n\n* Ann's knee\n"
 

@@ -1,36 +1,28 @@
 import ./request { Details, Mark }
-import ./samples { circle_of, dated, day, quiet, urgent }
-
-fn about(who: Str, topic: Str) -> Details { Details { ..quiet(who), topic } }
-
-fn names(requests: Circle, on: Int = 0) -> Text {
-  places = next_sitting(requests, day(on))
-  places.map(place => copy requests.requests[place.index].details.who).join(" ")
-}
+import ./samples { about, circle_of, dated, day, planned_names, quiet, three, urgent, with_room }
 
 test "the longest-waiting request has a place, however many are urgent" {
-  var requests = circle_of([quiet("Ann"), quiet("Bo"), urgent("Cy"), urgent("Di"), urgent("Ed")])
-  requests.places = 3
-  expect names(requests) == "Ann Cy Di"
+  var requests = with_room(3, [quiet("Ann"), quiet("Bo"), urgent("Cy"), urgent("Di"), urgent("Ed")])
+  expect planned_names(requests) == "Ann Cy Di"
   expect pressing_left_out(requests, next_sitting(requests, day(0)), day(0)) == 1
   requests.places = 1
-  expect names(requests) == "Ann"
+  expect planned_names(requests) == "Ann"
 }
 
 test "dates come first, the soonest leading, then urgent needs, then the longest waits" {
   requests = circle_of([quiet("Ann"), quiet("Bo"), urgent("Cy"), dated("Di", 7), dated("Ed", 0)])
-  expect names(requests) == "Ann Ed Di Cy Bo"
+  expect planned_names(requests) == "Ann Ed Di Cy Bo"
 }
 
 test "a date counts only if it falls by the next gathering" {
   var requests = circle_of([quiet("Ann"), dated("Bo", -1), dated("Cy", 900_000), dated("Di", 8)])
-  expect names(requests) == "Ann Bo Cy Di"
+  expect planned_names(requests) == "Ann Bo Cy Di"
   requests.rhythm = :fortnightly
-  expect names(requests) == "Ann Di Bo Cy"
+  expect planned_names(requests) == "Ann Di Bo Cy"
 }
 
 test "related requests are read together, and take nobody's place" {
-  var requests = circle_of([
+  var requests = with_room(5, [
     about("Ann", "Health"),
     quiet("Bo"),
     about("Cy", "Work"),
@@ -38,33 +30,29 @@ test "related requests are read together, and take nobody's place" {
     about("Di", "HEALTH"),
     about("Ed", "Health"),
   ])
-
-  requests.places = 5
-  expect names(requests) == "Ann Di Bo bo Cy"
+  expect planned_names(requests) == "Ann Di Bo bo Cy"
 }
 
 test "a second sitting on one day reaches new people" {
-  var requests = circle_of([urgent("Ann"), dated("Bo", 2), quiet("Cy"), quiet("Di")])
-  requests.places = 2
+  var requests = with_room(2, [urgent("Ann"), dated("Bo", 2), quiet("Cy"), quiet("Di")])
   for index in 0..2 { requests.mark(index, :prayed, day(0)) }
-  expect names(requests) == "Cy Di"
-  expect names(requests, on: 1) == "Cy Bo"
+  expect planned_names(requests) == "Cy Di"
+  expect planned_names(requests, on: day(1)) == "Cy Bo"
 }
 
 test "answered and resting requests are left out, and a rested one is first when it returns" {
   var requests = circle_of([urgent("Ann"), quiet("Bo"), quiet("Cy")])
   requests.mark(0, :answered, day(0))
   requests.mark(1, :resting, day(0))
-  expect names(requests) == "Cy" and names(requests, on: 28) == "Bo Cy"
-  expect names(Circle()) == ""
+  expect planned_names(requests) == "Cy" and planned_names(requests, on: day(28)) == "Bo Cy"
+  expect planned_names(Circle()) == ""
 }
 
 test "a request whose urgency has lapsed is planned and counted as not urgent" {
-  var requests = circle_of([quiet("Ann"), quiet("Bo"), urgent("Cy"), urgent("Di")])
-  requests.places = 2
+  var requests = with_room(2, [quiet("Ann"), quiet("Bo"), urgent("Cy"), urgent("Di")])
   for index in 2..4 { requests.mark(index, :prayed, day(7)) }
   for (on, planned, left_out) in [(14, "Ann Cy", 1), (15, "Ann Bo", 0)] {
-    expect names(requests, on) == planned
+    expect planned_names(requests, on: day(on)) == planned
     expect pressing_left_out(requests, next_sitting(requests, day(on)), day(on)) == left_out
   }
 }
@@ -73,7 +61,7 @@ test "chosen requests come just before dated ones, by their wait alone" {
   var requests =
     circle_of([quiet("Ann"), dated("Bo", 0), quiet("Cy"), urgent("Di"), dated("Ed", 1)])
   for index in reverse 2..5 { requests.set_chosen(index, true) }
-  expect names(requests) == "Ann Cy Di Ed Bo"
+  expect planned_names(requests) == "Ann Cy Di Ed Bo"
 }
 
 test "the longest-waiting request has a place, however many are chosen" {
@@ -82,17 +70,19 @@ test "the longest-waiting request has a place, however many are chosen" {
   for (places, planned, left_out) in [(1, "Ann", 2), (2, "Ann Bo", 1), (3, "Ann Bo Cy", 0)] {
     requests.places = places
     sitting = next_sitting(requests, day(0))
-    expect names(requests) == planned and chosen_left_out(requests, sitting, day(0)) == left_out
+    expect planned_names(requests) == planned
+      and chosen_left_out(requests, sitting, day(0)) == left_out
     expect pressing_left_out(requests, sitting, day(0)) == 0
   }
 }
 
 test "a choice waits out a rest that a change of the clock brings back" {
-  var requests = circle_of([quiet("Ann"), quiet("Bo"), quiet("Cy")])
+  var requests = three()
   requests.mark(2, :resting, day(0))
-  expect names(requests, on: 28) == "Ann Bo Cy"
+  expect planned_names(requests, on: day(28)) == "Ann Bo Cy"
   requests.set_chosen(2, true)
-  expect names(requests, on: 27) == "Ann Bo" and names(requests, on: 28) == "Ann Cy Bo"
+  expect planned_names(requests, on: day(27)) == "Ann Bo"
+    and planned_names(requests, on: day(28)) == "Ann Cy Bo"
   expect chosen_left_out(requests, next_sitting(requests, day(27)), day(27)) == 0
 }
 

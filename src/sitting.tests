@@ -1,11 +1,11 @@
-import ./samples { circle_of, day, quiet }
+import ./samples { circle_of, day, quiet_ones }
 
 type Step = mark(Mark) | undo
 
 test "each undo goes back to the circle as it was, in any mix of marks and undos" (
   steps: List<Step>,
 ) {
-  var requests = circle_of([quiet("Ann"), quiet("Bo"), quiet("Cy"), quiet("Di")])
+  var requests = circle_of(quiet_ones("Ann Bo Cy Di"))
   requests.mark(1, :needs_call, day(0))
   requests.mark(2, :resting, day(0))
   var current = Sitting(requests, day(28)), earlier = List<Circle>()

@@ -2,7 +2,10 @@ import random
 import ./circle { Circle }
 import ./minutes { Minutes }
 import ./request { Details }
-import ./samples { circle_of, dated, day, hear, quiet, share, urgent }
+import ./samples {
+  about, circle_of, dated, day, hear, names, planned_names, quiet, quiet_ones, share, three, urgent,
+  with_room,
+}
 
 const escape = "\x1b"
 const ctrl_x = "\x18"
@@ -50,15 +53,8 @@ test "a form with a mistake stays open, and Esc adds nothing" {
   expect not leader.press("n").contains("Say what")
 }
 
-fn three() -> Leader { Leader(circle_of([quiet("Ann"), quiet("Bo"), quiet("Cy")])) }
-
 test "the home screen says why each request is in the next sitting" {
-  var leader = Leader(circle_of([
-    quiet("Ann"),
-    Details { ..quiet("Bo"), is_urgent: true },
-    Details { ..quiet("Cy"), event: day(1) },
-  ]))
-
+  var leader = Leader(circle_of([quiet("Ann"), urgent("Bo"), dated("Cy", 1)]))
   screen = leader.press("")
   for text in ["waited longest", "urgent", "tomorrow"] { expect screen.contains(text) }
   expect leader.press("----").contains("1 dated or urgent request doesn't fit")
@@ -67,9 +63,8 @@ test "the home screen says why each request is in the next sitting" {
 }
 
 test "the home screen counts the chosen requests that don't fit apart from the urgent ones" {
-  var requests = circle_of([quiet("Ann"), urgent("Bo"), quiet("Cy"), urgent("Di")])
+  var requests = with_room(1, [quiet("Ann"), urgent("Bo"), quiet("Cy"), urgent("Di")])
   for index in 2..4 { requests.set_chosen(index, true) }
-  requests.places = 1
   var leader = Leader(requests)
   expect shows_in_order(leader.press(""), [
     "2 chosen requests don't fit. Press + to make room.",
@@ -90,13 +85,13 @@ test "a need's line breaks are a space on its row, and stay on its card" {
 }
 
 test "+ does nothing to the longest sitting that a file can ask for" {
-  var leader = three()
+  var leader = Leader(three())
   leader.state.circle.places = 1 << 56
   expect leader.press("+").contains("room for {1 << 56},")
 }
 
 test "a sitting shows one request at a time, and then what became of each" {
-  var leader = three()
+  var leader = Leader(three())
   first = leader.press("\r")
   expect first.contains("1 of 3") and first.contains("Ann") and not first.contains("Bo")
   expect leader.press("p").contains("A need of Bo's")
@@ -108,9 +103,7 @@ test "a sitting shows one request at a time, and then what became of each" {
 }
 
 test "a skipped request holds the reserved place, and resting it frees that but keeps its wait" {
-  var leader =
-    Leader(circle_of([quiet("Ann"), quiet("Bo"), Details { ..quiet("Cy"), is_urgent: true }]))
-  leader.state.circle.places = 2
+  var leader = Leader(with_room(2, [quiet("Ann"), quiet("Bo"), urgent("Cy")]))
   for (day_number, first, mark) in [
     (0, "Ann", "s"),
     (7, "Ann", "r"),
@@ -124,13 +117,13 @@ test "a skipped request holds the reserved place, and resting it frees that but 
 }
 
 test "a sitting that ends early leaves the rest waiting" {
-  var leader = three()
+  var leader = Leader(three())
   _ = leader.press("\rp" + escape)
   expect leader.press("\r").contains("A need of Bo's")
 }
 
 test "u takes back any marks, as far as the start of the sitting" {
-  var leader = three()
+  var leader = Leader(three())
   before = copy leader.state.circle
   mark = each("p", "c", "a", "r", "s")
   expect leader.press("\r{mark}p{mark}uuuu").contains("1 of 3")
@@ -171,7 +164,7 @@ test "undoing a mark doesn't bring back a permission that was withdrawn since" {
 }
 
 test "wishes can be changed during a sitting, which then goes on" {
-  var leader = three()
+  var leader = Leader(three())
   shared = leader.press("\rpwpraise\r")
   expect shared.contains("2 of 3") and shared.contains("“praise”")
   expect leader.press("w\x15\r").contains("Private.")
@@ -179,7 +172,7 @@ test "wishes can be changed during a sitting, which then goes on" {
 
 // Ann's and Cy's permissions ran out yesterday. Bo's holds, and Di's request is private.
 fn with_expired() -> Leader {
-  var requests = circle_of([quiet("Ann"), quiet("Bo"), quiet("Cy"), quiet("Di")])
+  var requests = circle_of(quiet_ones("Ann Bo Cy Di"))
   for index in 0..3 {
     share(edit requests, index, "Words {index}", last_day: index % 2 - 1)
   }
@@ -259,7 +252,7 @@ test "someone who hasn't answered stays off the sheet, and keeps their place in 
 }
 
 test "a call stays on the home screen until it's made" {
-  var leader = three()
+  var leader = Leader(three())
   expect leader.press("\rpc" + escape).contains("1 call is still to be made")
   calls = leader.press("c")
   expect calls.contains("Bo") and not calls.contains("Ann")
@@ -268,7 +261,7 @@ test "a call stays on the home screen until it's made" {
 }
 
 test "answered and resting requests are brought back with their waiting time" {
-  var leader = three()
+  var leader = Leader(three())
   before = copy leader.state.circle
   screen = leader.press("l{down}ra")
   for text in ["Active 1", "Resting 1", "Answered 1"] { expect screen.contains(text) }
@@ -287,13 +280,13 @@ test "editing a request keeps its waiting time and its wording" {
 }
 
 test "a date can be removed during the sitting that it was planned for" {
-  var leader = Leader(circle_of([quiet("Ann"), Details { ..quiet("Bo"), event: day(1) }]))
+  var leader = Leader(circle_of([quiet("Ann"), dated("Bo", 1)]))
   expect leader.press("\rp").contains("event tomorrow")
   expect not leader.press("e\t\t\t\x15\r").contains("event")
 }
 
 test "erasing asks first" {
-  var leader = three()
+  var leader = Leader(three())
   expect leader.press("l{down}{down}x").contains("Cy: A need")
   expect leader.press(escape).contains("Active 3")
   screen = leader.press("xy")
@@ -317,7 +310,7 @@ test "after an erasure, the next card starts at its top" {
 }
 
 test "typing a search marks nobody, and Enter gives the keys back to the list" {
-  var leader = Leader(circle_of([quiet("Ann"), quiet("Cára"), quiet("Carl"), quiet("Di")]))
+  var leader = Leader(circle_of(quiet_ones("Ann Cára Carl Di")))
   before = copy leader.state.circle
   found = leader.press("l/car")
   expect found.contains("Active 2") and found.contains("Cára") and not found.contains("Ann")
@@ -334,12 +327,12 @@ test "typing a search marks nobody, and Enter gives the keys back to the list" {
 test "a name that's typed after / is searched for, even if Tab had left an earlier search" {
   var leader = Leader(circle_of([quiet("Ann"), quiet("Roxy")]))
   found = leader.press("l/\t/Roxy")
-  expect leader.state.circle.requests.map(held => copy held.details.who) == ["Ann", "Roxy"]
+  expect names(leader.state.circle.requests) == "Ann Roxy"
   expect found.contains("Active 1") and not found.contains("Ann")
 }
 
 test "a click doesn't leave a search, and the arrows move through the list once it ends" {
-  var leader = three()
+  var leader = Leader(three())
   click_on_bo = "\x1b[<0;5;6M\x1b[<0;5;6m"
   expect leader.press("l/" + click_on_bo + "zxy").contains("Active 0")
   _ = leader.press(each("\x15\r", escape))
@@ -361,12 +354,12 @@ test "each screen records wishes for the person that it shows" {
 }
 
 test "an edit or an erasure reaches the person who is shown" {
-  var leader = three()
+  var leader = Leader(three())
   _ = leader.press("\rpp" + escape)
-  (keys, names) =
+  (keys, left) =
     each(("\re Lee\r", "Ann, Bo, Cy Lee"), ("le Lee\r", "Ann, Bo, Cy Lee"), ("lxy", "Ann, Bo"))
   _ = leader.press(keys)
-  expect leader.state.circle.requests.map(held => copy held.details.who).join(", ") == names
+  expect leader.state.circle.requests.map(held => copy held.details.who).join(", ") == left
 }
 
 test "words leave the sheet's preview as their last day ends" {
@@ -392,7 +385,7 @@ fn shows_in_order(screen: Str, texts: [Str]) -> Bool {
 }
 
 test "news is added for the person who is shown, in a sitting or on any tab of the list" {
-  var leader = three()
+  var leader = Leader(three())
   _ = leader.press("\rpp" + escape)
   hear(edit leader.state.circle, 2, "Went in")
   share(edit leader.state.circle, 2, "A friend")
@@ -416,14 +409,14 @@ test "news is added for the person who is shown, in a sitting or on any tab of t
 }
 
 test "a blank line or Esc closes the news, and adds nothing" {
-  var leader = three()
+  var leader = Leader(three())
   _ = leader.press("\rh" + each("\r", "  \r", "\u{a0}\r", "Better" + escape))
   expect leader.state.dialog is none and leader.state.screen is :sitting(_)
-  expect leader.state.circle == three().state.circle
+  expect leader.state.circle == three()
 }
 
 test "all of 30 entries can be reached, and none hides that a request is private" {
-  var leader = three()
+  var leader = Leader(three())
   for number in 0..30 { hear(edit leader.state.circle, 0, "Entry {number}.") }
   expect shows_in_order(leader.press("\r"), ["Private", "Ann", "Entry 29."])
   for number in reverse 0..30 {
@@ -436,7 +429,7 @@ test "all of 30 entries can be reached, and none hides that a request is private
 }
 
 test "an entry that's taller than the screen can be read to its end" {
-  var leader = three()
+  var leader = Leader(three())
   words = List.filled_by(500, number => "<{number}>")
   for entry in ["Before", words.join(" "), "After"] { hear(edit leader.state.circle, 0, entry) }
   var seen = leader.press("\rh")
@@ -445,16 +438,16 @@ test "an entry that's taller than the screen can be read to its end" {
 }
 
 test "news isn't taken for marks, and u doesn't take it back" {
-  var leader = three()
+  var leader = Leader(three())
   leader.today = day(5)
   expect shows_in_order(leader.press("\rphpass a cup\ru"), ["1 of 3", "Ann", "waiting 5 days"])
-  var expected = three().state.circle
+  var expected = three()
   hear(edit expected, 1, "pass a cup", on: 5)
   expect leader.state.circle == expected and leader.news_of(1) == "pass a cup"
 }
 
 test "any one entry of news can be removed, after confirming" {
-  var leader = three()
+  var leader = Leader(three())
   for words in ["One", "Two", "Three"] { hear(edit leader.state.circle, 1, words) }
   (steps, chosen, others) =
     each((0, "Three", "Two, One"), (1, "Two", "Three, One"), (2, "One", "Three, Two"))
@@ -469,7 +462,7 @@ test "any one entry of news can be removed, after confirming" {
 }
 
 test "the entry that's removed is the chosen one, even below one that's taller than the list" {
-  var leader = three()
+  var leader = Leader(three())
   for words in ["Short", "Long ".repeat(500)] { hear(edit leader.state.circle, 0, words) }
   _ = leader.press("\rh" + down.repeat(10) + ctrl_x + "y")
   expect leader.news_of(0) == "Long ".repeat(500)
@@ -477,7 +470,7 @@ test "the entry that's removed is the chosen one, even below one that's taller t
 }
 
 test "Tab and clicks leave the keys with the line for news" {
-  var leader = three()
+  var leader = Leader(three())
   hear(edit leader.state.circle, 0, "One")
   row = each(10..16)
   _ = leader.press("lh\t\x1b[<0;20;{row}M\x1b[<0;20;{row}mRoxy\r")
@@ -485,7 +478,7 @@ test "Tab and clicks leave the keys with the line for news" {
 }
 
 test "a search finds any entry of news" {
-  var leader = three()
+  var leader = Leader(three())
   for words in ["Biopsy clear", "Home"] { hear(edit leader.state.circle, 1, words) }
   found = leader.press("l/biopsy")
   expect found.contains("Active 1") and found.contains("A need of Bo's")
@@ -493,10 +486,7 @@ test "a search finds any entry of news" {
 
 const one_follow_up = "1 request needs following up"
 
-fn Leader.plan(self) -> Text {
-  places = plan.next_sitting(@state.circle, @today)
-  places.map(place => copy @state.circle.requests[place.index].details.who).join(" ")
-}
+fn Leader.plan(self) -> Text { planned_names(@state.circle, @today) }
 
 fn is_home_with_no_follow_up(screen: Str) -> Bool {
   screen.contains("The next sitting") and not screen.contains("following up")
@@ -504,8 +494,7 @@ fn is_home_with_no_follow_up(screen: Str) -> Bool {
 
 // There's room for two, and Ann and an urgent Cy are prayed for on this day.
 fn after_praying_for_cy(on: Int) -> Leader {
-  var leader = Leader(circle_of([quiet("Ann"), quiet("Bo"), urgent("Cy")]))
-  leader.state.circle.places = 2
+  var leader = Leader(with_room(2, [quiet("Ann"), quiet("Bo"), urgent("Cy")]))
   leader.today = day(on)
   expect leader.plan() == "Ann Cy"
   _ = leader.press("\rpp\r")
@@ -650,14 +639,6 @@ test "w in a follow-up doesn't revive a permission that has run out" {
   expect leader.press("ow\r").contains("That day has passed")
 }
 
-fn with_room(places: circle.Places, requests: [Details]) -> Leader {
-  var leader = Leader(circle_of(requests))
-  leader.state.circle.places = places
-  leader
-}
-
-fn quiet_ones(names: Str) -> List<Details> { names.words().map(who => quiet(who)) }
-
 // Finds an active request on the list, types the keys there, and goes back to the first screen.
 fn Leader.on_list(edit self, who: Str, keys: Str) -> Text {
   for typed in ["l/{who}'s\r{keys}", escape] { _ = @press(typed) }
@@ -665,8 +646,7 @@ fn Leader.on_list(edit self, who: Str, keys: Str) -> Text {
 }
 
 fn Leader.chosen(self) -> Text {
-  chosen = @state.circle.requests.filter(held => held.standing.is_chosen)
-  chosen.map(held => copy held.details.who).join(" ")
+  names(@state.circle.requests.filter(held => held.standing.is_chosen))
 }
 
 // Returns what the first row about this person says at the right.
@@ -676,7 +656,8 @@ fn remark_on(screen: Str, who: Str) -> Text {
 }
 
 test "i gives a request a place before dated and urgent ones, and i again takes that back" {
-  var leader = with_room(3, [quiet("Ann"), quiet("Bo"), urgent("Cy"), dated("Di", 2), quiet("Ed")])
+  var leader =
+    Leader(with_room(3, [quiet("Ann"), quiet("Bo"), urgent("Cy"), dated("Di", 2), quiet("Ed")]))
   before = copy leader.state.circle
   expect leader.plan() == "Ann Di Cy"
 
@@ -693,7 +674,7 @@ test "i gives a request a place before dated and urgent ones, and i again takes 
 }
 
 test "a skip or stopping early leaves a request chosen, and a turn doesn't" {
-  var leader = with_room(3, quiet_ones("Ann Bo Cy Di Ed"))
+  var leader = Leader(with_room(3, quiet_ones("Ann Bo Cy Di Ed")))
   for who in ["Ed", "Di"] { _ = leader.on_list(who, "i") }
   expect leader.plan() == "Ann Di Ed"
 
@@ -704,7 +685,7 @@ test "a skip or stopping early leaves a request chosen, and a turn doesn't" {
 }
 
 test "u restores the choice with the mark that it takes back" {
-  var leader = with_room(2, quiet_ones("Ann Bo Cy"))
+  var leader = Leader(with_room(2, quiet_ones("Ann Bo Cy")))
   _ = leader.on_list("Cy", "i")
   (undo, planned, chosen) = each(("u", "Ann Cy", "Cy"), ("", "Ann Bo", ""))
   _ = leader.press("\rs" + each("p", "c", "a", "r") + undo + escape)
@@ -712,7 +693,7 @@ test "u restores the choice with the mark that it takes back" {
 }
 
 test "of too many chosen requests, the longest waits go in, and the others stay chosen" {
-  var leader = with_room(2, quiet_ones("Ann Bo Cy") + [urgent("Di")])
+  var leader = Leader(with_room(2, quiet_ones("Ann Bo Cy") + [urgent("Di")]))
   for who in ["Di", "Cy", "Ann"] { _ = leader.on_list(who, "i") }
   home = leader.press("")
   expect leader.plan() == "Ann Cy"
@@ -727,7 +708,7 @@ test "of too many chosen requests, the longest waits go in, and the others stay 
 }
 
 test "a choice counts after a turn today, and ends for good at a rest or an answer" {
-  var leader = with_room(2, quiet_ones("Ann Bo Cy Di"))
+  var leader = Leader(with_room(2, quiet_ones("Ann Bo Cy Di")))
   leader.today = day(7)
   _ = leader.press("\rpp\r")
   _ = leader.on_list("Bo", "i")
@@ -865,14 +846,13 @@ test "over months of use, the circle agrees with the minutes" {
 
 // Single random keys seldom let urgency lapse, so this strings together whole errands.
 test "over months of follow-ups, the circle agrees with the minutes" {
-  var requests = circle_of([
+  var requests = with_room(3, [
     urgent("Ann"),
     dated("Bo", 3),
     quiet("Cy"),
     Details { ..dated("Di", 20), is_urgent: true },
   ])
   share(edit requests, 0, "Words 0", last_day: 30)
-  requests.places = 3
   var rng = random.new(each(0..20)), leader = Leader(requests), day_number = 0
   var record = Minutes(requests.requests)
   toggle = "e\t\t\t\t \r"
@@ -904,9 +884,8 @@ test "over months of follow-ups, the circle agrees with the minutes" {
 
 // Single random keys seldom choose a request and then reach it in a sitting.
 test "over months of choices, the circle agrees with the minutes" {
-  var requests = circle_of([urgent("Ann"), dated("Bo", 3)] + quiet_ones("Cy Di Ed Flo"))
+  var requests = with_room(3, [urgent("Ann"), dated("Bo", 3)] + quiet_ones("Cy Di Ed Flo"))
   share(edit requests, 2, "Words 2", last_day: 30)
-  requests.places = 3
   var rng = random.new(each(0..10)), leader = Leader(requests), day_number = 0
   var record = Minutes(requests.requests)
   for _ in 0..40 {
@@ -937,17 +916,17 @@ test "over months of choices, the circle agrees with the minutes" {
 }
 
 // Returns whose card is on the screen, going by the notes inside its frame.
-fn card_owner(screen: Str, names: [Text]) -> Text? {
+fn card_owner(screen: Str, people: [Text]) -> Text? {
   card = screen.lines().filter(row => row.contains("│")).join("\n")
-  copy names.first_where(who => card.contains("A line about {who}"))
+  copy people.first_where(who => card.contains("A line about {who}"))
 }
 
 const wishes_openings: List<Text> = ["Private.", "May be shared until", "Permission has run out"]
 
 // Keys that come together have no frame between them, so a card can follow one on another screen.
 test "on every screen, a card starts at its top whenever it comes to show another request" {
-  names: List<Text> = ["Ann", "Bo", "Cy", "Di", "Ed"]
-  var requests = circle_of(names.map(who => Details {
+  people: List<Text> = ["Ann", "Bo", "Cy", "Di", "Ed"]
+  var requests = circle_of(people.map(who => Details {
     ..dated(who, -1),
     need: "A line about {who}\n".repeat(30),
   }))
@@ -966,14 +945,14 @@ test "on every screen, a card starts at its top whenever it comes to show anothe
   choices = moves.split('|').map(keys => copy keys) + elsewhere
 
   var leader = Leader(requests)
-  var owner = card_owner(leader.press(opening), names)
+  var owner = card_owner(leader.press(opening), people)
   for _ in 0..2 {
     if leader.session.focused_name() == "requests" { _ = leader.press("\t") }
     scrolled = leader.press(down.repeat(5))
     expect not wishes_openings.any(wishes => scrolled.contains(wishes))
 
     screen = leader.press(choices[each(0..choices.size)])
-    shown = card_owner(screen, names) else return
+    shown = card_owner(screen, people) else return
     expect shown == owner or wishes_openings.any(wishes => screen.contains(wishes))
     owner = shown
   }
@@ -1072,7 +1051,7 @@ fn event_for(typed: Char) -> tui.Event {
 }
 
 test "a date counts from 35 days before for a monthly circle, and g goes round to weekly" {
-  var leader = with_room(6, [quiet("Ann"), quiet("Bo"), dated("Cy", 36), dated("Di", 35)])
+  var leader = Leader(circle_of([quiet("Ann"), quiet("Bo"), dated("Cy", 36), dated("Di", 35)]))
   home = leader.press("gg")
   expect home.contains("meeting every month") and leader.plan() == "Ann Di Bo Cy"
   expect remark_on(home, "Di") == "event in 35 days"
@@ -1088,7 +1067,7 @@ test "a card gives all of its facts in order, over two rows" {
 }
 
 test "a sitting's summary ignores h, e and w, and Esc leaves it though it isn't listed" {
-  var leader = with_room(6, quiet_ones("Ann Bo"))
+  var leader = Leader(circle_of(quiet_ones("Ann Bo")))
   summary = leader.press("\rcc")
   expect summary.contains("The sitting is over") and not summary.contains("Esc")
   for keys in ["h", "e", "w"] { expect leader.press(keys) == summary }
@@ -1096,7 +1075,7 @@ test "a sitting's summary ignores h, e and w, and Esc leaves it though it isn't 
 }
 
 test "a call stays on the list when its request is answered" {
-  var leader = with_room(6, quiet_ones("Ann Bo"))
+  var leader = Leader(circle_of(quiet_ones("Ann Bo")))
   _ = leader.press("\rcc" + escape)
   calls = leader.press("ca")
   expect calls.contains("Calls 2") and calls.contains("Answered 1")
@@ -1104,7 +1083,7 @@ test "a call stays on the list when its request is answered" {
 }
 
 test "saving the form answers a question about permission, and Esc leaves it standing" {
-  var leader = with_room(6, quiet_ones("Ann Bo"))
+  var leader = Leader(circle_of(quiet_ones("Ann Bo")))
   for index, wording in ["Ann knee", "Bo job"] {
     share(edit leader.state.circle, index, wording, last_day: -1)
   }
@@ -1119,11 +1098,8 @@ test "saving the form answers a question about permission, and Esc leaves it sta
 }
 
 test "a search covers every tab, and Esc ends it on the tab that's shown" {
-  var leader = with_room(6, [
-    Details { ..quiet("Ann"), topic: "Health" },
-    Details { ..quiet("Cy"), topic: "Health" },
-    Details { ..quiet("Bo"), topic: "Work" },
-  ])
+  var leader =
+    Leader(circle_of([about("Ann", "Health"), about("Cy", "Health"), about("Bo", "Work")]))
 
   active = leader.press("lr/health\r")
   expect active.contains("Active 1") and active.contains("Resting 1")
@@ -1139,7 +1115,7 @@ test "a search covers every tab, and Esc ends it on the tab that's shown" {
 }
 
 test "if the clock is set back during a follow-up, e and h go on, and w keeps the question" {
-  var leader = with_room(6, [dated("Bo", -1)])
+  var leader = Leader(circle_of([dated("Bo", -1)]))
   (opening, stays) = each(("e", false), ("h", false), ("w", true))
   _ = leader.press("o" + opening)
   leader.today = day(-1)
