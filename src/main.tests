@@ -11,8 +11,16 @@ import ./samples {
   about, circle_of, dated, day, names, quiet, quiet_ones, share, urgent, with_room,
 }
 
+const requests_path = "circle/requests.json"
+const sheet_path = "circle/take-home-sheet.txt"
+
+// The simulated clock starts on 1 March 2027, which is this day of the samples'.
+const first_day = 52
+
 const leave_full_screen = "\x1b[?1049l"
 const sheet_warning = "sheet couldn't be updated"
+
+fn on_machine(scene: fn()) { scenarios.run(main, autostart: false, scene) }
 
 fn screen(program: HostProcess) -> Text {
   var pane = tui.Pane.new(80, 24, 0)
@@ -34,13 +42,70 @@ fn launch() -> HostProcess {
 
 fn add_request(program: HostProcess, who: Str) { press(program, "n{who}\tWork\r\r", "{who}   ") }
 
-fn saved_names() -> Text {
-  saved = read_file("circle/requests.json") else return ""
-  names(json.decode<Circle>(saved).requests)
+// Saves the sheet, and goes back to the first screen.
+fn save_sheet(program: HostProcess) {
+  press(program, "tp", "Ready to print")
+  press(program, "\x1b", "The next sitting")
+}
+
+// Adds Ann, who allows "A friend", and Bo, who is private, and saves the sheet.
+fn put_friend_on_sheet(program: HostProcess) {
+  program.type_text("nAnn\tWork\rA friend\rnBo\tDebt\r\r")
+  save_sheet(program)
+  expect saved_sheet().ends_with("\n\n* A friend\n")
+}
+
+fn saved_text() -> Text { read_file(requests_path) else panic("the requests are gone") }
+fn saved_circle() -> Circle { json.decode_saved<Circle>(saved_text()) }
+fn saved_names() -> Text { names(saved_circle().requests) }
+fn saved_sheet() -> Text { read_file(sheet_path) else "" }
+fn has_sheet() -> Bool { read_file(sheet_path) is not none }
+
+fn whole_disk() -> (Map<Text, List<u8>>, Map<Text, Bool>) {
+  main_host().edit_disk(disk => (disk.files, disk.folders))
+}
+
+fn write_circle(circle: Circle) { write_file(requests_path, json.encode(circle)) }
+
+// Saves a circle in which each person allows these words, until this many days from today.
+fn write_wishes(wishes: [(Str, Str, Int)]) {
+  var circle = circle_of(wishes.map(wish => quiet(wish.0)))
+  for index, (_, wording, days_left) in wishes {
+    share(edit circle, index, wording, last_day: first_day + days_left)
+  }
+
+  write_circle(circle)
+}
+
+fn write_ann() { write_wishes([("Ann", "Ann knee", 90)]) }
+
+fn write_ann_and_bo(ann_days_left: Int = 90, bo_days_left: Int = 90) {
+  write_wishes([("Ann", "Ann's knee", ann_days_left), ("Bo", "Bo's job", bo_days_left)])
+}
+
+// Puts a folder in the file's place, so that it can't be written or removed.
+fn block(path: Str) {
+  if read_file(path) is not none { scenarios.remove_file(path) }
+  write_file("{path}/rota.txt", "The leader's own")
+}
+
+// Does something to a file as another program on the machine would.
+fn at_path<T: Owned>(path: Str, action: concurrent fn(Path) -> T fails io.Error) -> T {
+  main_host().run_function(() => {
+    action(Path.inside(".", path) else panic("the path is a plain one")) catch e { panic("{e}") }
+  })
+}
+
+fn unblock(path: Str) { at_path(path, folder => io.remove_tree(folder)) }
+fn rename_folder(from: Str, to: Str) { at_path(from, folder => io.rename(folder, "./{to}")) }
+fn set_mode(path: Str, mode: Int) { at_path(path, file => file_details.chmod(file, mode)) }
+
+fn mode_of(path: Str) -> Int? {
+  at_path(path, file => file_details.metadata(file, follow: false)?.mode)
 }
 
 test "a mark that has been shown survives a power cut" with scenarios {
-  scenarios.run(main, autostart: false, () => {
+  on_machine(() => {
     first = launch()
     for who in ["Ann", "Bo"] { add_request(first, who) }
     press(first, "\rp", "2 of 2")
@@ -55,7 +120,7 @@ test "a mark that has been shown survives a power cut" with scenarios {
 }
 
 test "a second copy can't open the same circle" with scenarios {
-  scenarios.run(main, autostart: false, () => {
+  on_machine(() => {
     first = launch()
     second = start_command("circle", has_terminal: true)
     add_request(first, "Ann")
@@ -67,7 +132,7 @@ test "a second copy can't open the same circle" with scenarios {
 }
 
 test "a full disk is reported, and the change is saved once there's room" with scenarios {
-  scenarios.run(main, autostart: false, () => {
+  on_machine(() => {
     program = launch()
     set_disk_fault(:full)
     add_request(program, "Ann")
@@ -79,7 +144,7 @@ test "a full disk is reported, and the change is saved once there's room" with s
 }
 
 test "quitting without saving isn't a success" with scenarios {
-  scenarios.run(main, autostart: false, () => {
+  on_machine(() => {
     program = launch()
     set_disk_fault(:full)
     add_request(program, "Ann")
@@ -99,11 +164,11 @@ test "a damaged file is left alone" with scenarios {
     `{"requests":[{"details":{"who":"Ann","need":"Work"},"standing":{"ticket":72057594037927936,"added":"2027-01-08"}}]}`,
   )
 
-  scenarios.run(main, autostart: false, () => {
-    write_file("circle/requests.json", damaged)
+  on_machine(() => {
+    write_file(requests_path, damaged)
     result = run_command("circle")
     expect result.exit_code == 1 and result.stderr.contains("is damaged")
-    expect read_file("circle/requests.json") == damaged
+    expect read_file(requests_path) == damaged
   })
 }
 
@@ -122,22 +187,22 @@ test "a file with every kind of field is read" with scenarios {
     `"permission":{"wording":"Bo","given":"2027-01-08","last_day":"2027-04-08"}}]}`,
   ]
 
-  scenarios.run(main, autostart: false, () => {
-    write_file("circle/requests.json", sample.join("\n"))
+  on_machine(() => {
+    write_file(requests_path, sample.join("\n"))
     expect run_command("circle --sheet").stdout
       == "For your prayers\n1 March 2027\n\n* Zoë\n  and Ann\n"
   })
 }
 
 test "it says so if there's no terminal" with scenarios {
-  scenarios.run(main, autostart: false, () => {
+  on_machine(() => {
     result = run_command("circle")
     expect result.exit_code == 1 and result.stderr.contains("can't use the terminal")
   })
 }
 
 test "SIGTERM ends it with everything saved, and the terminal put back" with scenarios {
-  scenarios.run(main, autostart: false, () => {
+  on_machine(() => {
     program = launch()
     add_request(program, "Ann")
     program.signal(:term)
@@ -146,21 +211,11 @@ test "SIGTERM ends it with everything saved, and the terminal put back" with sce
   })
 }
 
-fn saved_sheet() -> Text { read_file("circle/take-home-sheet.txt") else "" }
-
-// Adds a request that may be shared and one that may not, and saves the sheet.
-fn launch_with_sheet() -> HostProcess {
-  program = launch()
-  press(program, "nAnn\tWork\rA friend\rnBo\tDebt\r\rtp", "Ready to print")
-  expect saved_sheet().ends_with("\n\n* A friend\n")
-  press(program, "\x1b", "The next sitting")
-  program
-}
-
 test "--sheet prints the same sheet, once the circle is closed" with scenarios {
-  scenarios.run(main, autostart: false, () => {
+  on_machine(() => {
     expect run_command("circle --sheet").exit_code == 1
-    program = launch_with_sheet()
+    program = launch()
+    put_friend_on_sheet(program)
     page = saved_sheet()
     quit(program)
     printed = run_command("circle --sheet")
@@ -173,8 +228,9 @@ test "--sheet prints the same sheet, once the circle is closed" with scenarios {
 
 test "words that are withdrawn leave the saved sheet, even on a full disk" with scenarios {
   fault = each(scenarios.DiskFault.ok, scenarios.DiskFault.full)
-  scenarios.run(main, autostart: false, () => {
-    program = launch_with_sheet()
+  on_machine(() => {
+    program = launch()
+    put_friend_on_sheet(program)
     if fault is :full { set_disk_fault(fault) }
     press(program, "\rw\x15\r", "Private.")
     expect not saved_sheet().contains("A friend")
@@ -182,16 +238,17 @@ test "words that are withdrawn leave the saved sheet, even on a full disk" with 
 }
 
 test "words that expire leave the saved sheet" with scenarios {
-  scenarios.run(main, autostart: false, () => {
-    _ = launch_with_sheet()
+  on_machine(() => {
+    put_friend_on_sheet(launch())
     move_clock(24h * 91)
     expect becomes_true(2m, () => saved_sheet().contains("no requests to take home"))
   })
 }
 
 test "words withdrawn while saving is failing have left the saved sheet by the end" with scenarios {
-  scenarios.run(main, autostart: false, () => {
-    program = launch_with_sheet()
+  on_machine(() => {
+    program = launch()
+    put_friend_on_sheet(program)
     set_disk_fault(:full)
     press(program, "+", "Not saved")
     program.type_text("\rw\x15\r\x03")
@@ -202,8 +259,9 @@ test "words withdrawn while saving is failing have left the saved sheet by the e
 
 test "words leave the saved sheet as they're withdrawn, even if an earlier save is failing"
     with scenarios {
-  scenarios.run(main, autostart: false, () => {
-    program = launch_with_sheet()
+  on_machine(() => {
+    program = launch()
+    put_friend_on_sheet(program)
     set_disk_fault(:full)
     program.type_text("+\rw\x15\r")
     wait(500ms)
@@ -213,8 +271,9 @@ test "words leave the saved sheet as they're withdrawn, even if an earlier save 
 
 test "expired words aren't \"Ready to print\" when the computer wakes on a later day"
     with scenarios {
-  scenarios.run(main, autostart: false, () => {
-    program = launch_with_sheet()
+  on_machine(() => {
+    program = launch()
+    put_friend_on_sheet(program)
     press(program, "t", "Ready to print")
     move_clock(24h * 91)
     wait(1500ms)
@@ -228,8 +287,9 @@ test "however and whenever words stop being allowed, they leave the saved sheet 
   keys = each("\rw\x15\r", "\ra", "lr", "lxy", "")
   is_disk_full = each(false, true)
   pause = each(100ms, 1700ms, 61s)
-  scenarios.run(main, autostart: false, () => {
-    program = launch_with_sheet()
+  on_machine(() => {
+    program = launch()
+    put_friend_on_sheet(program)
     if is_disk_full { set_disk_fault(:full) }
     program.type_text("+")
     wait(pause)
@@ -250,8 +310,9 @@ test "however and whenever words stop being allowed, they leave the saved sheet 
 
 test "a sheet that can't be put right on a new day is reported and retried, with no key pressed"
     with scenarios {
-  scenarios.run(main, autostart: false, () => {
-    program = launch_with_sheet()
+  on_machine(() => {
+    program = launch()
+    put_friend_on_sheet(program)
     set_disk_fault(:error)
     move_clock(24h * 91)
     expect becomes_true(2s, () => screen(program).contains(sheet_warning))
@@ -262,7 +323,7 @@ test "a sheet that can't be put right on a new day is reported and retried, with
 }
 
 test "whatever fails during a save, the earlier requests are still there" with scenarios {
-  scenarios.run(main, autostart: false, () => {
+  on_machine(() => {
     program = launch()
     add_request(program, "Ann")
     simulate(() => {
@@ -280,8 +341,8 @@ test "whatever fails during a save, the earlier requests are still there" with s
 test "nothing is saved that would then be refused as damaged" with scenarios {
   last_ticket = `{"requests":[{"details":{"who":"Ann","need":"Work"},"standing":{"ticket":9007199254740992,"added":"2027-01-08"}}]}`
 
-  scenarios.run(main, autostart: false, () => {
-    write_file("circle/requests.json", last_ticket)
+  on_machine(() => {
+    write_file(requests_path, last_ticket)
     program = launch()
     press(program, "\rp", "Not saved")
     program.type_text("\x03")
@@ -293,9 +354,9 @@ test "nothing is saved that would then be refused as damaged" with scenarios {
 // The simulated clock starts on 1 March 2027, just after 09:00 UTC.
 test "a permission ends at midnight where the leader is" with scenarios {
   (zone_rule, is_printed) = each(("UTC", false), ("AKST9", false), ("HST10", true))
-  scenarios.run(main, autostart: false, () => {
+  on_machine(() => {
     write_file(
-      "circle/requests.json",
+      requests_path,
       `{"requests":[{"details":{"who":"Ann","need":"Work"},"standing":{"ticket":0,"added":"2027-01-08"},"permission":{"wording":"A friend","given":"2027-01-08","last_day":"2027-02-28"}}]}`,
     )
 
@@ -303,34 +364,32 @@ test "a permission ends at midnight where the leader is" with scenarios {
     expect printed.exit_code == 0 and printed.stdout.contains("A friend") == is_printed
 
     // A sheet that was left from an earlier day is put right as soon as the circle is opened.
-    write_file("circle/take-home-sheet.txt", "* A friend")
+    write_file(sheet_path, "* A friend")
     press(start_command("TZ={zone_rule} circle", has_terminal: true), "", "Nobody Is Forgotten")
     expect saved_sheet() == printed.stdout
   })
 }
 
-fn is_permission_saved() -> Bool {
-  (read_file("circle/requests.json") else panic("the requests are gone")).contains("A friend")
-}
-
 test "a crash while words are withdrawn never leaves a private request on the saved sheet"
     with scenarios {
-  scenarios.run(main, autostart: false, () => {
-    program = launch_with_sheet()
+  on_machine(() => {
+    program = launch()
+    put_friend_on_sheet(program)
     simulate(only: [:crash, :power_loss], () => {
       program.type_text("\rw\x15\r")
       wait(1s)
     })
 
-    expect is_permission_saved() or not saved_sheet().contains("A friend")
+    expect saved_text().contains("A friend") or not saved_sheet().contains("A friend")
   })
 }
 
 test "whatever fails, a withdrawal that's shown with no warning has reached both files"
     with scenarios {
   set_time_limit(120s)
-  scenarios.run(main, autostart: false, () => {
-    program = launch_with_sheet()
+  on_machine(() => {
+    program = launch()
+    put_friend_on_sheet(program)
     simulate(() => {
       program.type_text("\rw\x15\r")
       wait(each(1s, 5s))
@@ -339,7 +398,7 @@ test "whatever fails, a withdrawal that's shown with no warning has reached both
     shown = screen(program)
     power_loss()
     if shown.contains("Private.") {
-      expect shown.contains("Not saved") or not is_permission_saved()
+      expect shown.contains("Not saved") or not saved_text().contains("A friend")
       expect shown.contains(sheet_warning) or not saved_sheet().contains("A friend")
     }
 
@@ -349,31 +408,16 @@ test "whatever fails, a withdrawal that's shown with no warning has reached both
 
 test "a draft that a crash left is removed, unless the requests are damaged" with scenarios {
   draft = "circle/.take-home-sheet.txt.b66fcd156b657576.saving~"
-  scenarios.run(main, autostart: false, () => {
+  on_machine(() => {
     write_file(draft, "* A friend\n")
     write_file("circle/rota.txt", "The leader's own")
-    write_file("circle/requests.json", "")
+    write_file(requests_path, "")
     expect run_command("circle").exit_code == 1 and read_file(draft) is not none
 
-    write_file("circle/requests.json", `{"requests":[]}`)
+    write_file(requests_path, `{"requests":[]}`)
     _ = launch()
     expect read_file(draft) is none and read_file("circle/rota.txt") == "The leader's own"
   })
-}
-
-// Saves a circle in which each person allows these words, until this many days from today.
-fn write_circle(wishes: [(Str, Str, Int)]) {
-  var requests = circle_of(wishes.map(wish => quiet(wish.0)))
-  today = time.days_between(day(0), Date { year: 2027, month: 3, day: 1 })
-  for index, (_, wording, days_left) in wishes {
-    share(edit requests, index, wording, last_day: today + days_left)
-  }
-
-  write_file("circle/requests.json", json.encode(requests))
-}
-
-fn write_ann_and_bo(ann_days_left: Int = 90, bo_days_left: Int = 90) {
-  write_circle([("Ann", "Ann's knee", ann_days_left), ("Bo", "Bo's job", bo_days_left)])
 }
 
 fn quit(program: HostProcess) {
@@ -382,14 +426,14 @@ fn quit(program: HostProcess) {
 }
 
 test "what's typed as the circle opens isn't taken for anyone's answer" with scenarios {
-  scenarios.run(main, autostart: false, () => {
+  on_machine(() => {
     write_ann_and_bo(-1, -1)
-    before = read_file("circle/requests.json")
+    before = read_file(requests_path)
     program = launch()
     opening = screen(program)
     program.type_text("nMary")
     wait(1s)
-    expect read_file("circle/requests.json") == before
+    expect read_file(requests_path) == before
     expect opening.contains("The next sitting")
     expect opening.contains("2 requests are off the sheet until there's fresh permission")
     expect screen(program).contains("New request") and screen(program).contains("Who       Mary")
@@ -397,14 +441,14 @@ test "what's typed as the circle opens isn't taken for anyone's answer" with sce
     program.type_text("\x1b")
     wait(1s)
     quit(program)
-    expect read_file("circle/requests.json") == before
+    expect read_file(requests_path) == before
     expect run_command("circle --sheet").stdout
       .contains("There are no requests to take home today.")
   })
 }
 
 test "the answers that are given after f reach the sheet" with scenarios {
-  scenarios.run(main, autostart: false, () => {
+  on_machine(() => {
     write_ann_and_bo(-1, -1)
     program = launch()
     press(program, "f", "Ask Ann")
@@ -424,8 +468,9 @@ fn expect_sheet_is_refused() {
 }
 
 test "--sheet doesn't print words whose withdrawal hasn't been saved" with scenarios {
-  scenarios.run(main, autostart: false, () => {
-    program = launch_with_sheet()
+  on_machine(() => {
+    program = launch()
+    put_friend_on_sheet(program)
     set_disk_fault(:full)
     press(program, "\rw\x15\r", "Private.")
     expect screen(program).contains("Not saved")
@@ -435,18 +480,11 @@ test "--sheet doesn't print words whose withdrawal hasn't been saved" with scena
 
 const both_wordings = "For your prayers\n1 March 2027\n\n* Ann's knee\n\n* Bo's job\n"
 
-fn launch_and_save_sheet() -> HostProcess {
-  program = launch()
-  press(program, "tp", "Ready to print")
-  press(program, "\x1b", "The next sitting")
-  program
-}
-
 test "--sheet and a second copy are refused while the circle is open, and leave its sheet alone"
     with scenarios {
-  scenarios.run(main, autostart: false, () => {
+  on_machine(() => {
     write_ann_and_bo()
-    _ = launch_and_save_sheet()
+    save_sheet(launch())
     expect_sheet_is_refused()
     second = start_command("circle", has_terminal: true)
     expect second.wait_for_exit(1s) == 1 and second.terminal_output().contains("already open")
@@ -455,7 +493,7 @@ test "--sheet and a second copy are refused while the circle is open, and leave 
 }
 
 test "--sheet is refused for an open circle that has saved nothing yet" with scenarios {
-  scenarios.run(main, autostart: false, () => {
+  on_machine(() => {
     _ = launch()
     expect_sheet_is_refused()
   })
@@ -463,15 +501,15 @@ test "--sheet is refused for an open circle that has saved nothing yet" with sce
 
 test "--sheet changes nothing on the disk, and doesn't make a missing folder" with scenarios {
   has_circle = each(false, true)
-  scenarios.run(main, autostart: false, () => {
+  on_machine(() => {
     if has_circle {
       write_ann_and_bo()
-      write_file("circle/take-home-sheet.txt", "* Old words")
+      write_file(sheet_path, "* Old words")
     }
 
-    before = main_host().edit_disk(disk => (disk.files, disk.folders))
+    before = whole_disk()
     printed = run_command("circle --sheet")
-    expect main_host().edit_disk(disk => (disk.files, disk.folders)) == before
+    expect whole_disk() == before
     if has_circle {
       expect printed.exit_code == 0 and printed.stdout == both_wordings
     } else {
@@ -480,19 +518,19 @@ test "--sheet changes nothing on the disk, and doesn't make a missing folder" wi
   })
 }
 
-fn has_sheet() -> Bool { read_file("circle/take-home-sheet.txt") is not none }
-
 test "a saved sheet doesn't outlive its permissions, since quitting removes it" with scenarios {
-  scenarios.run(main, autostart: false, () => {
+  on_machine(() => {
     write_ann_and_bo(ann_days_left: 3)
-    quit(launch_and_save_sheet())
+    program = launch()
+    save_sheet(program)
+    quit(program)
     move_clock(24h * 4)
     expect not has_sheet()
   })
 }
 
 test "the leader is told to print the sheet before quitting" with scenarios {
-  scenarios.run(main, autostart: false, () => {
+  on_machine(() => {
     write_ann_and_bo()
     program = launch()
     press(program, "tp", "Ready to print: circle/take-home-sheet.txt")
@@ -531,9 +569,10 @@ fn warns_of_sheet(program: HostProcess) -> Bool {
 
 test "every orderly end removes the sheet for good" with scenarios {
   way = each(WayOut.all)
-  scenarios.run(main, autostart: false, () => {
+  on_machine(() => {
     write_ann_and_bo()
-    program = launch_and_save_sheet()
+    program = launch()
+    save_sheet(program)
     expect end(program, way) == way.exit_code and not warns_of_sheet(program)
     power_loss()
     expect not has_sheet()
@@ -543,7 +582,7 @@ test "every orderly end removes the sheet for good" with scenarios {
 
 test "a signal while the sheet is being saved leaves no copy of it" with scenarios {
   pause = 250ms * each(1..6)
-  scenarios.run(main, autostart: false, () => {
+  on_machine(() => {
     write_ann_and_bo()
     program = launch()
     set_disk_fault(:slow(400ms))
@@ -554,18 +593,13 @@ test "a signal while the sheet is being saved leaves no copy of it" with scenari
   })
 }
 
-// Puts a folder in the file's place, so that it can't be written or removed.
-fn block(name: Str) {
-  if read_file("circle/{name}") is not none { scenarios.remove_file("circle/{name}") }
-  write_file("circle/{name}/rota.txt", "The leader's own")
-}
-
 test "the sheet is removed even if the requests can't be saved" with scenarios {
   way = each(WayOut.all)
-  scenarios.run(main, autostart: false, () => {
+  on_machine(() => {
     write_ann_and_bo()
-    program = launch_and_save_sheet()
-    block("requests.json")
+    program = launch()
+    save_sheet(program)
+    block(requests_path)
     press(program, "\rw\x15\r", "Not saved")
     expect_sheet_is_refused()
     press(program, "\x1b", "Q quit without saving")
@@ -577,9 +611,10 @@ test "the sheet is removed even if the requests can't be saved" with scenarios {
 
 test "a sheet that can't be removed is reported at every orderly end" with scenarios {
   way = each(WayOut.all)
-  scenarios.run(main, autostart: false, () => {
-    program = launch_and_save_sheet()
-    block("take-home-sheet.txt")
+  on_machine(() => {
+    program = launch()
+    save_sheet(program)
+    block(sheet_path)
     expect end(program, way) == if way is :quit_key { 1 } else { way.exit_code }
     expect warns_of_sheet(program)
   })
@@ -587,8 +622,9 @@ test "a sheet that can't be removed is reported at every orderly end" with scena
 
 test "whatever fails while quitting, the leader is warned just if the sheet is still there"
     with scenarios {
-  scenarios.run(main, autostart: false, () => {
-    program = launch_and_save_sheet()
+  on_machine(() => {
+    program = launch()
+    save_sheet(program)
 
     // These two aren't orderly ends, and leave no chance to warn.
     simulate(except: [:crash, :power_loss], () => {
@@ -604,12 +640,12 @@ test "whatever fails while quitting, the leader is warned just if the sheet is s
 test "with no sheet, a failing disk is only reported if it can't say that there's none"
     with scenarios {
   can_look = each(true, false)
-  scenarios.run(main, autostart: false, () => {
+  on_machine(() => {
     program = launch()
     if can_look {
       set_disk_fault(:error)
     } else {
-      main_host().edit_disk(disk => disk.denied.push("circle/take-home-sheet.txt"))
+      main_host().edit_disk(disk => disk.denied.push(sheet_path))
     }
 
     expect end(program, :quit_key) == if can_look { 0 } else { 1 }
@@ -619,9 +655,11 @@ test "with no sheet, a failing disk is only reported if it can't say that there'
 
 test "a sheet that a crash left is put right at the next opening, and removed when that ends"
     with scenarios {
-  scenarios.run(main, autostart: false, () => {
+  on_machine(() => {
     write_ann_and_bo(ann_days_left: 0)
-    launch_and_save_sheet().signal(:kill)
+    crashed = launch()
+    save_sheet(crashed)
+    crashed.signal(:kill)
     move_clock(24h)
     just_bo = "For your prayers\n2 March 2027\n\n* Bo's job\n"
     expect run_command("circle --sheet").stdout == just_bo
@@ -634,18 +672,18 @@ test "a sheet that a crash left is put right at the next opening, and removed wh
 
 test "a sheet that a crash left is removed even if the circle can't be shown" with scenarios {
   (requests, complaint) = each(("", "is damaged"), (`{"requests":[]}`, "can't use the terminal"))
-  scenarios.run(main, autostart: false, () => {
-    write_file("circle/requests.json", requests)
-    write_file("circle/take-home-sheet.txt", "* A friend")
+  on_machine(() => {
+    write_file(requests_path, requests)
+    write_file(sheet_path, "* A friend")
     result = run_command("circle")
     expect result.exit_code == 1 and result.stderr.contains(complaint) and not has_sheet()
   })
 }
 
 test "a sheet that can't be written isn't reported as lost changes" with scenarios {
-  scenarios.run(main, autostart: false, () => {
-    write_circle([("Ann", "Ann's knee", 90)])
-    block("take-home-sheet.txt")
+  on_machine(() => {
+    write_wishes([("Ann", "Ann's knee", 90)])
+    block(sheet_path)
     program = launch()
     add_request(program, "Bo")
     shown = screen(program)
@@ -655,14 +693,9 @@ test "a sheet that can't be written isn't reported as lost changes" with scenari
     program.type_text("q")
     expect program.wait_for_exit(1s) == 1 and warns_of_sheet(program)
     expect not program.terminal_output().contains("weren't saved")
-    expect read_file("circle/take-home-sheet.txt/rota.txt") == "The leader's own"
+    expect read_file("{sheet_path}/rota.txt") == "The leader's own"
     expect screen(launch()).contains("Bo   ")
   })
-}
-
-fn unblock(name: Str) {
-  main_host()
-    .run_function(() => io.remove_tree("circle/{name}") catch _ { panic("the disk works") })
 }
 
 test "each warning is given just when its own file fails, on the screen and at the end"
@@ -670,16 +703,17 @@ test "each warning is given just when its own file fails, on the screen and at t
   requests_fail = each(false, true)
   sheet_fails = each(false, true)
   is_mended = each(false, true)
-  scenarios.run(main, autostart: false, () => {
+  on_machine(() => {
     write_ann_and_bo()
-    program = launch_and_save_sheet()
-    if requests_fail { block("requests.json") }
-    if sheet_fails { block("take-home-sheet.txt") }
+    program = launch()
+    save_sheet(program)
+    if requests_fail { block(requests_path) }
+    if sheet_fails { block(sheet_path) }
     press(program, "+", "room for 7")
     expect_warnings(program, requests_fail, sheet_fails)
 
-    if is_mended and requests_fail { unblock("requests.json") }
-    if is_mended and sheet_fails { unblock("take-home-sheet.txt") }
+    if is_mended and requests_fail { unblock(requests_path) }
+    if is_mended and sheet_fails { unblock(sheet_path) }
     wait(3s)
     is_unsaved = requests_fail and not is_mended
     is_sheet_stuck = sheet_fails and not is_mended
@@ -704,23 +738,19 @@ fn expect_warnings(program: HostProcess, is_unsaved: Bool, is_sheet_stuck: Bool)
 // This was saved before urgency could lapse. Cy was added 100 days ago, and prayed for 7 days ago.
 const older_circle = `{"requests":[{"details":{"who":"Cy","need":"Work","topic":"Jobs","event":null,"is_urgent":true},"standing":{"ticket":4,"added":"2026-11-21","last_turn":"2027-02-22","status":"open","needs_call":true},"permission":{"wording":"A friend","given":"2027-02-22","last_day":"2027-05-23"}}],"places":3,"rhythm":"weekly"}`
 
-fn saved_circle() -> Circle {
-  json.decode_saved<Circle>(read_file("circle/requests.json") else panic("the requests are gone"))
-}
-
 test "an older circle's urgency starts on the day that it's first opened" with scenarios {
-  scenarios.run(main, autostart: false, () => {
-    write_file("circle/requests.json", older_circle)
-    before = main_host().edit_disk(disk => (disk.files, disk.folders))
+  on_machine(() => {
+    write_file(requests_path, older_circle)
+    before = whole_disk()
     expect run_command("circle --sheet").stdout.ends_with("* A friend\n")
     expect run_command("circle").stderr.contains("can't use the terminal")
-    expect main_host().edit_disk(disk => (disk.files, disk.folders)) == before
+    expect whole_disk() == before
 
     var cy = copy saved_circle().requests[0]
     first = launch()
     expect not screen(first).contains("following up")
     if each(true, false) { quit(first) } else { power_loss() }
-    cy.standing.urgency = Urgency { since: Date { year: 2027, month: 3, day: 1 } }
+    cy.standing.urgency = Urgency { since: day(first_day) }
     expect saved_circle().requests == [cy] and saved_circle().places == 3
 
     move_clock(24h * 7)
@@ -737,8 +767,8 @@ test "an older circle's urgency starts on the day that it's first opened" with s
 }
 
 test "an older circle opens with nobody chosen" with scenarios {
-  scenarios.run(main, autostart: false, () => {
-    write_file("circle/requests.json", older_circle)
+  on_machine(() => {
+    write_file(requests_path, older_circle)
     program = launch()
     press(program, "l", "A friend")
     expect not screen(program).contains("chosen")
@@ -753,8 +783,8 @@ test "news reaches no sheet, and leaves the folder with its request" with scenar
   requests.mark(1, :prayed, day(7))
   just_ann = "For your prayers\n1 March 2027\n\n* Ann's knee\n"
 
-  scenarios.run(main, autostart: false, () => {
-    write_file("circle/requests.json", json.encode(requests))
+  on_machine(() => {
+    write_circle(requests)
     first = launch()
     press(first, "ohBiopsy clear\rhBiopsy clear\r", "1 March 2027: Biopsy clear")
     expect screen(first).contains("Is Bo's need still urgent?")
@@ -778,7 +808,7 @@ test "news reaches no sheet, and leaves the folder with its request" with scenar
 }
 
 test "news that was added before an undo is there at the next opening" with scenarios {
-  scenarios.run(main, autostart: false, () => {
+  on_machine(() => {
     write_ann_and_bo()
     var expected = saved_circle()
     program = launch()
@@ -788,7 +818,7 @@ test "news that was added before an undo is there at the next opening" with scen
     quit(program)
 
     press(launch(), "\rs", "1 March 2027: pass a cup")
-    expected.add_news(1, News { heard: Date { year: 2027, month: 3, day: 1 }, words: "pass a cup" })
+    expected.add_news(1, News { heard: day(first_day), words: "pass a cup" })
     expect saved_circle() == expected
   })
 }
@@ -800,13 +830,12 @@ fn plan_rows(program: HostProcess) -> Text {
 }
 
 test "a choice is still there after an edit, and at the next opening" with scenarios {
-  // The simulated clock starts on day 52.
   var requests =
-    with_room(3, [quiet("Ann"), quiet("Bo"), urgent("Cy"), dated("Di", 54), quiet("Ed")])
+    with_room(3, [quiet("Ann"), quiet("Bo"), urgent("Cy"), dated("Di", first_day + 2), quiet("Ed")])
   with_ed = "Ann: waited longest, Ed: chosen, Di: event in 2 days"
 
-  scenarios.run(main, autostart: false, () => {
-    write_file("circle/requests.json", json.encode(requests))
+  on_machine(() => {
+    write_circle(requests)
     first = launch()
     press(first, "l\x1b[B\x1b[B\x1b[B\x1b[Bie\t knee\r", "chosen for the next sitting")
     press(first, "\x1b", "1 dated or urgent request doesn't fit")
@@ -834,8 +863,8 @@ test "choosing a private request puts nothing on any sheet" with scenarios {
   share(edit requests, 0, "Ann's knee")
   just_ann = "For your prayers\n1 March 2027\n\n* Ann's knee\n"
 
-  scenarios.run(main, autostart: false, () => {
-    write_file("circle/requests.json", json.encode(requests))
+  on_machine(() => {
+    write_circle(requests)
     program = launch()
     press(program, "l/Ed's\ri", "chosen for the next sitting")
     (above_card, _) = screen(program).cut_text("Private.")
@@ -856,27 +885,19 @@ test "choosing a private request puts nothing on any sheet" with scenarios {
   })
 }
 
-const requests_file = "circle/requests.json"
 const changed_warning = "The circle was changed elsewhere, so quit and open it again."
 
-fn write_ann() { write_circle([("Ann", "Ann knee", 90)]) }
-fn saved_text() -> Text { read_file(requests_file) else panic("the requests are gone") }
 fn with_di_and_no_wording() -> Text { json.encode(circle_of([quiet("Ann"), quiet("Di")])) }
-
-fn rename_folder(from: Str, to: Str) {
-  main_host()
-    .run_function(() => io.rename("./{from}", "./{to}") catch _ { panic("the disk works") })
-}
 
 // Renames the folder, and puts a copy of its requests in its place.
 fn swap_folder_for_copy() {
   requests = saved_text()
   rename_folder("circle", "moved")
-  write_file(requests_file, requests)
+  write_file(requests_path, requests)
 }
 
 test "a window doesn't save over what a second one saved in a copy of its folder" with scenarios {
-  scenarios.run(main, autostart: false, () => {
+  on_machine(() => {
     write_ann()
     first = launch()
     swap_folder_for_copy()
@@ -898,10 +919,11 @@ test "a window doesn't save over what a second one saved in a copy of its folder
 
 test "requests that were replaced are left alone, and the sheet is removed" with scenarios {
   replacement = each(with_di_and_no_wording(), `{"requests":[`, "")
-  scenarios.run(main, autostart: false, () => {
+  on_machine(() => {
     write_ann()
-    program = launch_and_save_sheet()
-    write_file(requests_file, replacement)
+    program = launch()
+    save_sheet(program)
+    write_file(requests_path, replacement)
     press(program, "tp", changed_warning)
     expect not has_sheet() and not screen(program).contains("Ready to print")
     press(program, "\x1b", "q quit")
@@ -913,14 +935,14 @@ test "requests that were replaced are left alone, and the sheet is removed" with
 }
 
 test "an identical copy of the requests isn't a change, and nor is a missing file" with scenarios {
-  scenarios.run(main, autostart: false, () => {
+  on_machine(() => {
     write_ann()
     program = launch()
     same = saved_text()
-    scenarios.remove_file(requests_file)
-    write_file(requests_file, same)
+    scenarios.remove_file(requests_path)
+    write_file(requests_path, same)
     press(program, "+", "room for 7")
-    scenarios.remove_file(requests_file)
+    scenarios.remove_file(requests_path)
     press(program, "+", "room for 8")
     for warning in ["Not saved", "elsewhere", sheet_warning] {
       expect not program.terminal_output().contains(warning)
@@ -937,20 +959,20 @@ type Happening = lengthen | save_sheet | new_day | edited | damaged | deleted | 
 test "whatever happens to the file, only what the program last read or wrote is saved over" (
   happenings: List<Happening>,
 ) with scenarios {
-  scenarios.run(main, autostart: false, () => {
+  on_machine(() => {
     write_ann()
     program = launch()
     var own = saved_text(), places = 6, is_unsaved = false, is_told = false, is_printable = false
     for number, happening in happenings.first_items(12) {
       match happening {
-        :edited => write_file(requests_file, own.replace("Ann knee", "Ann {number.zero_pad(4)}"))
-        :damaged => write_file(requests_file, own[..number])
-        :deleted => if read_file(requests_file) is not none { scenarios.remove_file(requests_file) }
-        :put_back => write_file(requests_file, own)
+        :edited => write_file(requests_path, own.replace("Ann knee", "Ann {number.zero_pad(4)}"))
+        :damaged => write_file(requests_path, own[..number])
+        :deleted => if read_file(requests_path) is not none { scenarios.remove_file(requests_path) }
+        :put_back => write_file(requests_path, own)
         :lengthen | :save_sheet | :new_day => {}
       }
 
-      found = read_file(requests_file)
+      found = read_file(requests_path)
       match happening {
         :lengthen => program.type_text("+")
         :save_sheet => program.type_text("tp\x1b")
@@ -970,28 +992,28 @@ test "whatever happens to the file, only what the program last read or wrote is 
         (own, is_unsaved) = (saved_text(), false)
         expect saved_circle().places == places and own.contains("Ann knee")
       } else {
-        expect read_file(requests_file) == found
+        expect read_file(requests_path) == found
       }
 
       expect has_sheet() == is_printable and screen(program).contains(changed_warning) == is_told
       expect_warnings(program, is_unsaved, is_sheet_stuck: false)
     }
 
-    last = read_file(requests_file)
+    last = read_file(requests_path)
     expect end(program, :quit_key) == if is_unsaved { 1 } else { 0 }
-    expect read_file(requests_file) == last and not has_sheet()
+    expect read_file(requests_path) == last and not has_sheet()
   })
 }
 
 test "no orderly end saves a held-back change over the requests" with scenarios {
   way = each(WayOut.all)
-  scenarios.run(main, autostart: false, () => {
+  on_machine(() => {
     write_ann()
     program = launch()
     set_disk_fault(:full)
     press(program, "+", "Not saved")
     set_disk_fault(:ok)
-    write_file(requests_file, with_di_and_no_wording())
+    write_file(requests_path, with_di_and_no_wording())
     code = end(program, way)
     expect saved_text() == with_di_and_no_wording()
     expect code == if way is :sigint | :sigterm | :sighup { way.exit_code } else { 1 }
@@ -1001,7 +1023,7 @@ test "no orderly end saves a held-back change over the requests" with scenarios 
 
 test "a save that fails, whether or not it lands, isn't taken for a change from elsewhere"
     with scenarios {
-  scenarios.run(main, autostart: false, () => {
+  on_machine(() => {
     write_ann()
     program = launch()
 
@@ -1019,9 +1041,10 @@ test "a save that fails, whether or not it lands, isn't taken for a change from 
 
 test "a window that has held back leaves alone a sheet that another window saves" with scenarios {
   had_sheet = each(false, true)
-  scenarios.run(main, autostart: false, () => {
+  on_machine(() => {
     write_ann()
-    first = if had_sheet { launch_and_save_sheet() } else { launch() }
+    first = launch()
+    if had_sheet { save_sheet(first) }
     swap_folder_for_copy()
     second = launch()
     add_request(second, "Di")
@@ -1036,12 +1059,12 @@ test "a window that has held back leaves alone a sheet that another window saves
 test "a sheet that a crash left is withdrawn too, and one that can't be is reported"
     with scenarios {
   is_stuck = each(false, true)
-  scenarios.run(main, autostart: false, () => {
+  on_machine(() => {
     write_ann()
-    write_file("circle/take-home-sheet.txt", "* Ann knee")
+    write_file(sheet_path, "* Ann knee")
     program = launch()
-    if is_stuck { block("take-home-sheet.txt") }
-    write_file(requests_file, with_di_and_no_wording())
+    if is_stuck { block(sheet_path) }
+    write_file(requests_path, with_di_and_no_wording())
     press(program, "tp", changed_warning)
     expect not has_sheet() and screen(program).contains(sheet_warning) == is_stuck
     expect not screen(program).contains("The requests are saved")
@@ -1050,17 +1073,16 @@ test "a sheet that a crash left is withdrawn too, and one that can't be is repor
 
 test "requests that can't be read aren't saved over, and no sheet is kept from them"
     with scenarios {
-  scenarios.run(main, autostart: false, () => {
+  on_machine(() => {
     write_ann()
     before = saved_text()
-    program = launch_and_save_sheet()
-    main_host()
-      .run_function(() => file_details.chmod(requests_file, 0) catch _ { panic("it's there") })
+    program = launch()
+    save_sheet(program)
+    set_mode(requests_path, 0)
     press(program, "+", "Not saved")
     expect saved_text() == before and not has_sheet() and screen(program).contains(sheet_warning)
 
-    main_host()
-      .run_function(() => file_details.chmod(requests_file, 0o600) catch _ { panic("it's there") })
+    set_mode(requests_path, 0o600)
     press(program, "", "q quit")
     expect saved_circle().places == 7 and not program.terminal_output().contains("elsewhere")
   })
@@ -1068,13 +1090,14 @@ test "requests that can't be read aren't saved over, and no sheet is kept from t
 
 test "requests that are replaced while the sheet is being rewritten aren't saved over"
     with scenarios {
-  scenarios.run(main, autostart: false, () => {
+  on_machine(() => {
     write_ann()
-    program = launch_and_save_sheet()
+    program = launch()
+    save_sheet(program)
     set_disk_fault(:slow(400ms))
     program.type_text("lw!\r")
     expect becomes_true(3s, () => not has_sheet())
-    write_file(requests_file, with_di_and_no_wording())
+    write_file(requests_path, with_di_and_no_wording())
     wait(5s)
     expect saved_text() == with_di_and_no_wording() and not has_sheet()
     expect screen(program).contains(changed_warning)
@@ -1088,9 +1111,10 @@ fn warns_of_moved_sheet(program: HostProcess) -> Bool {
 
 test "every orderly end warns of a sheet in a folder that was renamed" with scenarios {
   way = each(WayOut.all)
-  scenarios.run(main, autostart: false, () => {
+  on_machine(() => {
     write_ann()
-    program = launch_and_save_sheet()
+    program = launch()
+    save_sheet(program)
     rename_folder("circle", "moved")
     code = end(program, way)
     expect warns_of_moved_sheet(program)
@@ -1099,12 +1123,13 @@ test "every orderly end warns of a sheet in a folder that was renamed" with scen
 }
 
 test "q says nothing if no sheet was saved, or if the leader has deleted it" with scenarios {
-  scenarios.run(main, autostart: false, () => {
+  on_machine(() => {
     write_ann()
     is_saved = each(false, true)
-    program = if is_saved { launch_and_save_sheet() } else { launch() }
+    program = launch()
     if is_saved {
-      scenarios.remove_file("circle/take-home-sheet.txt")
+      save_sheet(program)
+      scenarios.remove_file(sheet_path)
     } else {
       rename_folder("circle", "moved")
     }
@@ -1121,9 +1146,9 @@ test "wherever the folder has gone, an orderly end warns just if it leaves a she
   errands: List<Errand>,
   way: WayOut,
 ) with scenarios {
-  scenarios.run(main, autostart: false, () => {
+  on_machine(() => {
     write_ann()
-    if starts_with_sheet { write_file("circle/take-home-sheet.txt", "* Ann knee") }
+    if starts_with_sheet { write_file(sheet_path, "* Ann knee") }
     program = launch()
     var here = "circle", there = "moved"
     for errand in errands.first_items(8) {
@@ -1157,7 +1182,7 @@ fn pasted(text: Str) -> Text { "\x1b[200~{text}\x1b[201~" }
 
 test "a pasted wording is private once its words are deleted, though its mark is left"
     with scenarios {
-  scenarios.run(main, autostart: false, () => {
+  on_machine(() => {
     program = launch()
     press(program, "nTom\tWork\r{pasted("\u{200e}Pray for Tom")}\rtp", "Ready to print")
     expect saved_sheet().ends_with("\n\n* Pray for Tom\n")
@@ -1171,8 +1196,8 @@ test "a wording with nothing to see is private, whether it's pasted or was saved
     with scenarios {
   wording = each("\u{200e}", "\u{202a} \u{202c}", "\u{200e} \u{200b}")
   is_pasted = each(false, true)
-  scenarios.run(main, autostart: false, () => {
-    write_circle([("Tom", if is_pasted { "Pray for Tom" } else { wording }, 90)])
+  on_machine(() => {
+    write_wishes([("Tom", if is_pasted { "Pray for Tom" } else { wording }, 90)])
     program = launch()
     press(program, if is_pasted { "lw\x15{pasted(wording)}\r" } else { "l" }, "Private.")
     press(program, "\x1b", "The next sitting")
@@ -1191,7 +1216,7 @@ test "direction marks are left off every sheet, and an emoji keeps its joiners" 
     (family[..], family[..]),
   )
 
-  scenarios.run(main, autostart: false, () => {
+  on_machine(() => {
     program = launch()
     press(program, "nBo\tWork\r{pasted(wording)}\rtp", "Ready to print")
     page = "For your prayers\n1 March 2027\n\n* {printed}\n"
@@ -1202,17 +1227,10 @@ test "direction marks are left off every sheet, and an emoji keeps its joiners" 
   })
 }
 
-fn mode_of(path: Str) -> Int? {
-  main_host().run_function(() => {
-    inside = Path.inside(".", path) else panic("the path is a plain one")
-    file_details.metadata(inside, follow: false)?.mode catch _ { panic("the disk works") }
-  })
-}
-
 test "a change keeps the sheet up to date and private, but no longer \"Ready to print\""
     with scenarios {
-  scenarios.run(main, autostart: false, () => {
-    move_clock(24h * -52)
+  on_machine(() => {
+    move_clock(24h * -first_day)
     program = launch()
     press(program, "nAnn\tWork\rAnn knee\rtp", "Ready to print")
     press(program, "\x1b", "The next sitting")
@@ -1221,14 +1239,14 @@ test "a change keeps the sheet up to date and private, but no longer \"Ready to 
     press(program, "nBo\tWork\rBo job\rt", "* Bo job")
     expect not screen(program).contains("Ready to print")
     expect saved_sheet() == "For your prayers\n8 January 2027\n\n* Ann knee\n\n* Bo job\n"
-    expect mode_of("circle/take-home-sheet.txt") == 0o600 and mode_of(requests_file) == 0o600
+    expect mode_of(sheet_path) == 0o600 and mode_of(requests_path) == 0o600
     expect mode_of("circle") == 0o700
   })
 }
 
 test "a need that has only an invisible mark is accepted, and saved as it was" with scenarios {
-  scenarios.run(main, autostart: false, () => {
-    move_clock(24h * -52)
+  on_machine(() => {
+    move_clock(24h * -first_day)
     first = launch()
     press(first, "nAnn\t{pasted("\u{200e}")}\rAnn knee\r", "waited longest")
     quit(first)
@@ -1247,14 +1265,14 @@ test "a need that has only an invisible mark is accepted, and saved as it was" w
 
 test "a wrong command line is explained on standard error" with scenarios {
   (arguments, complaint) = each(("", "FOLDER"), ("--nope", "--nope"), ("circle --nope", "--nope"))
-  scenarios.run(main, autostart: false, () => {
+  on_machine(() => {
     result = run_command(arguments)
     expect result.exit_code == 2 and result.stderr.contains(complaint) and result.stdout == ""
   })
 }
 
 test "--help gives the usage" with scenarios {
-  scenarios.run(main, autostart: false, () => {
+  on_machine(() => {
     result = run_command("--help")
     expect result.exit_code == 0 and result.stdout.starts_with("usage: prayers [options] FOLDER")
   })
