@@ -844,6 +844,26 @@ test "over months of use, the circle agrees with the minutes" {
   }
 }
 
+// In each round, the date moves by one of `day_steps`, and the leader types an errand's keys and
+// goes back to the first screen.
+fn check_errands(
+  circle: Circle,
+  seed: Int,
+  rounds: Int,
+  day_steps: [Int],
+  pick_errand: fn(edit random.Rng, Int) -> Text,
+) {
+  var rng = random.new(seed), leader = Leader(circle), day_number = 0
+  var record = Minutes(circle.requests)
+  for _ in 0..rounds {
+    day_number += day_steps[rng.below(day_steps.size)]
+    leader.today = day(day_number)
+    for typed in (pick_errand(edit rng, day_number) + escape + escape).chars {
+      leader.send_checked(event_for(typed), edit record)
+    }
+  }
+}
+
 // Single random keys seldom let urgency lapse, so this strings together whole errands.
 test "over months of follow-ups, the circle agrees with the minutes" {
   var requests = with_room(3, [
@@ -853,66 +873,66 @@ test "over months of follow-ups, the circle agrees with the minutes" {
     Details { ..dated("Di", 20), is_urgent: true },
   ])
   share(edit requests, 0, "Words 0", last_day: 30)
-  var rng = random.new(each(0..20)), leader = Leader(requests), day_number = 0
-  var record = Minutes(requests.requests)
   toggle = "e\t\t\t\t \r"
-  for _ in 0..60 {
-    day_number += [0, 1, 1, 7, 7, 14, -8][rng.below(7)]
-    leader.today = day(day_number)
-    errands: List<Text> = [
-      "\rppp",
-      "\rpsc",
-      "\rppu",
-      "\rp{toggle}u",
-      "\rphA need\ru",
-      "\rr",
-      "oy",
-      "osy",
-      "on",
-      "ocd",
-      "ohA need\ry",
-      "l{toggle}",
-      "lh{ctrl_x}y",
-      "le\t\t\t\x15{day(day_number + 1)}\r",
-    ]
+  check_errands(
+    requests,
+    seed: each(0..20),
+    rounds: 60,
+    day_steps: [0, 1, 1, 7, 7, 14, -8],
+    (edit rng, day_number) => {
+      errands: List<Text> = [
+        "\rppp",
+        "\rpsc",
+        "\rppu",
+        "\rp{toggle}u",
+        "\rphA need\ru",
+        "\rr",
+        "oy",
+        "osy",
+        "on",
+        "ocd",
+        "ohA need\ry",
+        "l{toggle}",
+        "lh{ctrl_x}y",
+        "le\t\t\t\x15{day(day_number + 1)}\r",
+      ]
 
-    for typed in (errands[rng.below(errands.size)] + escape + escape).chars {
-      leader.send_checked(event_for(typed), edit record)
-    }
-  }
+      errands[rng.below(errands.size)]
+    },
+  )
 }
 
 // Single random keys seldom choose a request and then reach it in a sitting.
 test "over months of choices, the circle agrees with the minutes" {
   var requests = with_room(3, [urgent("Ann"), dated("Bo", 3)] + quiet_ones("Cy Di Ed Flo"))
   share(edit requests, 2, "Words 2", last_day: 30)
-  var rng = random.new(each(0..10)), leader = Leader(requests), day_number = 0
-  var record = Minutes(requests.requests)
-  for _ in 0..40 {
-    day_number += [0, 1, 7, 7, 28, -8][rng.below(6)]
-    leader.today = day(day_number)
-    row = "l" + "↓".repeat(rng.below(6))
-    errands: List<Text> = [
-      "\rppp",
-      "\rssc",
-      "\rspauu",
-      "\rsr",
-      "\rsce!\ru",
-      "oa",
-      "fy",
-      "{row}c",
-      "{row}r",
-      "{row}a",
-      "{row}xy{escape}nGus\tA need\r",
-      "l→i",
-      "l→→ib",
-      "l→→→ib",
-    ]
+  check_errands(
+    requests,
+    seed: each(0..10),
+    rounds: 40,
+    day_steps: [0, 1, 7, 7, 28, -8],
+    (edit rng, _) => {
+      row = "l" + "↓".repeat(rng.below(6))
+      errands: List<Text> = [
+        "\rppp",
+        "\rssc",
+        "\rspauu",
+        "\rsr",
+        "\rsce!\ru",
+        "oa",
+        "fy",
+        "{row}c",
+        "{row}r",
+        "{row}a",
+        "{row}xy{escape}nGus\tA need\r",
+        "l→i",
+        "l→→ib",
+        "l→→→ib",
+      ]
 
-    for typed in "{row}i{escape}{errands[rng.below(errands.size)]}{escape}{escape}".chars {
-      leader.send_checked(event_for(typed), edit record)
-    }
-  }
+      "{row}i{escape}{errands[rng.below(errands.size)]}"
+    },
+  )
 }
 
 // Returns whose card is on the screen, going by the notes inside its frame.
