@@ -1,4 +1,4 @@
-// These tests run the real main on a simulated machine.
+// Runs the real main on a simulated machine, for the tests in tests/.
 import file_details
 import json
 import extra/tui
@@ -7,43 +7,41 @@ import server/scenarios {
   set_disk_fault, start_command, wait, write_file,
 }
 import ./request { News, Urgency }
-import ./samples {
-  about, circle_of, dated, day, names, quiet, quiet_ones, share, urgent, with_room,
-}
+import ./samples { about, circle_of, dated, day, names, quiet, share, urgent, with_room }
 
-const requests_path = "circle/requests.json"
-const sheet_path = "circle/take-home-sheet.txt"
+pub const requests_path = "circle/requests.json"
+pub const sheet_path = "circle/take-home-sheet.txt"
 
 // The simulated clock starts on 1 March 2027, which is this day of the samples'.
 const first_day = 52
+pub const sheet_warning = "sheet couldn't be updated"
 
-const leave_full_screen = "\x1b[?1049l"
-const sheet_warning = "sheet couldn't be updated"
+pub fn on_machine(scene: fn()) { scenarios.run(main, autostart: false, scene) }
 
-fn on_machine(scene: fn()) { scenarios.run(main, autostart: false, scene) }
-
-fn screen(program: HostProcess) -> Text {
+pub fn screen(program: HostProcess) -> Text {
   var pane = tui.Pane.new(80, 24, 0)
   _ = pane.push(program.terminal_output().bytes)
   pane.frame(0).text()
 }
 
 // Types the keys, and waits for the screen to show the text.
-fn press(program: HostProcess, keys: Str, expected: Str) {
+pub fn press(program: HostProcess, keys: Str, expected: Str) {
   program.type_text(keys)
   expect becomes_true(3s, () => screen(program).contains(expected))
 }
 
-fn launch() -> HostProcess {
+pub fn launch() -> HostProcess {
   program = start_command("circle", has_terminal: true)
   press(program, "", "Nobody Is Forgotten")
   program
 }
 
-fn add_request(program: HostProcess, who: Str) { press(program, "n{who}\tWork\r\r", "{who}   ") }
+pub fn add_request(program: HostProcess, who: Str) {
+  press(program, "n{who}\tWork\r\r", "{who}   ")
+}
 
 // Saves the sheet, and goes back to the first screen.
-fn save_sheet(program: HostProcess) {
+pub fn save_sheet(program: HostProcess) {
   press(program, "tp", "Ready to print")
   press(program, "\x1b", "The next sitting")
 }
@@ -56,9 +54,13 @@ fn put_friend_on_sheet(program: HostProcess) {
 }
 
 fn saved_text() -> Text { read_file(requests_path) else panic("the requests are gone") }
+
 fn saved_circle() -> Circle { json.decode_saved<Circle>(saved_text()) }
-fn saved_names() -> Text { names(saved_circle().requests) }
+
+pub fn saved_names() -> Text { names(saved_circle().requests) }
+
 fn saved_sheet() -> Text { read_file(sheet_path) else "" }
+
 fn has_sheet() -> Bool { read_file(sheet_path) is not none }
 
 fn whole_disk() -> (Map<Text, List<u8>>, Map<Text, Bool>) {
@@ -68,7 +70,7 @@ fn whole_disk() -> (Map<Text, List<u8>>, Map<Text, Bool>) {
 fn write_circle(circle: Circle) { write_file(requests_path, json.encode(circle)) }
 
 // Saves a circle in which each person allows these words, until this many days from today.
-fn write_wishes(wishes: [(Str, Str, Int)]) {
+pub fn write_wishes(wishes: [(Str, Str, Int)]) {
   var circle = circle_of(wishes.map(wish => quiet(wish.0)))
   for index, (_, wording, days_left) in wishes {
     share(edit circle, index, wording, last_day: first_day + days_left)
@@ -79,12 +81,12 @@ fn write_wishes(wishes: [(Str, Str, Int)]) {
 
 fn write_ann() { write_wishes([("Ann", "Ann knee", 90)]) }
 
-fn write_ann_and_bo(ann_days_left: Int = 90, bo_days_left: Int = 90) {
+pub fn write_ann_and_bo(ann_days_left: Int = 90, bo_days_left: Int = 90) {
   write_wishes([("Ann", "Ann's knee", ann_days_left), ("Bo", "Bo's job", bo_days_left)])
 }
 
 // Puts a folder in the file's place, so that it can't be written or removed.
-fn block(path: Str) {
+pub fn block(path: Str) {
   if read_file(path) is not none { scenarios.remove_file(path) }
   write_file("{path}/rota.txt", "The leader's own")
 }
@@ -96,119 +98,14 @@ fn at_path<T: Owned>(path: Str, action: concurrent fn(Path) -> T fails io.Error)
   })
 }
 
-fn unblock(path: Str) { at_path(path, folder => io.remove_tree(folder)) }
+pub fn unblock(path: Str) { at_path(path, folder => io.remove_tree(folder)) }
+
 fn rename_folder(from: Str, to: Str) { at_path(from, folder => io.rename(folder, "./{to}")) }
+
 fn set_mode(path: Str, mode: Int) { at_path(path, file => file_details.chmod(file, mode)) }
 
 fn mode_of(path: Str) -> Int? {
   at_path(path, file => file_details.metadata(file, follow: false)?.mode)
-}
-
-test "a mark that has been shown survives a power cut" with scenarios {
-  on_machine(() => {
-    first = launch()
-    for who in ["Ann", "Bo"] { add_request(first, who) }
-    press(first, "\rp", "2 of 2")
-    power_loss()
-
-    second = launch()
-    press(second, "\r", "1 of 2")
-    expect screen(second).contains("Bo") and saved_names() == "Ann Bo"
-    second.type_text("\x03")
-    expect second.wait_for_exit(1s) == 130
-  })
-}
-
-test "a second copy can't open the same circle" with scenarios {
-  on_machine(() => {
-    first = launch()
-    second = start_command("circle", has_terminal: true)
-    add_request(first, "Ann")
-    expect second.wait_for_exit(1s) == 1
-    expect second.terminal_output().contains("already open")
-    first.type_text("q")
-    expect first.wait_for_exit(1s) == 0 and saved_names() == "Ann"
-  })
-}
-
-test "a full disk is reported, and the change is saved once there's room" with scenarios {
-  on_machine(() => {
-    program = launch()
-    set_disk_fault(:full)
-    add_request(program, "Ann")
-    press(program, "q", "Not saved")
-    set_disk_fault(:ok)
-    press(program, "", "q quit")
-    expect saved_names() == "Ann" and not screen(program).contains("Not saved")
-  })
-}
-
-test "quitting without saving isn't a success" with scenarios {
-  on_machine(() => {
-    program = launch()
-    set_disk_fault(:full)
-    add_request(program, "Ann")
-    press(program, "", "quit without saving")
-    program.type_text("Q")
-    expect program.wait_for_exit(1s) == 1
-    expect program.terminal_output().contains("weren't saved")
-  })
-}
-
-test "a damaged file is left alone" with scenarios {
-  damaged = each(
-    "",
-    `{"requests":[`,
-    `{"reqests":[]}`,
-    `{"places":0}`,
-    `{"requests":[{"details":{"who":"Ann","need":"Work"},"standing":{"ticket":72057594037927936,"added":"2027-01-08"}}]}`,
-  )
-
-  on_machine(() => {
-    write_file(requests_path, damaged)
-    result = run_command("circle")
-    expect result.exit_code == 1 and result.stderr.contains("is damaged")
-    expect read_file(requests_path) == damaged
-  })
-}
-
-// `stet test --thorough` damages this sample too.
-test "a file with every kind of field is read" with scenarios {
-  sample = [
-    `{"places":2,"rhythm":"monthly","requests":[`,
-    `{"details":{"who":"Ann","need":"Work","topic":"Jobs","event":"2027-03-02","is_urgent":true},`,
-    `"standing":{"ticket":2,"added":"2027-01-08","last_turn":"2027-01-15",`,
-    `"status":{"resting":"2027-02-01"},"needs_call":true,`,
-    `"urgency":{"since":"2027-01-08","has_had_turn":true},"is_chosen":true},`,
-    `"news":[{"heard":"2027-01-15","words":"An interview"}],`,
-    `"permission":{"wording":"Zoë\nand Ann","given":"2027-01-08","last_day":"2027-03-01"}},`,
-    `{"details":{"who":"Bo","need":"Debt"},`,
-    `"standing":{"ticket":1,"added":"2027-01-08","status":"answered"},`,
-    `"permission":{"wording":"Bo","given":"2027-01-08","last_day":"2027-04-08"}}]}`,
-  ]
-
-  on_machine(() => {
-    write_file(requests_path, sample.join("\n"))
-    expect run_command("circle --sheet").stdout
-      == "For your prayers\n1 March 2027\n\n* Zoë\n  and Ann\n"
-  })
-}
-
-test "it says so if there's no terminal" with scenarios {
-  on_machine(() => {
-    result = run_command("circle")
-    expect result.exit_code == 1 and result.stderr.contains("can't use the terminal")
-  })
-}
-
-test "SIGTERM ends it with everything saved, and the terminal put back" with scenarios {
-  on_machine(() => {
-    program = launch()
-    add_request(program, "Ann")
-    program.signal(:term)
-    expect program.wait_for_exit(1s) == 143 and saved_names() == "Ann"
-    expect program.terminal_output().contains(leave_full_screen)
-  })
 }
 
 test "--sheet prints the same sheet, once the circle is closed" with scenarios {
@@ -322,35 +219,6 @@ test "a sheet that can't be put right on a new day is reported and retried, with
   })
 }
 
-test "whatever fails during a save, the earlier requests are still there" with scenarios {
-  on_machine(() => {
-    program = launch()
-    add_request(program, "Ann")
-    simulate(() => {
-      program.type_text("nBo\tWork\r")
-      wait(1s)
-    })
-
-    program.signal(:kill)
-    power_loss()
-    _ = launch()
-    expect saved_names() is "Ann" | "Ann Bo"
-  })
-}
-
-test "nothing is saved that would then be refused as damaged" with scenarios {
-  last_ticket = `{"requests":[{"details":{"who":"Ann","need":"Work"},"standing":{"ticket":9007199254740992,"added":"2027-01-08"}}]}`
-
-  on_machine(() => {
-    write_file(requests_path, last_ticket)
-    program = launch()
-    press(program, "\rp", "Not saved")
-    program.type_text("\x03")
-    expect program.wait_for_exit(1s) == 1
-    expect run_command("circle --sheet").exit_code == 0
-  })
-}
-
 // The simulated clock starts on 1 March 2027, just after 09:00 UTC.
 test "a permission ends at midnight where the leader is" with scenarios {
   (zone_rule, is_printed) = each(("UTC", false), ("AKST9", false), ("HST10", true))
@@ -403,20 +271,6 @@ test "whatever fails, a withdrawal that's shown with no warning has reached both
     }
 
     expect saved_names() == "Ann Bo"
-  })
-}
-
-test "a draft that a crash left is removed, unless the requests are damaged" with scenarios {
-  draft = "circle/.take-home-sheet.txt.b66fcd156b657576.saving~"
-  on_machine(() => {
-    write_file(draft, "* A friend\n")
-    write_file("circle/rota.txt", "The leader's own")
-    write_file(requests_path, "")
-    expect run_command("circle").exit_code == 1 and read_file(draft) is not none
-
-    write_file(requests_path, `{"requests":[]}`)
-    _ = launch()
-    expect read_file(draft) is none and read_file("circle/rota.txt") == "The leader's own"
   })
 }
 
@@ -539,17 +393,17 @@ test "the leader is told to print the sheet before quitting" with scenarios {
 }
 
 // The orderly ways to end the program, and how each exits if nothing has gone wrong.
-table WayOut | exit_code: Int {
-  quit_key   | 0
-  ctrl_c     | 130
-  no_input   | 130
-  sigint     | 130
-  sigterm    | 143
-  sighup     | 129
+pub table WayOut | exit_code: Int {
+  quit_key       | 0
+  ctrl_c         | 130
+  no_input       | 130
+  sigint         | 130
+  sigterm        | 143
+  sighup         | 129
 }
 
 // Returns the exit code.
-fn end(program: HostProcess, way: WayOut) -> Int? {
+pub fn end(program: HostProcess, way: WayOut) -> Int? {
   match way {
     :quit_key => program.type_text(if screen(program).contains("Q quit") { "Q" } else { "q" })
     :ctrl_c => program.type_text("\x03")
@@ -562,7 +416,7 @@ fn end(program: HostProcess, way: WayOut) -> Int? {
   program.wait_for_exit(10s)
 }
 
-fn warns_of_sheet(program: HostProcess) -> Bool {
+pub fn warns_of_sheet(program: HostProcess) -> Bool {
   program.terminal_output()
     .contains("couldn't be removed. It's still there, and shouldn't be printed")
 }
@@ -680,53 +534,7 @@ test "a sheet that a crash left is removed even if the circle can't be shown" wi
   })
 }
 
-test "a sheet that can't be written isn't reported as lost changes" with scenarios {
-  on_machine(() => {
-    write_wishes([("Ann", "Ann's knee", 90)])
-    block(sheet_path)
-    program = launch()
-    add_request(program, "Bo")
-    shown = screen(program)
-    expect not shown.contains("Not saved") and not shown.contains("quit without saving")
-    expect shown.contains(sheet_warning) and shown.contains("The requests are saved")
-
-    program.type_text("q")
-    expect program.wait_for_exit(1s) == 1 and warns_of_sheet(program)
-    expect not program.terminal_output().contains("weren't saved")
-    expect read_file("{sheet_path}/rota.txt") == "The leader's own"
-    expect screen(launch()).contains("Bo   ")
-  })
-}
-
-test "each warning is given just when its own file fails, on the screen and at the end"
-    with scenarios {
-  requests_fail = each(false, true)
-  sheet_fails = each(false, true)
-  is_mended = each(false, true)
-  on_machine(() => {
-    write_ann_and_bo()
-    program = launch()
-    save_sheet(program)
-    if requests_fail { block(requests_path) }
-    if sheet_fails { block(sheet_path) }
-    press(program, "+", "room for 7")
-    expect_warnings(program, requests_fail, sheet_fails)
-
-    if is_mended and requests_fail { unblock(requests_path) }
-    if is_mended and sheet_fails { unblock(sheet_path) }
-    wait(3s)
-    is_unsaved = requests_fail and not is_mended
-    is_sheet_stuck = sheet_fails and not is_mended
-    expect_warnings(program, is_unsaved, is_sheet_stuck)
-
-    expect end(program, :quit_key) == if is_unsaved or is_sheet_stuck { 1 } else { 0 }
-    expect program.terminal_output().contains("the latest changes weren't saved") == is_unsaved
-    expect warns_of_sheet(program) == is_sheet_stuck
-    expect is_unsaved or screen(launch()).contains("room for 7")
-  })
-}
-
-fn expect_warnings(program: HostProcess, is_unsaved: Bool, is_sheet_stuck: Bool) {
+pub fn expect_warnings(program: HostProcess, is_unsaved: Bool, is_sheet_stuck: Bool) {
   shown = screen(program)
   expect shown.contains("Not saved") == is_unsaved
   expect shown.contains("Q quit without saving") == is_unsaved
@@ -1260,20 +1068,5 @@ test "a need that has only an invisible mark is accepted, and saved as it was" w
     expect saved_text() == before
     expect run_command("circle --sheet").stdout
       == "For your prayers\n8 January 2027\n\n* Ann knee\n"
-  })
-}
-
-test "a wrong command line is explained on standard error" with scenarios {
-  (arguments, complaint) = each(("", "FOLDER"), ("--nope", "--nope"), ("circle --nope", "--nope"))
-  on_machine(() => {
-    result = run_command(arguments)
-    expect result.exit_code == 2 and result.stderr.contains(complaint) and result.stdout == ""
-  })
-}
-
-test "--help gives the usage" with scenarios {
-  on_machine(() => {
-    result = run_command("--help")
-    expect result.exit_code == 0 and result.stdout.starts_with("usage: prayers [options] FOLDER")
   })
 }
