@@ -182,7 +182,7 @@ test "the answers that are given after f reach the sheet" with scenarios {
   })
 }
 
-fn expect_sheet_is_refused() {
+pub fn expect_sheet_is_refused() {
   printed = run_command("circle --sheet")
   expect printed.stdout == "" and printed.exit_code == 1
   expect printed.stderr.contains("circle is open")
@@ -200,7 +200,7 @@ test "--sheet doesn't print words whose withdrawal hasn't been saved" with scena
   })
 }
 
-const both_wordings = "For your prayers\n1 March 2027\n\n* Ann's knee\n\n* Bo's job\n"
+pub const both_wordings = "For your prayers\n1 March 2027\n\n* Ann's knee\n\n* Bo's job\n"
 
 test "--sheet and a second copy are refused while the circle is open, and leave its sheet alone"
     with scenarios {
@@ -240,17 +240,6 @@ test "--sheet changes nothing on the disk, and doesn't make a missing folder" wi
   })
 }
 
-test "a saved sheet doesn't outlive its permissions, since quitting removes it" with scenarios {
-  on_machine(() => {
-    write_ann_and_bo(ann_days_left: 3)
-    program = launch()
-    save_sheet(program)
-    quit(program)
-    move_clock(24h * 4)
-    expect not has_sheet()
-  })
-}
-
 // The orderly ways to end the program, and how each exits if nothing has gone wrong.
 pub table WayOut | exit_code: Int {
   quit_key       | 0
@@ -278,92 +267,6 @@ pub fn end(program: HostProcess, way: WayOut) -> Int? {
 pub fn warns_of_sheet(program: HostProcess) -> Bool {
   program.terminal_output()
     .contains("couldn't be removed. It's still there, and shouldn't be printed")
-}
-
-test "every orderly end removes the sheet for good" with scenarios {
-  way = each(WayOut.all)
-  on_machine(() => {
-    write_ann_and_bo()
-    program = launch()
-    save_sheet(program)
-    expect end(program, way) == way.exit_code and not warns_of_sheet(program)
-    power_loss()
-    expect not has_sheet()
-    expect run_command("circle --sheet").stdout == both_wordings
-  })
-}
-
-test "a signal while the sheet is being saved leaves no copy of it" with scenarios {
-  pause = 250ms * each(1..6)
-  on_machine(() => {
-    write_ann_and_bo()
-    program = launch()
-    set_disk_fault(:slow(400ms))
-    program.type_text("tp")
-    wait(pause)
-    expect end(program, :sigterm) == 143
-    expect scenarios.count_files_containing("For your prayers") == 0
-  })
-}
-
-test "the sheet is removed even if the requests can't be saved" with scenarios {
-  way = each(WayOut.all)
-  on_machine(() => {
-    write_ann_and_bo()
-    program = launch()
-    save_sheet(program)
-    block(requests_path)
-    press(program, "\rw\x15\r", "Not saved")
-    expect_sheet_is_refused()
-    press(program, "\x1b", "Q quit without saving")
-    expect end(program, way) == if way is :sigint | :sigterm | :sighup { way.exit_code } else { 1 }
-    expect program.terminal_output().contains("the latest changes weren't saved")
-    expect not has_sheet()
-  })
-}
-
-test "a sheet that can't be removed is reported at every orderly end" with scenarios {
-  way = each(WayOut.all)
-  on_machine(() => {
-    program = launch()
-    save_sheet(program)
-    block(sheet_path)
-    expect end(program, way) == if way is :quit_key { 1 } else { way.exit_code }
-    expect warns_of_sheet(program)
-  })
-}
-
-test "whatever fails while quitting, the leader is warned just if the sheet is still there"
-    with scenarios {
-  on_machine(() => {
-    program = launch()
-    save_sheet(program)
-
-    // These two aren't orderly ends, and leave no chance to warn.
-    simulate(except: [:crash, :power_loss], () => {
-      program.type_text("q")
-      wait(1s)
-    })
-
-    expect program.wait_for_exit(1h) == if has_sheet() { 1 } else { 0 }
-    expect warns_of_sheet(program) == has_sheet()
-  })
-}
-
-test "with no sheet, a failing disk is only reported if it can't say that there's none"
-    with scenarios {
-  can_look = each(true, false)
-  on_machine(() => {
-    program = launch()
-    if can_look {
-      set_disk_fault(:error)
-    } else {
-      main_host().edit_disk(disk => disk.denied.push(sheet_path))
-    }
-
-    expect end(program, :quit_key) == if can_look { 0 } else { 1 }
-    expect warns_of_sheet(program) != can_look
-  })
 }
 
 pub fn expect_warnings(program: HostProcess, is_unsaved: Bool, is_sheet_stuck: Bool) {
@@ -522,80 +425,6 @@ test "choosing a private request puts nothing on any sheet" with scenarios {
     press(program, "\x1b", "The next sitting")
     quit(program)
     expect run_command("circle --sheet").stdout == just_ann
-  })
-}
-
-fn warns_of_moved_sheet(program: HostProcess) -> Bool {
-  program.terminal_output()
-    .contains("A sheet may be left in the moved folder, and shouldn't be printed")
-}
-
-test "every orderly end warns of a sheet in a folder that was renamed" with scenarios {
-  way = each(WayOut.all)
-  on_machine(() => {
-    write_ann()
-    program = launch()
-    save_sheet(program)
-    rename_folder("circle", "moved")
-    code = end(program, way)
-    expect warns_of_moved_sheet(program)
-    expect code == if way is :quit_key { 1 } else { way.exit_code }
-  })
-}
-
-test "q says nothing if no sheet was saved, or if the leader has deleted it" with scenarios {
-  on_machine(() => {
-    write_ann()
-    is_saved = each(false, true)
-    program = launch()
-    if is_saved {
-      save_sheet(program)
-      scenarios.remove_file(sheet_path)
-    } else {
-      rename_folder("circle", "moved")
-    }
-
-    quit(program)
-    expect not program.terminal_output().contains("prayers:")
-  })
-}
-
-type Errand = lengthen | withdraw | save_sheet | new_day | move_folder
-
-test "wherever the folder has gone, an orderly end warns just if it leaves a sheet" (
-  starts_with_sheet: Bool,
-  errands: List<Errand>,
-  way: WayOut,
-) with scenarios {
-  on_machine(() => {
-    write_ann()
-    if starts_with_sheet { write_file(sheet_path, "* Ann knee") }
-    program = launch()
-    var here = "circle", there = "moved"
-    for errand in errands.first_items(8) {
-      match errand {
-        :lengthen => program.type_text("+")
-        :withdraw => program.type_text("lw\x15\r\x1b")
-        :save_sheet => program.type_text("tp\x1b")
-        :new_day => move_clock(24h)
-        :move_folder => {
-          rename_folder(here, there)
-          swap(edit here, edit there)
-        }
-      }
-
-      wait(3s)
-    }
-
-    is_unsaved = screen(program).contains("Not saved")
-    code = end(program, way)
-    is_left = read_file("{here}/take-home-sheet.txt") is not none
-    expect warns_of_moved_sheet(program) == is_left and not has_sheet()
-    expect code == match way {
-      :quit_key if is_left or is_unsaved => 1
-      :ctrl_c | :no_input if is_unsaved => 1
-      else => way.exit_code
-    }
   })
 }
 
