@@ -4,7 +4,7 @@ import json
 import extra/tui
 import server/scenarios {
   HostProcess, becomes_true, main_host, move_clock, power_loss, read_file, run_command,
-  set_disk_fault, start_command, wait, write_file,
+  start_command, wait, write_file,
 }
 import ./request { News, Urgency }
 import ./samples { about, circle_of, dated, day, names, quiet, share, urgent, with_room }
@@ -63,7 +63,7 @@ pub fn saved_sheet() -> Text { read_file(sheet_path) else "" }
 
 pub fn has_sheet() -> Bool { read_file(sheet_path) is not none }
 
-fn whole_disk() -> (Map<Text, List<u8>>, Map<Text, Bool>) {
+pub fn whole_disk() -> (Map<Text, List<u8>>, Map<Text, Bool>) {
   main_host().edit_disk(disk => (disk.files, disk.folders))
 }
 
@@ -106,40 +106,6 @@ pub fn set_mode(path: Str, mode: Int) { at_path(path, file => file_details.chmod
 
 pub fn mode_of(path: Str) -> Int? {
   at_path(path, file => file_details.metadata(file, follow: false)?.mode)
-}
-
-test "--sheet prints the same sheet, once the circle is closed" with scenarios {
-  on_machine(() => {
-    expect run_command("circle --sheet").exit_code == 1
-    program = launch()
-    put_friend_on_sheet(program)
-    page = saved_sheet()
-    quit(program)
-    printed = run_command("circle --sheet")
-    expect printed.exit_code == 0 and printed.stdout == page
-
-    move_clock(24h * 91)
-    expect run_command("circle --sheet").stdout.contains("no requests to take home")
-  })
-}
-
-// The simulated clock starts on 1 March 2027, just after 09:00 UTC.
-test "a permission ends at midnight where the leader is" with scenarios {
-  (zone_rule, is_printed) = each(("UTC", false), ("AKST9", false), ("HST10", true))
-  on_machine(() => {
-    write_file(
-      requests_path,
-      `{"requests":[{"details":{"who":"Ann","need":"Work"},"standing":{"ticket":0,"added":"2027-01-08"},"permission":{"wording":"A friend","given":"2027-01-08","last_day":"2027-02-28"}}]}`,
-    )
-
-    printed = run_command("TZ={zone_rule} circle --sheet")
-    expect printed.exit_code == 0 and printed.stdout.contains("A friend") == is_printed
-
-    // A sheet that was left from an earlier day is put right as soon as the circle is opened.
-    write_file(sheet_path, "* A friend")
-    press(start_command("TZ={zone_rule} circle", has_terminal: true), "", "Nobody Is Forgotten")
-    expect saved_sheet() == printed.stdout
-  })
 }
 
 pub fn quit(program: HostProcess) {
@@ -189,56 +155,7 @@ pub fn expect_sheet_is_refused() {
   expect printed.stderr.contains("press t there, or quit first")
 }
 
-test "--sheet doesn't print words whose withdrawal hasn't been saved" with scenarios {
-  on_machine(() => {
-    program = launch()
-    put_friend_on_sheet(program)
-    set_disk_fault(:full)
-    press(program, "\rw\x15\r", "Private.")
-    expect screen(program).contains("Not saved")
-    expect_sheet_is_refused()
-  })
-}
-
 pub const both_wordings = "For your prayers\n1 March 2027\n\n* Ann's knee\n\n* Bo's job\n"
-
-test "--sheet and a second copy are refused while the circle is open, and leave its sheet alone"
-    with scenarios {
-  on_machine(() => {
-    write_ann_and_bo()
-    save_sheet(launch())
-    expect_sheet_is_refused()
-    second = start_command("circle", has_terminal: true)
-    expect second.wait_for_exit(1s) == 1 and second.terminal_output().contains("already open")
-    expect saved_sheet() == both_wordings
-  })
-}
-
-test "--sheet is refused for an open circle that has saved nothing yet" with scenarios {
-  on_machine(() => {
-    _ = launch()
-    expect_sheet_is_refused()
-  })
-}
-
-test "--sheet changes nothing on the disk, and doesn't make a missing folder" with scenarios {
-  has_circle = each(false, true)
-  on_machine(() => {
-    if has_circle {
-      write_ann_and_bo()
-      write_file(sheet_path, "* Old words")
-    }
-
-    before = whole_disk()
-    printed = run_command("circle --sheet")
-    expect whole_disk() == before
-    if has_circle {
-      expect printed.exit_code == 0 and printed.stdout == both_wordings
-    } else {
-      expect printed.exit_code == 1 and printed.stderr.contains("no requests have been saved")
-    }
-  })
-}
 
 // The orderly ways to end the program, and how each exits if nothing has gone wrong.
 pub table WayOut | exit_code: Int {
@@ -425,73 +342,5 @@ test "choosing a private request puts nothing on any sheet" with scenarios {
     press(program, "\x1b", "The next sitting")
     quit(program)
     expect run_command("circle --sheet").stdout == just_ann
-  })
-}
-
-fn pasted(text: Str) -> Text { "\x1b[200~{text}\x1b[201~" }
-
-test "a pasted wording is private once its words are deleted, though its mark is left"
-    with scenarios {
-  on_machine(() => {
-    program = launch()
-    press(program, "nTom\tWork\r{pasted("\u{200e}Pray for Tom")}\rtp", "Ready to print")
-    expect saved_sheet().ends_with("\n\n* Pray for Tom\n")
-    press(program, "\x1b", "The next sitting")
-    press(program, "lw{"\x7f".repeat(12)}\r", "Private.")
-    expect saved_sheet().contains("no requests to take home")
-  })
-}
-
-test "a wording with nothing to see is private, whether it's pasted or was saved earlier"
-    with scenarios {
-  wording = each("\u{200e}", "\u{202a} \u{202c}", "\u{200e} \u{200b}")
-  is_pasted = each(false, true)
-  on_machine(() => {
-    write_wishes([("Tom", if is_pasted { "Pray for Tom" } else { wording }, 90)])
-    program = launch()
-    press(program, if is_pasted { "lw\x15{pasted(wording)}\r" } else { "l" }, "Private.")
-    press(program, "\x1b", "The next sitting")
-    quit(program)
-    expect run_command("circle --sheet").stdout.contains("no requests to take home")
-  })
-}
-
-test "direction marks are left off every sheet, and an emoji keeps its joiners" with scenarios {
-  family = "The 👨\u{200d}👩\u{200d}👧 next door"
-  (wording, printed) = each(
-    (
-      "Please pray for \u{202a}Bo Lee\u{202c} after his operation",
-      "Please pray for Bo Lee after his operation",
-    ),
-    (family[..], family[..]),
-  )
-
-  on_machine(() => {
-    program = launch()
-    press(program, "nBo\tWork\r{pasted(wording)}\rtp", "Ready to print")
-    page = "For your prayers\n1 March 2027\n\n* {printed}\n"
-    expect screen(program).contains("* {printed}") and saved_sheet() == page
-    press(program, "\x1b", "The next sitting")
-    quit(program)
-    expect run_command("circle --sheet").stdout == page
-  })
-}
-
-test "a need that has only an invisible mark is accepted, and saved as it was" with scenarios {
-  on_machine(() => {
-    move_clock(24h * -first_day)
-    first = launch()
-    press(first, "nAnn\t{pasted("\u{200e}")}\rAnn knee\r", "waited longest")
-    quit(first)
-    before = saved_text()
-
-    second = launch()
-    expect screen(second).contains("Ann") and screen(second).contains("waited longest")
-    press(second, "+", "room for 7")
-    press(second, "-", "room for 6")
-    quit(second)
-    expect saved_text() == before
-    expect run_command("circle --sheet").stdout
-      == "For your prayers\n8 January 2027\n\n* Ann knee\n"
   })
 }

@@ -1,26 +1,26 @@
+// Presses keys and reads the screen, with no terminal or disk, for the tests in tests/.
 import random
 import ./circle { Circle }
 import ./minutes { Minutes }
-import ./request { Details }
 import ./samples {
   about, circle_of, dated, day, hear, names, planned_names, quiet, quiet_ones, share, three, urgent,
   with_room,
 }
 
-const escape = "\x1b"
+pub const escape = "\x1b"
 const ctrl_x = "\x18"
 const down = "\x1b[B"
 const right = "\x1b[C"
 
 // Someone at the keyboard of an 80 by 24 screen.
-type Leader { state: App, session: ui.Session, today: Date }
+pub data Leader { state: App, session: ui.Session, today: Date }
 
-fn Leader.new(requests: Circle) -> Leader {
+pub fn Leader.new(requests: Circle) -> Leader {
   Leader { state: App(requests), session: ui.Session.new((80, 24)), today: day(0) }
 }
 
 // Types the keys, and returns the text on the screen.
-fn Leader.press(edit self, keys: Str) -> Text {
+pub fn Leader.press(edit self, keys: Str) -> Text {
   @session.send_keys(keys)
   frame =
     @session.render((edit provider) => with ui.View = edit provider { show(edit @state, @today) })
@@ -171,7 +171,7 @@ test "wishes can be changed during a sitting, which then goes on" {
 }
 
 // Ann's and Cy's permissions ran out yesterday. Bo's holds, and Di's request is private.
-fn with_expired() -> Leader {
+pub fn with_expired() -> Leader {
   var requests = circle_of(quiet_ones("Ann Bo Cy Di"))
   for index in 0..3 {
     share(edit requests, index, "Words {index}", last_day: index % 2 - 1)
@@ -180,7 +180,7 @@ fn with_expired() -> Leader {
   Leader(requests)
 }
 
-fn screen_after(requests: Circle, keys: Str) -> Text {
+pub fn screen_after(requests: Circle, keys: Str) -> Text {
   var leader = Leader(requests)
   leader.press(keys)
 }
@@ -294,7 +294,7 @@ test "erasing asks first" {
   expect leader.press("xyxy").contains("Nobody is here")
 }
 
-const private_warning = "Private. Pray without sharing the details."
+pub const private_warning = "Private. Pray without sharing the details."
 
 fn at_length(who: Str) -> Details {
   Details { who, need: "A line about {who}\n".repeat(6).trim() }
@@ -360,19 +360,6 @@ test "an edit or an erasure reaches the person who is shown" {
     each(("\re Lee\r", "Ann, Bo, Cy Lee"), ("le Lee\r", "Ann, Bo, Cy Lee"), ("lxy", "Ann, Bo"))
   _ = leader.press(keys)
   expect leader.state.circle.requests.map(held => copy held.details.who).join(", ") == left
-}
-
-test "words leave the sheet's preview as their last day ends" {
-  var leader = with_expired()
-  expect leader.press("t").contains("* Words 1")
-  leader.today = day(1)
-  expect leader.press("").contains("no requests to take home")
-}
-
-test "the preview shows all of a wording that has no spaces" {
-  var requests = circle_of([quiet("Ann")])
-  share(edit requests, 0, "お祈りをお願いします。".repeat(5) + "癌")
-  expect screen_after(requests, "t").contains("癌")
 }
 
 fn Leader.news_of(self, index: Size) -> Text {
@@ -975,60 +962,6 @@ test "on every screen, a card starts at its top whenever it comes to show anothe
     shown = card_owner(screen, people) else return
     expect shown == owner or wishes_openings.any(wishes => screen.contains(wishes))
     owner = shown
-  }
-}
-
-// What a wording can be made of, whether a reader would see it, and what it puts on the sheet.
-table Scrap   | text: Str  | is_seen: Bool | printed: Str {
-  space       | " "        | false         | " "
-  wide_space  | "\u{3000}" | false         | "\u{3000}"
-  mark        | "\u{200f}" | false         | ""
-  embedding   | "\u{202b}" | false         | ""
-  isolate     | "\u{2069}" | false         | ""
-  arabic_mark | "\u{61c}"  | false         | ""
-  joiner      | "\u{200d}" | false         | "\u{200d}"
-  selector    | "\u{fe0f}" | false         | "\u{fe0f}"
-  accent      | "\u{301}"  | false         | "\u{301}"
-  soft_hyphen | "\u{ad}"   | false         | "\u{ad}"
-  filler      | "\u{3164}" | false         | "\u{3164}"
-  word        | "שלום"     | true          | "שלום"
-  unknown     | "\u{fffd}" | true          | "\u{fffd}"
-}
-
-type Scraps = List<Scrap> where it.size <= 5
-
-test "a request is private everywhere just if there's nothing to see in its wording" (
-  scraps: Scraps,
-  was_saved: Bool,
-  has_expired: Bool,
-) {
-  // The form drops the spaces around a wording, so these keep them in.
-  wording = "\u{200e}{scraps.map(scrap => scrap.text).join("")}\u{200e}"
-  is_private = not scraps.any(scrap => scrap.is_seen)
-  var leader = Leader(circle_of([dated("Tom", -1)]))
-  if was_saved {
-    share(edit leader.state.circle, 0, wording, last_day: 90)
-  } else {
-    _ = leader.press("lw\x1b[200~{wording}\x1b[201~\r" + escape)
-  }
-
-  if has_expired { leader.today = day(91) }
-  expect leader.press("").contains("fresh permission") == (has_expired and not is_private)
-  for keys in ["l", "\r", "o"] {
-    expect leader.press(keys).contains(private_warning) == is_private
-    _ = leader.press(escape)
-  }
-
-  printed = scraps.map(scrap => scrap.printed).join("").words().list().join(" ")
-  entries =
-    sheet.text(leader.state.circle, leader.today).split_text("\n* ").map(entry => copy entry)
-  expect entries[1..].join("|") == if is_private or has_expired { "" } else { "{printed}\n" }
-
-  // New words start afresh, as they do for anyone who is private.
-  if is_private {
-    _ = leader.press("lwA friend\r")
-    expect leader.state.circle.requests[0].permission
-      == forms.usual_permission("A friend", leader.today)
   }
 }
 
