@@ -3,14 +3,14 @@ import random
 import ./circle { Circle }
 import ./minutes { Minutes }
 import ./samples {
-  about, circle_of, dated, day, hear, names, planned_names, quiet, quiet_ones, share, three, urgent,
+  circle_of, dated, day, hear, names, planned_names, quiet, quiet_ones, share, three, urgent,
   with_room,
 }
 
 pub const escape = "\x1b"
 const ctrl_x = "\x18"
-const down = "\x1b[B"
-const right = "\x1b[C"
+pub const down = "\x1b[B"
+pub const right = "\x1b[C"
 
 // Someone at the keyboard of an 80 by 24 screen.
 pub data Leader { state: App, session: ui.Session, today: Date }
@@ -26,40 +26,6 @@ pub fn Leader.press(edit self, keys: Str) -> Text {
     @session.render((edit provider) => with ui.View = edit provider { show(edit @state, @today) })
 
   frame.text()
-}
-
-test "a request is added from the form" {
-  var leader = Leader(Circle())
-  expect leader.press("").contains("Nobody is waiting")
-  expect leader.press("nAnn\tA quiet operation\tHealth\t2027-01-11\t \r").contains("Ann")
-  expect leader.state.circle.requests.map(held => held.details) == [
-    Details {
-      who: "Ann",
-      need: "A quiet operation",
-      topic: "Health",
-      event: day(3),
-      is_urgent: true,
-    },
-  ]
-
-  expect not leader.session.has_quit()
-}
-
-test "a form with a mistake stays open, and Esc adds nothing" {
-  var leader = Leader(Circle())
-  screen = leader.press("nAnn\r")
-  expect screen.contains("Say what the need is") and screen.contains("Ann")
-  expect leader.press(escape).contains("Nobody is waiting")
-  expect not leader.press("n").contains("Say what")
-}
-
-test "the home screen says why each request is in the next sitting" {
-  var leader = Leader(circle_of([quiet("Ann"), urgent("Bo"), dated("Cy", 1)]))
-  screen = leader.press("")
-  for text in ["waited longest", "urgent", "tomorrow"] { expect screen.contains(text) }
-  expect leader.press("----").contains("1 dated or urgent request doesn't fit")
-  expect leader.press("---").contains("room for 1,")
-  expect leader.press("+g").contains("room for 2, meeting every two weeks")
 }
 
 test "the home screen counts the chosen requests that don't fit apart from the urgent ones" {
@@ -82,57 +48,6 @@ test "a need's line breaks are a space on its row, and stay on its card" {
   list = leader.press("l")
   expect shows_in_order(list, ["Knee operation Tuesday?", "│ Knee operation  ", "│ Tuesday?"])
   expect leader.state.circle.requests[0].details.need == "Knee operation{breaks}Tuesday?"
-}
-
-test "+ does nothing to the longest sitting that a file can ask for" {
-  var leader = Leader(three())
-  leader.state.circle.places = 1 << 56
-  expect leader.press("+").contains("room for {1 << 56},")
-}
-
-test "a sitting shows one request at a time, and then what became of each" {
-  var leader = Leader(three())
-  first = leader.press("\r")
-  expect first.contains("1 of 3") and first.contains("Ann") and not first.contains("Bo")
-  expect leader.press("p").contains("A need of Bo's")
-  summary = leader.press("sc")
-  for text in ["prayed for", "skipped", "needs a call"] { expect summary.contains(text) }
-
-  // Bo was skipped, and so is now first.
-  expect leader.press("\r\r").contains("A need of Bo's")
-}
-
-test "a skipped request holds the reserved place, and resting it frees that but keeps its wait" {
-  var leader = Leader(with_room(2, [quiet("Ann"), quiet("Bo"), urgent("Cy")]))
-  for (day_number, first, mark) in [
-    (0, "Ann", "s"),
-    (7, "Ann", "r"),
-    (14, "Bo", "s"),
-    (35, "Ann", "p"),
-  ] {
-    leader.today = day(day_number)
-    expect leader.press("\r").contains("A need of {first}'s")
-    _ = leader.press("{mark}p\r")
-  }
-}
-
-test "a sitting that ends early leaves the rest waiting" {
-  var leader = Leader(three())
-  _ = leader.press("\rp" + escape)
-  expect leader.press("\r").contains("A need of Bo's")
-}
-
-test "u takes back any marks, as far as the start of the sitting" {
-  var leader = Leader(three())
-  before = copy leader.state.circle
-  mark = each("p", "c", "a", "r", "s")
-  expect leader.press("\r{mark}p{mark}uuuu").contains("1 of 3")
-  expect leader.state.circle == before
-}
-
-test "there's no sitting if nobody is waiting" {
-  var leader = Leader(Circle())
-  expect leader.press("\r").contains("Nobody is waiting")
 }
 
 test "a new request is private unless wording is entered for it" {
@@ -251,49 +166,6 @@ test "someone who hasn't answered stays off the sheet, and keeps their place in 
   expect standing.needs_call and standing.ticket == 0
 }
 
-test "a call stays on the home screen until it's made" {
-  var leader = Leader(three())
-  expect leader.press("\rpc" + escape).contains("1 call is still to be made")
-  calls = leader.press("c")
-  expect calls.contains("Bo") and not calls.contains("Ann")
-  expect leader.press("c").contains("Nobody is here")
-  expect not leader.press(escape).contains("still to be made")
-}
-
-test "answered and resting requests are brought back with their waiting time" {
-  var leader = Leader(three())
-  before = copy leader.state.circle
-  screen = leader.press("l{down}ra")
-  for text in ["Active 1", "Resting 1", "Answered 1"] { expect screen.contains(text) }
-  expect leader.press(right + right).contains("back in 28 days")
-  expect leader.press("b{right}b").contains("Active 3")
-  expect leader.state.circle == before
-}
-
-test "editing a request keeps its waiting time and its wording" {
-  var leader = with_expired()
-  before = copy leader.state.circle.requests[0]
-  leader.today = day(5)
-  expect leader.press("le Lee\r").contains("Ann Lee")
-  after = leader.state.circle.requests[0]
-  expect after.standing == before.standing and after.permission == before.permission
-}
-
-test "a date can be removed during the sitting that it was planned for" {
-  var leader = Leader(circle_of([quiet("Ann"), dated("Bo", 1)]))
-  expect leader.press("\rp").contains("event tomorrow")
-  expect not leader.press("e\t\t\t\x15\r").contains("event")
-}
-
-test "erasing asks first" {
-  var leader = Leader(three())
-  expect leader.press("l{down}{down}x").contains("Cy: A need")
-  expect leader.press(escape).contains("Active 3")
-  screen = leader.press("xy")
-  expect screen.contains("Active 2") and not screen.contains("Cy")
-  expect leader.press("xyxy").contains("Nobody is here")
-}
-
 pub const private_warning = "Private. Pray without sharing the details."
 
 fn at_length(who: Str) -> Details {
@@ -307,36 +179,6 @@ test "after an erasure, the next card starts at its top" {
   expect not leader.press(down).contains("May be shared")
   _ = leader.press("x")
   expect shows_in_order(leader.press("y"), [private_warning, "A line about Bo"])
-}
-
-test "typing a search marks nobody, and Enter gives the keys back to the list" {
-  var leader = Leader(circle_of(quiet_ones("Ann Cára Carl Di")))
-  before = copy leader.state.circle
-  found = leader.press("l/car")
-  expect found.contains("Active 2") and found.contains("Cára") and not found.contains("Ann")
-  expect leader.state.circle == before
-
-  _ = leader.press("\r{down}a")
-  expect leader.state.circle.requests[2].standing.status is :answered
-  expect leader.press(escape).contains("Active 3")
-  expect leader.press("/di").contains("Active 1")
-  _ = leader.press(escape)
-  expect leader.press(escape).contains("The next sitting")
-}
-
-test "a name that's typed after / is searched for, even if Tab had left an earlier search" {
-  var leader = Leader(circle_of([quiet("Ann"), quiet("Roxy")]))
-  found = leader.press("l/\t/Roxy")
-  expect names(leader.state.circle.requests) == "Ann Roxy"
-  expect found.contains("Active 1") and not found.contains("Ann")
-}
-
-test "a click doesn't leave a search, and the arrows move through the list once it ends" {
-  var leader = Leader(three())
-  click_on_bo = "\x1b[<0;5;6M\x1b[<0;5;6m"
-  expect leader.press("l/" + click_on_bo + "zxy").contains("Active 0")
-  _ = leader.press(each("\x15\r", escape))
-  expect leader.press("{down}{down}x").contains("Cy: A need")
 }
 
 // Cy is first in line and third to be added, so a mix-up of the two would reach Ann.
@@ -353,20 +195,11 @@ test "each screen records wishes for the person that it shows" {
   expect wordings.join(", ") == "Words 0, Words 1, New words"
 }
 
-test "an edit or an erasure reaches the person who is shown" {
-  var leader = Leader(three())
-  _ = leader.press("\rpp" + escape)
-  (keys, left) =
-    each(("\re Lee\r", "Ann, Bo, Cy Lee"), ("le Lee\r", "Ann, Bo, Cy Lee"), ("lxy", "Ann, Bo"))
-  _ = leader.press(keys)
-  expect leader.state.circle.requests.map(held => copy held.details.who).join(", ") == left
-}
-
 fn Leader.news_of(self, index: Size) -> Text {
   @state.circle.requests[index].news.map(entry => copy entry.words).join(", ")
 }
 
-fn shows_in_order(screen: Str, texts: [Str]) -> Bool {
+pub fn shows_in_order(screen: Str, texts: [Str]) -> Bool {
   first = texts.first() else return true
   screen.cut_text(first) is (_, some(rest)) and shows_in_order(rest, texts[1..])
 }
@@ -473,7 +306,7 @@ test "a search finds any entry of news" {
 
 const one_follow_up = "1 request needs following up"
 
-fn Leader.plan(self) -> Text { planned_names(@state.circle, @today) }
+pub fn Leader.plan(self) -> Text { planned_names(@state.circle, @today) }
 
 fn is_home_with_no_follow_up(screen: Str) -> Bool {
   screen.contains("The next sitting") and not screen.contains("following up")
@@ -637,7 +470,7 @@ fn Leader.chosen(self) -> Text {
 }
 
 // Returns what the first row about this person says at the right.
-fn remark_on(screen: Str, who: Str) -> Text {
+pub fn remark_on(screen: Str, who: Str) -> Text {
   (_, some(rest)) = screen.cut_text("A need of {who}'s") else panic("{who} isn't shown")
   rest.lines()[0].trim()
 }
@@ -1003,36 +836,12 @@ fn event_for(typed: Char) -> tui.Event {
   }
 }
 
-test "a date counts from 35 days before for a monthly circle, and g goes round to weekly" {
-  var leader = Leader(circle_of([quiet("Ann"), quiet("Bo"), dated("Cy", 36), dated("Di", 35)]))
-  home = leader.press("gg")
-  expect home.contains("meeting every month") and leader.plan() == "Ann Di Bo Cy"
-  expect remark_on(home, "Di") == "event in 35 days"
-  expect leader.press("g").contains("meeting every week") and leader.plan() == "Ann Bo Cy Di"
-}
-
 test "a card gives all of its facts in order, over two rows" {
   requests = circle_of([Details { ..dated("Ann", -1), topic: "Health", is_urgent: true }])
   rows = screen_after(requests, "lci").lines().map(row => copy row.replace("│", "").trim())
   first = rows.find_where(row => row.starts_with("waiting")) else panic("the card is shown")
   expect rows[first..first + 2].join(" ")
     == "waiting since today · chosen for the next sitting · urgent · event on 7 January 2027 (yesterday) · topic: Health · needs a call"
-}
-
-test "a sitting's summary ignores h, e and w, and Esc leaves it though it isn't listed" {
-  var leader = Leader(circle_of(quiet_ones("Ann Bo")))
-  summary = leader.press("\rcc")
-  expect summary.contains("The sitting is over") and not summary.contains("Esc")
-  for keys in ["h", "e", "w"] { expect leader.press(keys) == summary }
-  expect shows_in_order(leader.press(escape), ["The next sitting", "2 calls are still to be made"])
-}
-
-test "a call stays on the list when its request is answered" {
-  var leader = Leader(circle_of(quiet_ones("Ann Bo")))
-  _ = leader.press("\rcc" + escape)
-  calls = leader.press("ca")
-  expect calls.contains("Calls 2") and calls.contains("Answered 1")
-  expect remark_on(calls, "Ann") == "answered"
 }
 
 test "saving the form answers a question about permission, and Esc leaves it standing" {
@@ -1048,23 +857,6 @@ test "saving the form answers a question about permission, and Esc leaves it sta
   expect leader.state.circle.requests[0].permission is none
   expect leader.state.circle.requests[1].permission?.last_day == Date.of(2027, 4, 8)
   expect sheet.text(leader.state.circle, day(0)).ends_with("2027\n\n* Bo job\n")
-}
-
-test "a search covers every tab, and Esc ends it on the tab that's shown" {
-  var leader =
-    Leader(circle_of([about("Ann", "Health"), about("Cy", "Health"), about("Bo", "Work")]))
-
-  active = leader.press("lr/health\r")
-  expect active.contains("Active 1") and active.contains("Resting 1")
-  expect active.contains("Cy's") and not active.contains("Ann") and not active.contains("Bo")
-
-  resting = leader.press(right + right)
-  expect resting.contains("Showing “health”") and remark_on(resting, "Ann") == "back in 28 days"
-  expect not resting.contains("Cy") and not resting.contains("Bo")
-
-  all = leader.press(escape)
-  expect all.contains("Active 2") and not all.contains("Showing")
-  expect remark_on(all, "Ann") == "back in 28 days"
 }
 
 test "if the clock is set back during a follow-up, e and h go on, and w keeps the question" {
