@@ -4,7 +4,7 @@ import json
 import extra/tui
 import server/scenarios {
   HostProcess, becomes_true, main_host, move_clock, power_loss, read_file, run_command,
-  start_command, wait, write_file,
+  start_command, write_file,
 }
 import ./request { News, Urgency }
 import ./samples { about, circle_of, dated, day, names, quiet, share, urgent, with_room }
@@ -111,41 +111,6 @@ pub fn mode_of(path: Str) -> Int? {
 pub fn quit(program: HostProcess) {
   program.type_text("q")
   expect program.wait_for_exit(1s) == 0
-}
-
-test "what's typed as the circle opens isn't taken for anyone's answer" with scenarios {
-  on_machine(() => {
-    write_ann_and_bo(-1, -1)
-    before = read_file(requests_path)
-    program = launch()
-    opening = screen(program)
-    program.type_text("nMary")
-    wait(1s)
-    expect read_file(requests_path) == before
-    expect opening.contains("The next sitting")
-    expect opening.contains("2 requests are off the sheet until there's fresh permission")
-    expect screen(program).contains("New request") and screen(program).contains("Who       Mary")
-
-    program.type_text("\x1b")
-    wait(1s)
-    quit(program)
-    expect read_file(requests_path) == before
-    expect run_command("circle --sheet").stdout
-      .contains("There are no requests to take home today.")
-  })
-}
-
-test "the answers that are given after f reach the sheet" with scenarios {
-  on_machine(() => {
-    write_ann_and_bo(-1, -1)
-    program = launch()
-    press(program, "f", "Ask Ann")
-    press(program, "y", "Ask Bo")
-    press(program, "n", "The next sitting")
-    expect not screen(program).contains("fresh permission")
-    quit(program)
-    expect run_command("circle --sheet").stdout.ends_with("2027\n\n* Ann's knee\n")
-  })
 }
 
 pub fn expect_sheet_is_refused() {

@@ -8,7 +8,7 @@ import ./samples {
 }
 
 pub const escape = "\x1b"
-const ctrl_x = "\x18"
+pub const ctrl_x = "\x18"
 pub const down = "\x1b[B"
 pub const right = "\x1b[C"
 
@@ -40,51 +40,6 @@ test "the home screen counts the chosen requests that don't fit apart from the u
   expect shows_in_order(leader.press("+"), ["Cy's", "chosen", "1 chosen request doesn't fit."])
 }
 
-test "a need's line breaks are a space on its row, and stay on its card" {
-  breaks = "\n".repeat(each(1, 2))
-  var leader = Leader(Circle())
-  expect leader.press("nAnn\tKnee operation{breaks}Tuesday?\r\r")
-    .contains("Knee operation Tuesday?")
-  list = leader.press("l")
-  expect shows_in_order(list, ["Knee operation Tuesday?", "│ Knee operation  ", "│ Tuesday?"])
-  expect leader.state.circle.requests[0].details.need == "Knee operation{breaks}Tuesday?"
-}
-
-test "a new request is private unless wording is entered for it" {
-  var leader = Leader(Circle())
-  expect leader.press("nAnn\tWork\r").contains("What may be shared for Ann?")
-  _ = leader.press(each("\r", escape, "A friend" + escape))
-  expect leader.press("\r").contains("Private.")
-}
-
-test "a card says what may be shared, until that runs out" {
-  var leader = Leader(Circle())
-  screen = leader.press("nAnn\tWork\rA friend needs work\t2027-01-10\r\r")
-  expect screen.contains("until 10 January 2027") and screen.contains("“A friend needs work”")
-  leader.today = day(3)
-  expect leader.press("").contains("Permission has run out")
-}
-
-test "long notes don't hide that a request is private" {
-  var leader =
-    Leader(circle_of([Details { who: "Ann", need: "A line of her letter\n".repeat(12) }]))
-  expect leader.press("\r").contains("Private.")
-}
-
-test "undoing a mark doesn't bring back a permission that was withdrawn since" {
-  var leader = Leader(Circle())
-  _ = leader.press("nAnn\tWork\rA friend\r\rp")
-  leader.state.circle.set_permission(0, none)
-  expect leader.press("u").contains("Private.")
-}
-
-test "wishes can be changed during a sitting, which then goes on" {
-  var leader = Leader(three())
-  shared = leader.press("\rpwpraise\r")
-  expect shared.contains("2 of 3") and shared.contains("“praise”")
-  expect leader.press("w\x15\r").contains("Private.")
-}
-
 // Ann's and Cy's permissions ran out yesterday. Bo's holds, and Di's request is private.
 pub fn with_expired() -> Leader {
   var requests = circle_of(quiet_ones("Ann Bo Cy Di"))
@@ -100,100 +55,7 @@ pub fn screen_after(requests: Circle, keys: Str) -> Text {
   leader.press(keys)
 }
 
-type Repeats = Int where 1 <= it <= 200
-
-test "every card opens with the person's wishes in sight, however long the notes are" (
-  who: Repeats,
-  need: Repeats,
-  topic: Repeats,
-) {
-  var requests = circle_of([
-    Details { who: "Ann ".repeat(who), need: "Work ".repeat(need), topic: "Jobs ".repeat(topic) },
-  ])
-
-  hear(edit requests, 0, "Better ".repeat(need))
-  for keys in ["\r", "l"] { expect screen_after(requests, keys).contains("Private.") }
-
-  share(edit requests, 0, "A friend")
-  for keys in ["\r", "l"] {
-    card = screen_after(requests, keys)
-    expect card.contains("May be shared until") and card.contains("“A friend”")
-  }
-
-  share(edit requests, 0, "A friend", last_day: -1)
-  for keys in ["f", "\r", "l"] {
-    card = screen_after(requests, keys)
-    expect card.contains("Permission has run out") and card.contains("“A friend”")
-  }
-}
-
-test "f asks about each permission that has run out" {
-  var leader = with_expired()
-  expect leader.press(each("f", "tf")).contains("Ask Ann")
-  expect leader.press("y").contains("Ask Cy")
-  expect not leader.press("n").contains("fresh permission")
-
-  page = leader.press("t")
-  expect page.contains("Words 0") and page.contains("Words 1") and not page.contains("Words 2")
-  expect leader.state.circle.requests[0].permission?.last_day == day(90)
-}
-
-test "fresh permission can be for new words" {
-  var leader = with_expired()
-  expect leader.press("fw\x15Fewer words\r").contains("Ask Cy")
-  _ = leader.press(escape)
-  page = leader.press("t")
-  expect page.contains("Fewer words") and not page.contains("Words 0")
-}
-
-test "looking at an expired wording, or mending it, doesn't put it back on the sheet" {
-  var leader = with_expired()
-  form = leader.press("{each("\r", "l")}w{each("", ".")}\r")
-  expect not sheet.text(leader.state.circle, day(0)).contains("Words 0")
-  expect form.contains("That day has passed")
-
-  // Once Ann has been asked, the leader clears the day or types another.
-  expect leader.press("\t\x15\r").contains("May be shared until 8 April 2027")
-}
-
-test "someone who hasn't answered stays off the sheet, and keeps their place in line" {
-  var leader = with_expired()
-  _ = leader.press("fw" + escape)
-  expect leader.press("cs").contains("2 requests are off the sheet")
-  expect not leader.press("t").contains("Words 0")
-  expect leader.press("f").contains("Ask Ann")
-  standing = leader.state.circle.requests[0].standing
-  expect standing.needs_call and standing.ticket == 0
-}
-
 pub const private_warning = "Private. Pray without sharing the details."
-
-fn at_length(who: Str) -> Details {
-  Details { who, need: "A line about {who}\n".repeat(6).trim() }
-}
-
-test "after an erasure, the next card starts at its top" {
-  var leader = Leader(circle_of([at_length("Ann"), at_length("Bo")]))
-  share(edit leader.state.circle, 0, "Ann knee")
-  for keys in ["l", "\t", down] { _ = leader.press(keys) }
-  expect not leader.press(down).contains("May be shared")
-  _ = leader.press("x")
-  expect shows_in_order(leader.press("y"), [private_warning, "A line about Bo"])
-}
-
-// Cy is first in line and third to be added, so a mix-up of the two would reach Ann.
-test "each screen records wishes for the person that it shows" {
-  var leader = with_expired()
-  for index in 0..2 { leader.state.circle.mark(index, :prayed, day(0)) }
-
-  // These lead to Cy on the asking screen, in a sitting and on the list.
-  card = leader.press(each("fs", "\r", "l"))
-  expect card.contains("“Words 2”")
-  expect leader.press("w").contains("What may be shared for Cy?")
-  _ = leader.press("\x15New words\t\x15\r")
-  wordings = leader.state.circle.requests.filter_map(held => held.permission?.wording)
-  expect wordings.join(", ") == "Words 0, Words 1, New words"
-}
 
 fn Leader.news_of(self, index: Size) -> Text {
   @state.circle.requests[index].news.map(entry => copy entry.words).join(", ")
@@ -386,7 +248,7 @@ test "a past date is asked about until there's news from after it" {
 }
 
 // On day 15, Bo has a past date and a lapsed urgency. Ann has a past date, and a shorter wait.
-fn with_two_follow_ups() -> Leader {
+pub fn with_two_follow_ups() -> Leader {
   var leader = Leader(circle_of([dated("Ann", 3), Details { ..dated("Bo", 3), is_urgent: true }]))
   for (on, marks) in [(1, "pp"), (2, "ps")] {
     leader.today = day(on)
@@ -451,12 +313,6 @@ test "one question's answers do nothing at the other, and Esc leaves the rest fo
   before = copy leader.state.circle
   expect leader.press(others).contains(question)
   expect leader.press(escape).contains("2 requests need") and leader.state.circle == before
-}
-
-test "w in a follow-up doesn't revive a permission that has run out" {
-  var leader = with_two_follow_ups()
-  share(edit leader.state.circle, 1, "Bo's job", last_day: 14)
-  expect leader.press("ow\r").contains("That day has passed")
 }
 
 // Finds an active request on the list, types the keys there, and goes back to the first screen.
@@ -561,39 +417,6 @@ test "of a follow-up's answers, only a ends a choice" {
   expect leader.press("o").contains("chosen for the next sitting")
   _ = leader.press(keys)
   expect leader.chosen() == if keys == "a" { "" } else { "Bo" }
-}
-
-test "at 80 by 24, no key or reminder is cut off, even below all the warnings" {
-  var leader = with_two_follow_ups()
-  for _ in 0..30 {
-    leader.state.circle.add(urgent("Cy"), day(15))
-    hear(edit leader.state.circle, 1, "Much the same. ".repeat(20))
-  }
-
-  share(edit leader.state.circle, 1, "Bo's job", last_day: 14)
-  leader.state.circle.set_needs_call(0, true)
-  for index in 2..30 { leader.state.circle.set_chosen(index, true) }
-  leader.state.circle.places = 25
-  for warning in Warning.all { leader.state.warnings[warning] = "the disk is full" }
-
-  either = "a answered|c needs a call|s not asked yet|e edit|w what may be shared|Esc later"
-  screens: List<(Text, Text)> = [
-    (
-      "",
-      "4 chosen requests don't fit. Press + to make room.|to make room.|to see who.|Press f to ask.|Press o to ask.|t take-home sheet|Q quit without saving",
-    ),
-    ("\rc", "s skip|u undo \"needs a call\"|h news|e edit|w what may be shared|Esc stop"),
-    ("l/o\r", "r rest 4 weeks|h news|e edit|w what may be shared|x erase|/ find|Esc show all"),
-    ("l", "c needs a call|a answered|r rest 4 weeks|i choose for next sitting|Esc back"),
-    ("li", "c needs a call|a answered|r rest 4 weeks|i take the choice back|Esc back"),
-    ("o", "h news|d drop the date|{either}"),
-    ("od", "y yes, still urgent|n no longer urgent|h news|{either}"),
-    ("oh", "Not saved|Enter save|Esc cancel|choose an entry|Ctrl-X remove it"),
-    ("oh{ctrl_x}", "y remove it|Esc keep it"),
-  ]
-
-  (keys, listed) = screens[each(0..screens.size)]
-  expect shows_in_order(leader.press(keys), listed.split('|').list())
 }
 
 // Picks one of the keys or clicks that the screen listens for, other than quitting.
@@ -755,74 +578,6 @@ test "over months of choices, the circle agrees with the minutes" {
   )
 }
 
-// Returns whose card is on the screen, going by the notes inside its frame.
-fn card_owner(screen: Str, people: [Text]) -> Text? {
-  card = screen.lines().filter(row => row.contains("│")).join("\n")
-  copy people.first_where(who => card.contains("A line about {who}"))
-}
-
-const wishes_openings: List<Text> = ["Private.", "May be shared until", "Permission has run out"]
-
-// Keys that come together have no frame between them, so a card can follow one on another screen.
-test "on every screen, a card starts at its top whenever it comes to show another request" {
-  people: List<Text> = ["Ann", "Bo", "Cy", "Di", "Ed"]
-  var requests = circle_of(people.map(who => Details {
-    ..dated(who, -1),
-    need: "A line about {who}\n".repeat(30),
-  }))
-
-  for index in [0, 2, 3] { share(edit requests, index, "Words", last_day: -1) }
-  requests.mark(each(0..2), :prayed, day(0))
-
-  (opening, moves) = each(
-    ("l", "xy|a|r|\t{down}|/Di\r|c{right}"),
-    ("\r", "p|s|a|su|ssu"),
-    ("f", "y|n|s|c"),
-    ("o", "d|a|s|hHome\r"),
-  )
-  whole_escape = "\x1b[27u"
-  elsewhere = ["l", "\r", "f", "o"].map(keys => whole_escape + keys)
-  choices = moves.split('|').map(keys => copy keys) + elsewhere
-
-  var leader = Leader(requests)
-  var owner = card_owner(leader.press(opening), people)
-  for _ in 0..2 {
-    if leader.session.focused_name() == "requests" { _ = leader.press("\t") }
-    scrolled = leader.press(down.repeat(5))
-    expect not wishes_openings.any(wishes => scrolled.contains(wishes))
-
-    screen = leader.press(choices[each(0..choices.size)])
-    shown = card_owner(screen, people) else return
-    expect shown == owner or wishes_openings.any(wishes => screen.contains(wishes))
-    owner = shown
-  }
-}
-
-table LineBreak       | text: Str {
-  line_feed           | "\n"
-  carriage_return     | "\r"
-  vertical_tab        | "\x0b"
-  form_feed           | "\x0c"
-  next_line           | "\u{85}"
-  line_separator      | "\u{2028}"
-  paragraph_separator | "\u{2029}"
-}
-
-type Breaks = List<LineBreak> where 1 <= it.size <= 4
-
-test "wherever a need is shown on one row, each run of line breaks is one space" (
-  first: Breaks,
-  second: Breaks,
-) {
-  runs = [first, second].map(run => run.map(each_break => each_break.text).join(""))
-  requests = circle_of([Details { who: "Ann", need: "Knee{runs[0]}or  hip?{runs[1]}Tuesday" }])
-
-  // These lead to the plan, the list, the summary of a sitting and the question before erasing.
-  for (keys, lead) in [("", "  "), ("l", "  "), ("\rp", "  "), ("lx", "Ann: ")] {
-    expect screen_after(requests, keys).contains("{lead}Knee or  hip? Tuesday ")
-  }
-}
-
 fn event_for(typed: Char) -> tui.Event {
   match typed {
     '\r' => :key(:enter, :plain)
@@ -834,29 +589,6 @@ fn event_for(typed: Char) -> tui.Event {
     '→' => :key(:right, :plain)
     else => :key(:char(typed), :plain)
   }
-}
-
-test "a card gives all of its facts in order, over two rows" {
-  requests = circle_of([Details { ..dated("Ann", -1), topic: "Health", is_urgent: true }])
-  rows = screen_after(requests, "lci").lines().map(row => copy row.replace("│", "").trim())
-  first = rows.find_where(row => row.starts_with("waiting")) else panic("the card is shown")
-  expect rows[first..first + 2].join(" ")
-    == "waiting since today · chosen for the next sitting · urgent · event on 7 January 2027 (yesterday) · topic: Health · needs a call"
-}
-
-test "saving the form answers a question about permission, and Esc leaves it standing" {
-  var leader = Leader(circle_of(quiet_ones("Ann Bo")))
-  for index, wording in ["Ann knee", "Bo job"] {
-    share(edit leader.state.circle, index, wording, last_day: -1)
-  }
-
-  expect leader.press("tfw" + escape).contains("Ask Ann")
-  expect leader.press("w\x15\r").contains("Ask Bo")
-  home = leader.press("w\r")
-  expect home.contains("The next sitting") and not home.contains("permission")
-  expect leader.state.circle.requests[0].permission is none
-  expect leader.state.circle.requests[1].permission?.last_day == Date.of(2027, 4, 8)
-  expect sheet.text(leader.state.circle, day(0)).ends_with("2027\n\n* Bo job\n")
 }
 
 test "if the clock is set back during a follow-up, e and h go on, and w keeps the question" {
