@@ -6,8 +6,8 @@ import server/scenarios {
   HostProcess, becomes_true, main_host, move_clock, power_loss, read_file, run_command,
   start_command, write_file,
 }
-import ./request { News, Urgency }
-import ./samples { about, circle_of, dated, day, names, quiet, share, urgent, with_room }
+import ./request { Urgency }
+import ./samples { circle_of, day, names, quiet, share }
 
 pub const requests_path = "circle/requests.json"
 pub const sheet_path = "circle/take-home-sheet.txt"
@@ -67,7 +67,7 @@ pub fn whole_disk() -> (Map<Text, List<u8>>, Map<Text, Bool>) {
   main_host().edit_disk(disk => (disk.files, disk.folders))
 }
 
-fn write_circle(circle: Circle) { write_file(requests_path, json.encode(circle)) }
+pub fn write_circle(circle: Circle) { write_file(requests_path, json.encode(circle)) }
 
 // Saves a circle in which each person allows these words, until this many days from today.
 pub fn write_wishes(wishes: [(Str, Str, Int)]) {
@@ -161,7 +161,7 @@ pub fn expect_warnings(program: HostProcess, is_unsaved: Bool, is_sheet_stuck: B
 }
 
 // This was saved before urgency could lapse. Cy was added 100 days ago, and prayed for 7 days ago.
-const older_circle = `{"requests":[{"details":{"who":"Cy","need":"Work","topic":"Jobs","event":null,"is_urgent":true},"standing":{"ticket":4,"added":"2026-11-21","last_turn":"2027-02-22","status":"open","needs_call":true},"permission":{"wording":"A friend","given":"2027-02-22","last_day":"2027-05-23"}}],"places":3,"rhythm":"weekly"}`
+pub const older_circle = `{"requests":[{"details":{"who":"Cy","need":"Work","topic":"Jobs","event":null,"is_urgent":true},"standing":{"ticket":4,"added":"2026-11-21","last_turn":"2027-02-22","status":"open","needs_call":true},"permission":{"wording":"A friend","given":"2027-02-22","last_day":"2027-05-23"}}],"places":3,"rhythm":"weekly"}`
 
 test "an older circle's urgency starts on the day that it's first opened" with scenarios {
   on_machine(() => {
@@ -188,124 +188,5 @@ test "an older circle's urgency starts on the day that it's first opened" with s
     move_clock(24h)
     press(second, "", "1 request needs following up")
     press(second, "o", "waiting 8 days · urgency has lapsed")
-  })
-}
-
-test "an older circle opens with nobody chosen" with scenarios {
-  on_machine(() => {
-    write_file(requests_path, older_circle)
-    program = launch()
-    press(program, "l", "A friend")
-    expect not screen(program).contains("chosen")
-    expect saved_circle().requests.map(held => held.standing.is_chosen) == [false]
-  })
-}
-
-test "news reaches no sheet, and leaves the folder with its request" with scenarios {
-  var requests = circle_of([dated("Ann", 3), urgent("Bo")])
-  share(edit requests, 0, "Ann's knee")
-  share(edit requests, 1, "Bo's job", last_day: 7)
-  requests.mark(1, :prayed, day(7))
-  just_ann = "For your prayers\n1 March 2027\n\n* Ann's knee\n"
-
-  on_machine(() => {
-    write_circle(requests)
-    first = launch()
-    press(first, "ohBiopsy clear\rhBiopsy clear\r", "1 March 2027: Biopsy clear")
-    expect screen(first).contains("Is Bo's need still urgent?")
-    press(first, "y", "1 request is off the sheet until there's fresh permission")
-    press(first, "tp", "Ready to print")
-    preview = screen(first)
-    expect preview.contains("Ann's knee")
-      and not preview.contains("Biopsy")
-      and not preview.contains("Bo's job")
-    expect saved_sheet() == just_ann
-    press(first, "\x1b", "The next sitting")
-    quit(first)
-    expect run_command("circle --sheet").stdout == just_ann
-
-    second = launch()
-    press(second, "l/Biopsy\r", "Showing “Biopsy”")
-    expect screen(second).contains("Active 2")
-    press(second, "xyxy", "Nobody is here")
-    expect scenarios.count_files_containing("Biopsy") == 0
-  })
-}
-
-test "news that was added before an undo is there at the next opening" with scenarios {
-  on_machine(() => {
-    write_ann_and_bo()
-    var expected = saved_circle()
-    program = launch()
-    press(program, "\rphpass a cup\r", "2027: pass a cup")
-    press(program, "u", "1 of 2")
-    press(program, "\x1b", "The next sitting")
-    quit(program)
-
-    press(launch(), "\rs", "1 March 2027: pass a cup")
-    expected.add_news(1, News { heard: day(first_day), words: "pass a cup" })
-    expect saved_circle() == expected
-  })
-}
-
-// Returns the first screen's rows about requests, each as its name and its remark.
-fn plan_rows(program: HostProcess) -> Text {
-  rows = screen(program).lines().filter(row => row.contains("A need of"))
-  rows.map(row => "{row[..22].trim()}: {row[57..].trim()}").join(", ")
-}
-
-test "a choice is still there after an edit, and at the next opening" with scenarios {
-  var requests =
-    with_room(3, [quiet("Ann"), quiet("Bo"), urgent("Cy"), dated("Di", first_day + 2), quiet("Ed")])
-  with_ed = "Ann: waited longest, Ed: chosen, Di: event in 2 days"
-
-  on_machine(() => {
-    write_circle(requests)
-    first = launch()
-    press(first, "l\x1b[B\x1b[B\x1b[B\x1b[Bie\t knee\r", "chosen for the next sitting")
-    press(first, "\x1b", "1 dated or urgent request doesn't fit")
-    expect plan_rows(first) == with_ed
-    if each(true, false) { quit(first) } else { power_loss() }
-
-    second = launch()
-    expect plan_rows(second) == with_ed
-    expect screen(second).contains("1 dated or urgent request doesn't fit")
-    press(second, "l\x1b[B\x1b[B\x1b[B\x1b[B", "chosen for the next sitting")
-    expect screen(second).contains("Ed's knee") and screen(second).count("chosen") == 2
-    press(second, "i\x1b", "The next sitting")
-    expect plan_rows(second) == "Ann: waited longest, Di: event in 2 days, Cy: urgent"
-  })
-}
-
-test "choosing a private request puts nothing on any sheet" with scenarios {
-  var requests = with_room(4, [
-    about("Ann", "Health"),
-    quiet("Bo"),
-    about("Cy", "Health"),
-    quiet("Di"),
-    quiet("Ed"),
-  ])
-  share(edit requests, 0, "Ann's knee")
-  just_ann = "For your prayers\n1 March 2027\n\n* Ann's knee\n"
-
-  on_machine(() => {
-    write_circle(requests)
-    program = launch()
-    press(program, "l/Ed's\ri", "chosen for the next sitting")
-    (above_card, _) = screen(program).cut_text("Private.")
-    expect above_card.lines().last_items(2)[0].contains("───")
-      and not above_card.contains("next sit")
-    press(program, "\x1b", "Esc back")
-    press(program, "\x1b", "The next sitting")
-    expect plan_rows(program)
-      == "Ann: waited longest, Cy: waiting 52 days, Ed: chosen, Bo: waiting 52 days"
-
-    press(program, "tp", "Ready to print")
-    preview = screen(program)
-    expect preview.contains("* Ann's knee") and preview.count("*") == 1
-    expect saved_sheet() == just_ann
-    press(program, "\x1b", "The next sitting")
-    quit(program)
-    expect run_command("circle --sheet").stdout == just_ann
   })
 }

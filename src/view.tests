@@ -3,8 +3,7 @@ import random
 import ./circle { Circle }
 import ./minutes { Minutes }
 import ./samples {
-  circle_of, dated, day, hear, names, planned_names, quiet, quiet_ones, share, three, urgent,
-  with_room,
+  circle_of, dated, day, planned_names, quiet, quiet_ones, share, urgent, with_room,
 }
 
 pub const escape = "\x1b"
@@ -57,113 +56,9 @@ pub fn screen_after(requests: Circle, keys: Str) -> Text {
 
 pub const private_warning = "Private. Pray without sharing the details."
 
-fn Leader.news_of(self, index: Size) -> Text {
-  @state.circle.requests[index].news.map(entry => copy entry.words).join(", ")
-}
-
 pub fn shows_in_order(screen: Str, texts: [Str]) -> Bool {
   first = texts.first() else return true
   screen.cut_text(first) is (_, some(rest)) and shows_in_order(rest, texts[1..])
-}
-
-test "news is added for the person who is shown, in a sitting or on any tab of the list" {
-  var leader = Leader(three())
-  _ = leader.press("\rpp" + escape)
-  hear(edit leader.state.circle, 2, "Went in")
-  share(edit leader.state.circle, 2, "A friend")
-  leader.today = day(1)
-  _ = leader.press(each("\r", "l", "lc{right}", "lr{right}{right}", "la{right}{right}{right}"))
-  standing = leader.state.circle.requests[2].standing
-
-  card = leader.press("h Came home \r")
-  expect shows_in_order(card, [
-    "“A friend”",
-    "A need of Cy's",
-    "9 January 2027: Came home",
-    "h news",
-  ])
-  expect not card.contains("Went in") and leader.state.circle.requests[2].standing == standing
-  expect shows_in_order(leader.press("h"), [
-    "News of Cy",
-    "9 January 2027: Came home",
-    "8 January 2027: Went in",
-  ])
-}
-
-test "a blank line or Esc closes the news, and adds nothing" {
-  var leader = Leader(three())
-  _ = leader.press("\rh" + each("\r", "  \r", "\u{a0}\r", "Better" + escape))
-  expect leader.state.dialog is none and leader.state.screen is :sitting(_)
-  expect leader.state.circle == three()
-}
-
-test "all of 30 entries can be reached, and none hides that a request is private" {
-  var leader = Leader(three())
-  for number in 0..30 { hear(edit leader.state.circle, 0, "Entry {number}.") }
-  expect shows_in_order(leader.press("\r"), ["Private", "Ann", "Entry 29."])
-  for number in reverse 0..30 {
-    screen = leader.press(if number == 29 { "h" } else { down })
-    expect shows_in_order(screen, ["what you've heard", "Entry {number}.", "Esc cancel"])
-  }
-
-  _ = leader.press("\r")
-  expect leader.state.circle.requests[0].news.size == 30
-}
-
-test "an entry that's taller than the screen can be read to its end" {
-  var leader = Leader(three())
-  words = List.filled_by(500, number => "<{number}>")
-  for entry in ["Before", words.join(" "), "After"] { hear(edit leader.state.circle, 0, entry) }
-  var seen = leader.press("\rh")
-  for _ in 0..60 { seen.add(leader.press(down)) }
-  expect words.all(word => seen.contains(word)) and seen.contains("Before")
-}
-
-test "news isn't taken for marks, and u doesn't take it back" {
-  var leader = Leader(three())
-  leader.today = day(5)
-  expect shows_in_order(leader.press("\rphpass a cup\ru"), ["1 of 3", "Ann", "waiting 5 days"])
-  var expected = three()
-  hear(edit expected, 1, "pass a cup", on: 5)
-  expect leader.state.circle == expected and leader.news_of(1) == "pass a cup"
-}
-
-test "any one entry of news can be removed, after confirming" {
-  var leader = Leader(three())
-  for words in ["One", "Two", "Three"] { hear(edit leader.state.circle, 1, words) }
-  (steps, chosen, others) =
-    each((0, "Three", "Two, One"), (1, "Two", "Three, One"), (2, "One", "Three, Two"))
-  question = leader.press("l{down}hFour" + down.repeat(steps) + ctrl_x)
-  expect shows_in_order(question, ["Remove this entry", chosen, "y remove it"])
-  expect leader.press(escape).contains("News of Bo") and leader.news_of(1) == "Three, Two, One"
-  expect leader.press(ctrl_x + "y").contains("News of Bo") and leader.news_of(1) == others
-
-  // What was on the line is still there.
-  _ = leader.press("\r")
-  expect leader.news_of(1) == "Four, {others}"
-}
-
-test "the entry that's removed is the chosen one, even below one that's taller than the list" {
-  var leader = Leader(three())
-  for words in ["Short", "Long ".repeat(500)] { hear(edit leader.state.circle, 0, words) }
-  _ = leader.press("\rh" + down.repeat(10) + ctrl_x + "y")
-  expect leader.news_of(0) == "Long ".repeat(500)
-  expect leader.press(ctrl_x + "y" + ctrl_x).contains("no news yet")
-}
-
-test "Tab and clicks leave the keys with the line for news" {
-  var leader = Leader(three())
-  hear(edit leader.state.circle, 0, "One")
-  row = each(10..16)
-  _ = leader.press("lh\t\x1b[<0;20;{row}M\x1b[<0;20;{row}mRoxy\r")
-  expect leader.news_of(0) == "Roxy, One"
-}
-
-test "a search finds any entry of news" {
-  var leader = Leader(three())
-  for words in ["Biopsy clear", "Home"] { hear(edit leader.state.circle, 1, words) }
-  found = leader.press("l/biopsy")
-  expect found.contains("Active 1") and found.contains("A need of Bo's")
 }
 
 const one_follow_up = "1 request needs following up"
@@ -316,107 +211,15 @@ test "one question's answers do nothing at the other, and Esc leaves the rest fo
 }
 
 // Finds an active request on the list, types the keys there, and goes back to the first screen.
-fn Leader.on_list(edit self, who: Str, keys: Str) -> Text {
+pub fn Leader.on_list(edit self, who: Str, keys: Str) -> Text {
   for typed in ["l/{who}'s\r{keys}", escape] { _ = @press(typed) }
   @press(escape)
-}
-
-fn Leader.chosen(self) -> Text {
-  names(@state.circle.requests.filter(held => held.standing.is_chosen))
 }
 
 // Returns what the first row about this person says at the right.
 pub fn remark_on(screen: Str, who: Str) -> Text {
   (_, some(rest)) = screen.cut_text("A need of {who}'s") else panic("{who} isn't shown")
   rest.lines()[0].trim()
-}
-
-test "i gives a request a place before dated and urgent ones, and i again takes that back" {
-  var leader =
-    Leader(with_room(3, [quiet("Ann"), quiet("Bo"), urgent("Cy"), dated("Di", 2), quiet("Ed")]))
-  before = copy leader.state.circle
-  expect leader.plan() == "Ann Di Cy"
-
-  list = leader.press("l" + down.repeat(4) + "i")
-  expect remark_on(list, "Ed") == "chosen" and list.contains("chosen for the next sitting")
-  home = leader.press(escape)
-  expect leader.plan() == "Ann Ed Di" and remark_on(home, "Ed") == "chosen"
-  expect home.contains("1 dated or urgent request doesn't fit")
-  expect shows_in_order(leader.press("\rs"), ["2 of 3", "chosen", "chosen for the next sitting"])
-  _ = leader.press(escape)
-
-  expect not leader.on_list("Ed", "i").contains("chosen")
-  expect leader.plan() == "Ann Di Cy" and leader.state.circle == before
-}
-
-test "a skip or stopping early leaves a request chosen, and a turn doesn't" {
-  var leader = Leader(with_room(3, quiet_ones("Ann Bo Cy Di Ed")))
-  for who in ["Ed", "Di"] { _ = leader.on_list(who, "i") }
-  expect leader.plan() == "Ann Di Ed"
-
-  leader.today = day(7)
-  _ = leader.press("\rpp" + each("s\r", escape))
-  expect leader.plan() == "Bo Ed Cy" and leader.chosen() == "Ed"
-  expect leader.press("l/Ed's\r").contains("waiting 7 days · chosen for the next sitting")
-}
-
-test "u restores the choice with the mark that it takes back" {
-  var leader = Leader(with_room(2, quiet_ones("Ann Bo Cy")))
-  _ = leader.on_list("Cy", "i")
-  (undo, planned, chosen) = each(("u", "Ann Cy", "Cy"), ("", "Ann Bo", ""))
-  _ = leader.press("\rs" + each("p", "c", "a", "r") + undo + escape)
-  expect leader.plan() == planned and leader.chosen() == chosen
-}
-
-test "of too many chosen requests, the longest waits go in, and the others stay chosen" {
-  var leader = Leader(with_room(2, quiet_ones("Ann Bo Cy") + [urgent("Di")]))
-  for who in ["Di", "Cy", "Ann"] { _ = leader.on_list(who, "i") }
-  home = leader.press("")
-  expect leader.plan() == "Ann Cy"
-  expect remark_on(home, "Ann") == "waited longest" and remark_on(home, "Cy") == "chosen"
-  expect home.contains("1 chosen request doesn't fit") and home.count("Press") == 1
-  expect remark_on(leader.press("l"), "Ann") == "chosen"
-  _ = leader.press(escape)
-
-  (keys, planned, chosen) = each(("+", "Ann Cy Di", "Ann Cy Di"), ("\rpp\r", "Bo Di", "Di"))
-  expect not leader.press(keys).contains("Press")
-  expect leader.plan() == planned and leader.chosen() == chosen
-}
-
-test "a choice counts after a turn today, and ends for good at a rest or an answer" {
-  var leader = Leader(with_room(2, quiet_ones("Ann Bo Cy Di")))
-  leader.today = day(7)
-  _ = leader.press("\rpp\r")
-  _ = leader.on_list("Bo", "i")
-  expect leader.plan() == "Cy Bo"
-  leader.today = day(14)
-  expect leader.plan() == "Cy Bo"
-
-  (mark, tabs) = each(("r", 2), ("a", 3))
-  shelved = leader.press("l" + down.repeat(3) + mark + right.repeat(tabs))
-  expect shelved.contains("b bring back") and not shelved.contains(" i ")
-  before = copy leader.state.circle
-  expect leader.press("i") == shelved and leader.state.circle == before
-  _ = leader.press("b")
-  expect leader.plan() == "Cy Di" and leader.chosen() == ""
-}
-
-test "i is offered for private and expired requests, and on the calls while they're active" {
-  var leader = with_expired()
-  for who in ["Ann", "Di"] { _ = leader.on_list(who, "ci") }
-  expect leader.chosen() == "Ann Di"
-  expect remark_on(leader.press("c"), "Di") == "chosen"
-  expect leader.press("i").contains("i choose for next sitting") and leader.chosen() == "Di"
-  expect not leader.press("ri").contains(" i ") and leader.chosen() == "Di"
-}
-
-test "of a follow-up's answers, only a ends a choice" {
-  var leader = with_two_follow_ups()
-  _ = leader.on_list("Bo", "i")
-  keys = each("a", "c", "s", "dy", "dn", "hHome\r", "wA friend\r")
-  expect leader.press("o").contains("chosen for the next sitting")
-  _ = leader.press(keys)
-  expect leader.chosen() == if keys == "a" { "" } else { "Bo" }
 }
 
 // Picks one of the keys or clicks that the screen listens for, other than quitting.
