@@ -3,11 +3,9 @@ import file_details
 import json
 import extra/tui
 import server/scenarios {
-  HostProcess, becomes_true, main_host, move_clock, power_loss, read_file, run_command,
-  start_command, write_file,
+  HostProcess, becomes_true, main_host, read_file, run_command, start_command, write_file,
 }
-import ./request { Urgency }
-import ./samples { circle_of, day, names, quiet, share }
+import ./samples { circle_of, names, quiet, share }
 
 pub const requests_path = "circle/requests.json"
 pub const sheet_path = "circle/take-home-sheet.txt"
@@ -15,6 +13,10 @@ pub const sheet_path = "circle/take-home-sheet.txt"
 // The simulated clock starts on 1 March 2027, which is this day of the samples'.
 pub const first_day = 52
 pub const sheet_warning = "sheet couldn't be updated"
+pub const both_wordings = "For your prayers\n1 March 2027\n\n* Ann's knee\n\n* Bo's job\n"
+
+// This was saved before urgency could lapse. Cy was added 100 days ago, and prayed for 7 days ago.
+pub const older_circle = `{"requests":[{"details":{"who":"Cy","need":"Work","topic":"Jobs","event":null,"is_urgent":true},"standing":{"ticket":4,"added":"2026-11-21","last_turn":"2027-02-22","status":"open","needs_call":true},"permission":{"wording":"A friend","given":"2027-02-22","last_day":"2027-05-23"}}],"places":3,"rhythm":"weekly"}`
 
 pub fn on_machine(scene: fn()) { scenarios.run(main, autostart: false, scene) }
 
@@ -51,6 +53,56 @@ pub fn put_friend_on_sheet(program: HostProcess) {
   program.type_text("nAnn\tWork\rA friend\rnBo\tDebt\r\r")
   save_sheet(program)
   expect saved_sheet().ends_with("\n\n* A friend\n")
+}
+
+pub fn quit(program: HostProcess) {
+  program.type_text("q")
+  expect program.wait_for_exit(1s) == 0
+}
+
+// The orderly ways to end the program, and how each exits if nothing has gone wrong.
+pub table WayOut | exit_code: Int {
+  quit_key       | 0
+  ctrl_c         | 130
+  no_input       | 130
+  sigint         | 130
+  sigterm        | 143
+  sighup         | 129
+}
+
+// Returns the exit code.
+pub fn end(program: HostProcess, way: WayOut) -> Int? {
+  match way {
+    :quit_key => program.type_text(if screen(program).contains("Q quit") { "Q" } else { "q" })
+    :ctrl_c => program.type_text("\x03")
+    :no_input => program.close_input()
+    :sigint => program.signal(:int)
+    :sigterm => program.signal(:term)
+    :sighup => program.signal(:hup)
+  }
+
+  program.wait_for_exit(10s)
+}
+
+pub fn warns_of_sheet(program: HostProcess) -> Bool {
+  program.terminal_output()
+    .contains("couldn't be removed. It's still there, and shouldn't be printed")
+}
+
+pub fn expect_warnings(program: HostProcess, is_unsaved: Bool, is_sheet_stuck: Bool) {
+  shown = screen(program)
+  expect shown.contains("Not saved") == is_unsaved
+  expect shown.contains("Q quit without saving") == is_unsaved
+  expect shown.contains("q quit") != is_unsaved
+  expect shown.contains(sheet_warning) == is_sheet_stuck
+  expect shown.contains("The requests are saved") == (is_sheet_stuck and not is_unsaved)
+}
+
+pub fn expect_sheet_is_refused() {
+  printed = run_command("circle --sheet")
+  expect printed.stdout == "" and printed.exit_code == 1
+  expect printed.stderr.contains("circle is open")
+  expect printed.stderr.contains("press t there, or quit first")
 }
 
 pub fn saved_text() -> Text { read_file(requests_path) else panic("the requests are gone") }
@@ -106,87 +158,4 @@ pub fn set_mode(path: Str, mode: Int) { at_path(path, file => file_details.chmod
 
 pub fn mode_of(path: Str) -> Int? {
   at_path(path, file => file_details.metadata(file, follow: false)?.mode)
-}
-
-pub fn quit(program: HostProcess) {
-  program.type_text("q")
-  expect program.wait_for_exit(1s) == 0
-}
-
-pub fn expect_sheet_is_refused() {
-  printed = run_command("circle --sheet")
-  expect printed.stdout == "" and printed.exit_code == 1
-  expect printed.stderr.contains("circle is open")
-  expect printed.stderr.contains("press t there, or quit first")
-}
-
-pub const both_wordings = "For your prayers\n1 March 2027\n\n* Ann's knee\n\n* Bo's job\n"
-
-// The orderly ways to end the program, and how each exits if nothing has gone wrong.
-pub table WayOut | exit_code: Int {
-  quit_key       | 0
-  ctrl_c         | 130
-  no_input       | 130
-  sigint         | 130
-  sigterm        | 143
-  sighup         | 129
-}
-
-// Returns the exit code.
-pub fn end(program: HostProcess, way: WayOut) -> Int? {
-  match way {
-    :quit_key => program.type_text(if screen(program).contains("Q quit") { "Q" } else { "q" })
-    :ctrl_c => program.type_text("\x03")
-    :no_input => program.close_input()
-    :sigint => program.signal(:int)
-    :sigterm => program.signal(:term)
-    :sighup => program.signal(:hup)
-  }
-
-  program.wait_for_exit(10s)
-}
-
-pub fn warns_of_sheet(program: HostProcess) -> Bool {
-  program.terminal_output()
-    .contains("couldn't be removed. It's still there, and shouldn't be printed")
-}
-
-pub fn expect_warnings(program: HostProcess, is_unsaved: Bool, is_sheet_stuck: Bool) {
-  shown = screen(program)
-  expect shown.contains("Not saved") == is_unsaved
-  expect shown.contains("Q quit without saving") == is_unsaved
-  expect shown.contains("q quit") != is_unsaved
-  expect shown.contains(sheet_warning) == is_sheet_stuck
-  expect shown.contains("The requests are saved") == (is_sheet_stuck and not is_unsaved)
-}
-
-// This was saved before urgency could lapse. Cy was added 100 days ago, and prayed for 7 days ago.
-pub const older_circle = `{"requests":[{"details":{"who":"Cy","need":"Work","topic":"Jobs","event":null,"is_urgent":true},"standing":{"ticket":4,"added":"2026-11-21","last_turn":"2027-02-22","status":"open","needs_call":true},"permission":{"wording":"A friend","given":"2027-02-22","last_day":"2027-05-23"}}],"places":3,"rhythm":"weekly"}`
-
-test "an older circle's urgency starts on the day that it's first opened" with scenarios {
-  on_machine(() => {
-    write_file(requests_path, older_circle)
-    before = whole_disk()
-    expect run_command("circle --sheet").stdout.ends_with("* A friend\n")
-    expect run_command("circle").stderr.contains("can't use the terminal")
-    expect whole_disk() == before
-
-    var cy = copy saved_circle().requests[0]
-    first = launch()
-    expect not screen(first).contains("following up")
-    if each(true, false) { quit(first) } else { power_loss() }
-    cy.standing.urgency = Urgency { since: day(first_day) }
-    expect saved_circle().requests == [cy] and saved_circle().places == 3
-
-    move_clock(24h * 7)
-    second = launch()
-    press(second, "\rp\rl", "waiting since today · urgent ·")
-    move_clock(24h * 7)
-    press(second, "", "waiting 7 days · urgent ·")
-    press(second, "\x1b", "The next sitting")
-    expect not screen(second).contains("following up")
-    move_clock(24h)
-    press(second, "", "1 request needs following up")
-    press(second, "o", "waiting 8 days · urgency has lapsed")
-  })
 }

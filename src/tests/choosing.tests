@@ -61,6 +61,18 @@ test "of too many chosen requests, the longest waits go in, and the others stay 
   expect leader.plan() == planned and leader.chosen() == chosen
 }
 
+test "the home screen counts the chosen requests that don't fit apart from the urgent ones" {
+  var requests = with_room(1, [quiet("Ann"), urgent("Bo"), quiet("Cy"), urgent("Di")])
+  for index in 2..4 { requests.set_chosen(index, true) }
+  var leader = Leader(requests)
+  expect shows_in_order(leader.press(""), [
+    "2 chosen requests don't fit. Press + to make room.",
+    "1 dated or urgent request doesn't fit. Press + to make room.",
+  ])
+
+  expect shows_in_order(leader.press("+"), ["Cy's", "chosen", "1 chosen request doesn't fit."])
+}
+
 test "a skip or stopping early leaves a request chosen, and a turn doesn't" {
   var leader = Leader(with_room(3, quiet_ones("Ann Bo Cy Di Ed")))
   for who in ["Ed", "Di"] { _ = leader.on_list(who, "i") }
