@@ -41,11 +41,11 @@ pub data App {
   warnings: Map<Warning, Text> = Map(),
 }
 
-pub fn App.new(requests: Circle) -> App {
+pub fn App.new(circle: Circle) -> App {
   // No question or form is open to take the first keys for an answer.
-  claim result.screen is :home and result.dialog is none and result.circle == requests
+  claim result.screen is :home and result.dialog is none and result.circle == circle
 
-  App { circle: requests }
+  App { circle: circle }
 }
 
 pub fn App.close_dialog(edit self) {

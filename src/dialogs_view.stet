@@ -98,9 +98,7 @@ fn sharing_dialog(edit state: App, index: Size, take form: SharingForm, today: D
 }
 
 fn erase_dialog(edit state: App, index: Size) {
-  claim before circle.Circle.erase(_, erased) {
-    erased == index and key(:char('y'), _) returned true
-  }
+  claim before Circle.erase(_, erased) { erased == index and key(:char('y'), _) returned true }
 
   ui.dialog("erase", "Erase this request for good?", gap: 1, () => {
     details = state.circle.requests[index].details

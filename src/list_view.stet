@@ -56,9 +56,9 @@ fn search_row(edit shown: Listing) {
   if ui.has_changed("query", shown.query) { shown.selected = 0 }
 }
 
-fn shelf_tabs(requests: circle.Circle, edit shown: Listing, today: Date) {
+fn shelf_tabs(circle: Circle, edit shown: Listing, today: Date) {
   titles = Shelf.all.map(
-    shelf => "{shelf.title} {requests.requests.count(held => shown.shows(held, shelf, today))}"
+    shelf => "{shelf.title} {circle.requests.count(held => shown.shows(held, shelf, today))}"
   )
   var tab: Size = Int(shown.shelf)
   ui.row(() => {

@@ -44,12 +44,12 @@ pub fn Listing.shows(self, held: Request, shelf: Shelf, today: Date) -> Bool {
 }
 
 // Returns the indexes of the requests to show, with the longest-waiting first.
-pub fn Listing.rows(self, requests: Circle, today: Date) -> List<Size> {
+pub fn Listing.rows(self, circle: Circle, today: Date) -> List<Size> {
   var rows = List<Size>()
-  for index, held in requests.requests {
+  for index, held in circle.requests {
     if @shows(held, @shelf, today) { rows.push(index) }
   }
 
-  rows.sort_by_int(index => requests.requests[index].standing.ticket)
+  rows.sort_by_int(index => circle.requests[index].standing.ticket)
   rows
 }

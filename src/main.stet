@@ -125,7 +125,7 @@ fn run(folder: Path) -> u8 {
 
   local = zone.local(system.time_zone())
   _lock = storage.open(folder)
-  empty = storage.Loaded { requests: Circle(), seen: storage.LastSeen() }
+  empty = storage.Loaded { circle: Circle(), seen: storage.LastSeen() }
   loaded = (storage.load(folder) else empty) catch e {
     _ = SheetFile().discard(folder)
     fail e
@@ -166,7 +166,7 @@ fn print_sheet(folder: Path) -> u8 {
     last storage.load(from) returned some(loaded)
       and from == folder
       and last today_in returned today
-      and page == sheet.text(loaded.requests, today).bytes
+      and page == sheet.text(loaded.circle, today).bytes
   }
 
   claim if succeeds {
@@ -178,7 +178,7 @@ fn print_sheet(folder: Path) -> u8 {
   no_circle = error.other("no requests have been saved in that folder")
   _lock = storage.keep_closed(folder) else fail no_circle
   loaded = storage.load(folder) else fail no_circle
-  io.write_stdout(sheet.text(loaded.requests, today_in(zone.local(system.time_zone()))))
+  io.write_stdout(sheet.text(loaded.circle, today_in(zone.local(system.time_zone()))))
   0
 }
 

@@ -63,7 +63,7 @@ fn news_list(passages: [Passage], edit selected: Size) {
 }
 
 fn remove_news_dialog(edit state: App, index: Size, position: Size, form: NewsForm) {
-  claim before circle.Circle.remove_news(_, about, removed) {
+  claim before Circle.remove_news(_, about, removed) {
     about == index and removed == position and key(:char('y'), _) returned true
   }
 

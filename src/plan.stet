@@ -1,7 +1,7 @@
 // Chooses the requests for a sitting, and the order that they're read in.
 import time { Date }
 import unicode
-import ./circle { Circle }
+import ./circle { Circle, Rhythm }
 import ./request { Request }
 
 // Why a request is in a sitting, from the strongest reason to the weakest.
@@ -12,7 +12,7 @@ pub data Place { index: Size, reason: Reason }
 // Who has the better right to a place, with the lower going first: chosen requests, then events by
 // the next gathering, the soonest leading, then urgent needs, and then the rest. The longer wait
 // settles a tie.
-spec fn rank(held: Request, rhythm: circle.Rhythm, today: Date) -> (Int, Int, Int) {
+spec fn rank(held: Request, rhythm: Rhythm, today: Date) -> (Int, Int, Int) {
   days_ahead = match rhythm {
     :weekly => 7
     :fortnightly => 14
@@ -36,58 +36,58 @@ spec fn rank(held: Request, rhythm: circle.Rhythm, today: Date) -> (Int, Int, In
   (4, 0, held.standing.ticket)
 }
 
-pub fn next_sitting(requests: Circle, today: Date) -> List<Place> {
+pub fn next_sitting(circle: Circle, today: Date) -> List<Place> {
   // There's a sitting whenever anyone is waiting.
-  claim result.is_empty() == not requests.requests.any(held => held.is_active(today))
+  claim result.is_empty() == not circle.requests.any(held => held.is_active(today))
 
   // It fills its room as far as it can, and nobody has two places.
-  claim result.size == min(requests.places, requests.requests.count(held => held.is_active(today)))
+  claim result.size == min(circle.places, circle.requests.count(held => held.is_active(today)))
   claim result.all_distinct(place => place.index)
 
   // It's never too long, and has only active requests.
-  claim result.size <= requests.places
+  claim result.size <= circle.places
   claim every place in result {
-    place.index < requests.requests.size and requests.requests[place.index].is_active(today)
+    place.index < circle.requests.size and circle.requests[place.index].is_active(today)
   }
 
   // Nobody has waited longer than its first request.
   claim if result.first() is some(first) {
-    every held in requests.requests {
+    every held in circle.requests {
       if held.is_active(today) {
-        requests.requests[first.index].standing.ticket <= held.standing.ticket
+        circle.requests[first.index].standing.ticket <= held.standing.ticket
       }
     }
   }
 
   // Nobody is left out who has a better right than the holder of one of the other places.
-  claim every index, held in requests.requests {
+  claim every index, held in circle.requests {
     if held.is_active(today) and not result.any(place => place.index == index) {
       every place in result {
         place == result[0]
-          or rank(requests.requests[place.index], requests.rhythm, today)
-            <= rank(held, requests.rhythm, today)
+          or rank(circle.requests[place.index], circle.rhythm, today)
+            <= rank(held, circle.rhythm, today)
       }
     }
   }
 
   // A chosen request loses no place but the reserved one to a request that wasn't chosen, or to one
   // that has waited less.
-  claim every index, held in requests.requests {
+  claim every index, held in circle.requests {
     if held.is_active(today)
         and held.standing.is_chosen
         and not result.any(place => place.index == index) {
       every place in result {
         place == result[0]
-          or (requests.requests[place.index].standing.is_chosen
-            and requests.requests[place.index].standing.ticket <= held.standing.ticket)
+          or (circle.requests[place.index].standing.is_chosen
+            and circle.requests[place.index].standing.ticket <= held.standing.ticket)
       }
     }
   }
 
-  reserved = longest_waiting(requests.requests, today) else return []
+  reserved = longest_waiting(circle.requests, today) else return []
   first = Place { index: reserved, reason: :longest_waiting }
-  others = by_priority(requests, reserved, today)
-  with_related_together(requests.requests, first, others.first_items(requests.places - 1))
+  others = by_priority(circle, reserved, today)
+  with_related_together(circle.requests, first, others.first_items(circle.places - 1))
 }
 
 fn longest_waiting(requests: [Request], today: Date) -> Size? {
@@ -109,52 +109,51 @@ fn longest_waiting(requests: [Request], today: Date) -> Size? {
 }
 
 // Lists the active requests apart from the reserved one, with the most pressing first.
-fn by_priority(requests: Circle, reserved: Size, today: Date) -> List<Place> {
+fn by_priority(circle: Circle, reserved: Size, today: Date) -> List<Place> {
   claim every place in result {
-    place.index < requests.requests.size and requests.requests[place.index].is_active(today)
+    place.index < circle.requests.size and circle.requests[place.index].is_active(today)
   }
 
   claim result.all_distinct(place => place.index)
     and every place in result { place.index != reserved }
-  claim if reserved < requests.requests.size and requests.requests[reserved].is_active(today) {
-    result.size + 1 == requests.requests.count(held => held.is_active(today))
+  claim if reserved < circle.requests.size and circle.requests[reserved].is_active(today) {
+    result.size + 1 == circle.requests.count(held => held.is_active(today))
   }
 
-  claim every index, held in requests.requests {
+  claim every index, held in circle.requests {
     if index != reserved and held.is_active(today) {
-      result.has(Place { index, reason: reason_for(held, requests.rhythm, today) })
+      result.has(Place { index, reason: reason_for(held, circle.rhythm, today) })
     }
   }
 
   claim every later in 0..result.size {
     every earlier in 0..later {
-      rank(requests.requests[result[earlier].index], requests.rhythm, today)
-        <= rank(requests.requests[result[later].index], requests.rhythm, today)
+      rank(circle.requests[result[earlier].index], circle.rhythm, today)
+        <= rank(circle.requests[result[later].index], circle.rhythm, today)
     }
   }
 
   var places = List<Place>()
-  for index, held in requests.requests {
+  for index, held in circle.requests {
     invariant every place in places {
-      priority(requests.requests[place.index], place.reason)
-        == rank(requests.requests[place.index], requests.rhythm, today)
+      priority(circle.requests[place.index], place.reason)
+        == rank(circle.requests[place.index], circle.rhythm, today)
     }
 
-    invariant if reserved < requests.requests.size
-        and requests.requests[reserved].is_active(today) {
+    invariant if reserved < circle.requests.size and circle.requests[reserved].is_active(today) {
       places.size + Int(reserved < index)
-        == requests.requests[..index].count(other => other.is_active(today))
+        == circle.requests[..index].count(other => other.is_active(today))
     }
 
     if index != reserved and held.is_active(today) {
-      places.push(Place { index, reason: reason_for(held, requests.rhythm, today) })
+      places.push(Place { index, reason: reason_for(held, circle.rhythm, today) })
     }
   }
 
-  places.sorted_by(place => priority(requests.requests[place.index], place.reason))
+  places.sorted_by(place => priority(circle.requests[place.index], place.reason))
 }
 
-fn reason_for(held: Request, rhythm: circle.Rhythm, today: Date) -> Reason {
+fn reason_for(held: Request, rhythm: Rhythm, today: Date) -> Reason {
   if held.standing.is_chosen { return :chosen }
 
   // A second sitting on one day reaches new people.
@@ -201,17 +200,17 @@ fn group_of(held: Request) -> Text {
 }
 
 // Counts the chosen requests that the sitting has no room for.
-pub fn chosen_left_out(requests: Circle, sitting: [Place], today: Date) -> Int {
-  requests.requests.count(held => held.is_chosen(today))
-    - sitting.count(place => requests.requests[place.index].is_chosen(today))
+pub fn chosen_left_out(circle: Circle, sitting: [Place], today: Date) -> Int {
+  circle.requests.count(held => held.is_chosen(today))
+    - sitting.count(place => circle.requests[place.index].is_chosen(today))
 }
 
 // Counts the dated and urgent requests that the sitting has no room for, apart from chosen ones.
-pub fn pressing_left_out(requests: Circle, sitting: [Place], today: Date) -> Int {
-  requests.requests.count(held => is_pressing(held, requests.rhythm, today))
-    - sitting.count(place => is_pressing(requests.requests[place.index], requests.rhythm, today))
+pub fn pressing_left_out(circle: Circle, sitting: [Place], today: Date) -> Int {
+  circle.requests.count(held => is_pressing(held, circle.rhythm, today))
+    - sitting.count(place => is_pressing(circle.requests[place.index], circle.rhythm, today))
 }
 
-fn is_pressing(held: Request, rhythm: circle.Rhythm, today: Date) -> Bool {
+fn is_pressing(held: Request, rhythm: Rhythm, today: Date) -> Bool {
   held.is_active(today) and reason_for(held, rhythm, today) is :dated | :urgent
 }

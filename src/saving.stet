@@ -18,7 +18,7 @@ pub type OpenCircle {
 }
 
 pub fn OpenCircle.new(take loaded: storage.Loaded) -> OpenCircle {
-  OpenCircle { app: App(loaded.requests), saved: loaded.requests, seen: loaded.seen }
+  OpenCircle { app: App(loaded.circle), saved: loaded.circle, seen: loaded.seen }
 }
 
 pub fn OpenCircle.has_unsaved_changes(self) -> Bool { @app.circle != @saved }
@@ -60,7 +60,7 @@ fn OpenCircle.save_changes(edit self, folder: Path, today: Date) {
       or storage.refresh_sheet(folder, @app.circle, today) returned _
   }
 
-  claim before storage.save_sheet(_, requests, day) { requests == old @app.circle and day == today }
+  claim before storage.save_sheet(_, circle, day) { circle == old @app.circle and day == today }
 
   // If either file is behind, there's a warning about that file.
   claim @app.warnings.has(:not_saved) or @saved == @app.circle
@@ -113,7 +113,7 @@ pub fn OpenCircle.autosave(edit self, folder: Path, today: Date) {
   claim OpenCircle.save_changes called or old @failed == (old @app.circle, today)
   claim before OpenCircle.save_changes(_, into, day) { into == folder and day == today }
 
-  is_repeat = @failed is some((requests, day)) and requests == @app.circle and day == today
+  is_repeat = @failed is some((circle, day)) and circle == @app.circle and day == today
   if not is_repeat {
     @save_changes(folder, today)
     @failed = if @app.warnings.is_empty() { none } else { (@app.circle, today) }

@@ -18,10 +18,10 @@ spec fn printable(held: Request, today: Date) -> Text? {
   if is_current and held.is_active(today) { permission.wording } else { none }
 }
 
-pub fn text(requests: Circle, today: Date) -> Text {
-  claim result == lay_out(requests.requests.filter_map(held => printable(held, today)), today)
+pub fn text(circle: Circle, today: Date) -> Text {
+  claim result == lay_out(circle.requests.filter_map(held => printable(held, today)), today)
 
-  lay_out(allowed_wordings(requests.requests, today), today)
+  lay_out(allowed_wordings(circle.requests, today), today)
 }
 
 // Choosing a request, or taking that back, changes no day's sheet. This is only here for its claim,
@@ -30,9 +30,9 @@ pub fn ignores_choice(was: Circle, index: Size, is_chosen: Bool, day: Date) -> B
   require index < was.requests.size
   claim result
 
-  var requests = copy was
-  requests.set_chosen(index, is_chosen)
-  text(requests, day) == text(was, day)
+  var circle = copy was
+  circle.set_chosen(index, is_chosen)
+  text(circle, day) == text(was, day)
 }
 
 // These stay in the order that they were added. Grouping them would give away their topics.

@@ -1,6 +1,6 @@
 // A sitting that's under way. Its plan is fixed when it begins.
 import time { Date }
-import ./circle { Circle, Turn }
+import ./circle { Circle, Turn, keeps_news, keeps_others, keeps_permissions, keeps_waiting_times }
 import ./plan { Place }
 import ./request { Mark, Request }
 
@@ -10,19 +10,19 @@ pub type Sitting { pub readonly places: List<Place>, pub readonly turns: List<Tu
     and every position, turn in @turns { turn.index == @places[position].index }
   claim every method { @places == old @places }
 
-pub fn Sitting.new(requests: Circle, today: Date) -> Sitting {
-  claim result.places == plan.next_sitting(requests, today) and result.turns.is_empty()
+pub fn Sitting.new(circle: Circle, today: Date) -> Sitting {
+  claim result.places == plan.next_sitting(circle, today) and result.turns.is_empty()
 
   // Whoever is waiting, the sitting opens with an active request that has waited at least as long.
-  claim every held in requests.requests {
+  claim every held in circle.requests {
     if held.is_active(today) {
       result.current() is some(first)
-        and requests.requests[first.index].is_active(today)
-        and requests.requests[first.index].standing.ticket <= held.standing.ticket
+        and circle.requests[first.index].is_active(today)
+        and circle.requests[first.index].standing.ticket <= held.standing.ticket
     }
   }
 
-  Sitting { places: plan.next_sitting(requests, today) }
+  Sitting { places: plan.next_sitting(circle, today) }
 }
 
 // Returns none once every request has had its turn.
@@ -32,44 +32,43 @@ pub fn Sitting.current(self) -> Place? {
   @places.get(@turns.size)
 }
 
-pub fn Sitting.mark(edit self, edit requests: Circle, mark: Mark, today: Date) {
+pub fn Sitting.mark(edit self, edit circle: Circle, mark: Mark, today: Date) {
   // The mark goes to the current request, and the sitting moves on by one.
   claim if (old self).current() is some(place) {
-    requests == (old requests).marked(place.index, mark, today)
-      and @turns.size == (old @turns).size + 1
+    circle == (old circle).marked(place.index, mark, today) and @turns.size == (old @turns).size + 1
   } else {
-    requests == old requests and self == old self
+    circle == old circle and self == old self
   }
 
   // Only a request that was prayed for or needs a call loses its waiting time.
-  claim if mark is :skipped { identical(requests, old requests) }
+  claim if mark is :skipped { identical(circle, old circle) }
   claim if mark is not :prayed | :needs_call {
-    circle.keeps_waiting_times(old requests.requests, requests.requests)
+    keeps_waiting_times(old circle.requests, circle.requests)
   }
 
   place = @current() else return
-  @turns.push(requests.take_turn(place.index, mark, today))
+  @turns.push(circle.take_turn(place.index, mark, today))
 }
 
-pub fn Sitting.undo(edit self, edit requests: Circle) {
+pub fn Sitting.undo(edit self, edit circle: Circle) {
   // The request that was marked last stands as it did before, and comes up again.
   claim if (old @turns).last() is some(last) {
     @turns + [last] == old @turns
-      and requests.requests[last.index]
-        == Request { ..(old requests).requests[last.index], standing: last.before }
-      and circle.keeps_others(old requests.requests, requests.requests, last.index)
+      and circle.requests[last.index]
+        == Request { ..(old circle).requests[last.index], standing: last.before }
+      and keeps_others(old circle.requests, circle.requests, last.index)
   } else {
-    requests == old requests and self == old self
+    circle == old circle and self == old self
   }
 
   // Words that were withdrawn since the mark don't come back.
-  claim circle.keeps_permissions(old requests.requests, requests.requests)
+  claim keeps_permissions(old circle.requests, circle.requests)
 
   // News that was heard since isn't lost.
-  claim circle.keeps_news(old requests.requests, requests.requests)
+  claim keeps_news(old circle.requests, circle.requests)
 
   last = @turns.pop() else return
-  requests.take_back(last)
+  circle.take_back(last)
 }
 
 // An undo leaves the circle and the sitting exactly as they were before the mark. This is only here
@@ -78,8 +77,8 @@ pub fn undo_reverses_mark(begun: Sitting, was: Circle, mark: Mark, today: Date) 
   require begun.current() is not none
   claim result
 
-  var current = copy begun, requests = copy was
-  current.mark(edit requests, mark, today)
-  current.undo(edit requests)
-  current == begun and requests == was
+  var current = copy begun, circle = copy was
+  current.mark(edit circle, mark, today)
+  current.undo(edit circle)
+  current == begun and circle == was
 }

@@ -71,12 +71,12 @@ fn turn_card(requests: [Request], place: plan.Place, current: Sitting, today: Da
   })
 }
 
-fn sitting_summary(requests: circle.Circle, finished: Sitting) {
+fn sitting_summary(circle: Circle, finished: Sitting) {
   ui.label("The sitting is over", style: strong)
   blank_row()
   ui.scroll_list("summary", finished.turns.size, position => {
     turn = finished.turns[position]
-    request_row(requests.requests[turn.index], turn.mark.caption)
+    request_row(circle.requests[turn.index], turn.mark.caption)
   })
 
   ui.separator()

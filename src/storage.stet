@@ -102,7 +102,7 @@ pub fn check_unchanged(folder: Path, edit seen: LastSeen) {
   seen = LastSeen { contents: Frozen.of(found) }
 }
 
-pub data Loaded { requests: Circle, seen: LastSeen }
+pub data Loaded { circle: Circle, seen: LastSeen }
 
 // Returns none if nothing has been saved here.
 pub fn load(folder: Path) -> Loaded? {
@@ -110,7 +110,7 @@ pub fn load(folder: Path) -> Loaded? {
     any io.read(path, _) returned saved {
       path == requests_path(folder)
         and decode(saved) returns found
-        and found == loaded.requests
+        and found == loaded.circle
         and every other: List<u8> { loaded.seen.matches(other) == (other == saved) }
     }
   }
@@ -120,11 +120,11 @@ pub fn load(folder: Path) -> Loaded? {
   claim never uses files except [files.read]
 
   saved = io.read(requests_path(folder)) catch io.Error { reason: :missing, .. } { return none }
-  Loaded { requests: decode(saved), seen: LastSeen { contents: Frozen.of(saved) } }
+  Loaded { circle: decode(saved), seen: LastSeen { contents: Frozen.of(saved) } }
 }
 
-fn has_huge_ticket(requests: Circle) -> Bool {
-  requests.requests.any(held => held.standing.ticket > max_saved_ticket)
+fn has_huge_ticket(circle: Circle) -> Bool {
+  circle.requests.any(held => held.standing.ticket > max_saved_ticket)
 }
 
 fn decode(saved: [u8]) -> Circle {
@@ -139,37 +139,37 @@ fn decode(saved: [u8]) -> Circle {
   loaded
 }
 
-fn encode(requests: Circle) -> Text {
+fn encode(circle: Circle) -> Text {
   // What's saved is accepted when it's loaded, and reads back the same.
-  claim if succeeds { decode(result) == requests }
-  claim succeeds == every held in requests.requests { held.standing.ticket <= 1 << 53 }
+  claim if succeeds { decode(result) == circle }
+  claim succeeds == every held in circle.requests { held.standing.ticket <= 1 << 53 }
 
-  if has_huge_ticket(requests) { fail error.other("a ticket in requests.json is too large") }
-  json.pretty(json.encode(requests)) + "\n"
+  if has_huge_ticket(circle) { fail error.other("a ticket in requests.json is too large") }
+  json.pretty(json.encode(circle)) + "\n"
 }
 
-pub fn save(folder: Path, requests: Circle, edit seen: LastSeen) {
+pub fn save(folder: Path, circle: Circle, edit seen: LastSeen) {
   claim before io.save_private { check_unchanged(folder, _) returned _ }
   claim before check_unchanged(_, against) { against == old seen }
   claim before io.save_private(path, saved) {
     path == requests_path(folder)
-      and any encode(given) returned text { given == requests and text.bytes == saved }
+      and any encode(given) returned text { given == circle and text.bytes == saved }
   }
 
   // From then on it accepts just what it wrote, or after a failure, what was there before too.
   claim every other: List<u8> {
-    if succeeds { seen.matches(other) == (encode(requests).bytes == other) }
+    if succeeds { seen.matches(other) == (encode(circle).bytes == other) }
   }
 
   claim every other: List<u8> {
-    if seen.matches(other) { (old seen).matches(other) or encode(requests).bytes == other }
+    if seen.matches(other) { (old seen).matches(other) or encode(circle).bytes == other }
   }
 
   claim if succeeds { io.save_private returned _ }
   claim never uses files except [files.read, io.save_private]
 
   // This comes first, to leave as little time as possible between the check and the save.
-  contents = Frozen.of(encode(requests).into_bytes())
+  contents = Frozen.of(encode(circle).into_bytes())
   check_unchanged(folder, edit seen)
   seen.attempt = contents
   io.save_private(requests_path(folder), contents.value)
@@ -189,23 +189,21 @@ pub fn may_have_sheet(folder: Path) -> Bool {
   io.exists(sheet_path(folder)) catch _ { true }
 }
 
-pub fn save_sheet(folder: Path, requests: Circle, today: Date) {
-  claim before io.save_private(_, page) { page == sheet.text(requests, today).bytes }
+pub fn save_sheet(folder: Path, circle: Circle, today: Date) {
+  claim before io.save_private(_, page) { page == sheet.text(circle, today).bytes }
   claim before io.save_private(path, _) { path == sheet_path(folder) }
   claim if succeeds { io.save_private returned _ }
   claim never uses files except [io.save_private]
 
-  io.save_private(sheet_path(folder), sheet.text(requests, today))
+  io.save_private(sheet_path(folder), sheet.text(circle, today))
 }
 
 // A sheet that was saved earlier could be printed after a permission has ended, so this brings it
 // up to date. The old one is removed first, so that it's gone even if the disk is full.
-pub fn refresh_sheet(folder: Path, requests: Circle, today: Date) {
+pub fn refresh_sheet(folder: Path, circle: Circle, today: Date) {
   claim before io.read(path, _) { path == sheet_path(folder) }
   claim before io.remove(path, _) { path == sheet_path(folder) }
-  claim before save_sheet(into, given, day) {
-    into == folder and given == requests and day == today
-  }
+  claim before save_sheet(into, given, day) { into == folder and given == circle and day == today }
 
   claim never uses files except [files.read, io.sync_parent, io.remove, save_sheet]
 
@@ -213,7 +211,7 @@ pub fn refresh_sheet(folder: Path, requests: Circle, today: Date) {
   claim io.remove called
     or io.read failed io.Error { reason: :missing, .. }
     or any io.read(path, _) returned page {
-      path == sheet_path(folder) and page == sheet.text(requests, today).bytes
+      path == sheet_path(folder) and page == sheet.text(circle, today).bytes
     }
 
   claim if succeeds { io.remove never failed }
@@ -221,7 +219,7 @@ pub fn refresh_sheet(folder: Path, requests: Circle, today: Date) {
     after io.remove(_, _) returned _ { save_sheet returned _ }
   }
 
-  is_current = (io.read(sheet_path(folder)) == sheet.text(requests, today).bytes) catch e {
+  is_current = (io.read(sheet_path(folder)) == sheet.text(circle, today).bytes) catch e {
     // If an earlier removal failed to sync, a power cut could still bring the old sheet back.
     if e.reason is :missing { return io.sync_parent(sheet_path(folder)) }
     false
@@ -230,7 +228,7 @@ pub fn refresh_sheet(folder: Path, requests: Circle, today: Date) {
   if is_current { return }
 
   io.remove(sheet_path(folder))
-  save_sheet(folder, requests, today)
+  save_sheet(folder, circle, today)
 }
 
 // No sheet is found in a folder that has been moved, though it may still have one.

@@ -12,7 +12,7 @@ import time { Date }
 import extra/term_ui as ui
 import extra/tui { Style }
 import ./app { App, Warning }
-import ./circle
+import ./circle { Circle }
 import ./follow_up
 import ./forms { DetailsForm, NewsForm, SharingForm }
 import ./listing { Listing, Shelf }
@@ -32,11 +32,7 @@ const alarm = Style { color: :red, bold: true }
 // This runs again after every key or timer, so change the state only inside a handler.
 pub fn show(edit state: App, today: Date) {
   // No key can change a permission but by these three, which claim just what they store.
-  claim never uses circle.Circle.set_permission except [
-    App.submit_sharing,
-    App.renew,
-    App.keep_private,
-  ]
+  claim never uses Circle.set_permission except [App.submit_sharing, App.renew, App.keep_private]
 
   // Only the screen that asks for fresh permission offers another 90 days.
   claim never uses App.renew except [asking_screen]
@@ -60,25 +56,25 @@ pub fn show(edit state: App, today: Date) {
 
   // Outside a sitting, no key loses a request or changes a wait, unless it confirms an erasure.
   claim (old state.screen) is :sitting(_)
-    or circle.Circle.erase called
+    or Circle.erase called
     or circle.keeps_waiting_times(old state.circle.requests, state.circle.requests)
 
   // Anywhere, it takes one of the sitting's keys.
-  claim circle.Circle.erase called
+  claim Circle.erase called
     or circle.keeps_waiting_times(old state.circle.requests, state.circle.requests)
     or any key(pressed, _) returned is_down { is_down and pressed is :char('p' | 'c' | 'u') }
 
   // No choice is made or ended but by i, a mark, an undo or an erasure. A skip leaves it.
-  claim circle.Circle.erase called
+  claim Circle.erase called
     or circle.keeps_choices(old state.circle.requests, state.circle.requests)
     or any key(pressed, _) returned is_down {
       is_down and pressed is :char('i' | 'p' | 'c' | 'a' | 'r' | 'u')
     }
 
-  claim never uses circle.Circle.set_chosen except [choice_key]
-  claim never uses circle.Circle.erase except [erase_dialog]
-  claim never uses circle.Circle.remove_news except [remove_news_dialog]
-  claim never uses circle.Circle.restart_urgency except [urgency_keys]
+  claim never uses Circle.set_chosen except [choice_key]
+  claim never uses Circle.erase except [erase_dialog]
+  claim never uses Circle.remove_news except [remove_news_dialog]
+  claim never uses Circle.restart_urgency except [urgency_keys]
   claim never uses request_card except [scrolling_card]
 
   ui.column(height: :fill, padding: (2, 0), () => {

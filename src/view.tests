@@ -1,5 +1,4 @@
 // Presses keys and reads the screen, with no terminal or disk, for the tests in tests/.
-import ./circle { Circle }
 import ./samples { circle_of, dated, day, planned_names, quiet_ones, share }
 
 pub const escape = "\x1b"
