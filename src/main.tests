@@ -12,6 +12,7 @@ pub const sheet_path = "circle/take-home-sheet.txt"
 
 // The simulated clock starts on 1 March 2027, which is this day of the samples'.
 pub const first_day = 52
+
 pub const sheet_warning = "sheet couldn't be updated"
 pub const both_wordings = "For your prayers\n1 March 2027\n\n* Ann's knee\n\n* Bo's job\n"
 

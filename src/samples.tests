@@ -31,12 +31,12 @@ pub fn with_room(places: circle.Places, requests: [Details]) -> Circle {
 }
 
 // Records a permission that was given on day -30.
-pub fn share(edit requests: Circle, index: Size, wording: Str, last_day: Int = 60) {
-  requests.set_permission(index, Permission { wording, given: day(-30), last_day: day(last_day) })
+pub fn share(edit circle: Circle, index: Size, wording: Str, last_day: Int = 60) {
+  circle.set_permission(index, Permission { wording, given: day(-30), last_day: day(last_day) })
 }
 
-pub fn hear(edit requests: Circle, index: Size, words: Str, on: Int = 0) {
-  requests.add_news(index, News { heard: day(on), words })
+pub fn hear(edit circle: Circle, index: Size, words: Str, on: Int = 0) {
+  circle.add_news(index, News { heard: day(on), words })
 }
 
 pub fn names(requests: [Request]) -> Text { requests.map(held => copy held.details.who).join(" ") }

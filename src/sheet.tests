@@ -5,7 +5,7 @@ import ./samples { circle_of, day, quiet, share }
 const top_lines = "For your prayers\n8 January 2027\n"
 
 test "the sheet has the allowed words and nothing else" {
-  var requests = circle_of([
+  var circle = circle_of([
     Details { who: "Ann", need: "Cancer", topic: "Health", event: day(1), is_urgent: true },
     quiet("Private"),
     quiet("Expired"),
@@ -14,44 +14,44 @@ test "the sheet has the allowed words and nothing else" {
     quiet("Bo"),
   ])
 
-  share(edit requests, 0, "A friend who is unwell", last_day: 0)
-  share(edit requests, 2, "Expired", last_day: -1)
-  for index in 3..6 { share(edit requests, index, "Person {index}") }
-  requests.mark(3, :answered, day(0))
-  requests.mark(4, :resting, day(0))
-  requests.mark(5, :needs_call, day(0))
-  expect text(requests, day(0)) == top_lines + "\n* A friend who is unwell\n\n* Person 5\n"
+  share(edit circle, 0, "A friend who is unwell", last_day: 0)
+  share(edit circle, 2, "Expired", last_day: -1)
+  for index in 3..6 { share(edit circle, index, "Person {index}") }
+  circle.mark(3, :answered, day(0))
+  circle.mark(4, :resting, day(0))
+  circle.mark(5, :needs_call, day(0))
+  expect text(circle, day(0)) == top_lines + "\n* A friend who is unwell\n\n* Person 5\n"
 }
 
 test "a clock that's set far back doesn't revive an old permission" {
-  var requests = circle_of([quiet("Ann")])
-  share(edit requests, 0, "Ann", last_day: -1)
-  expect text(requests, day(-20_000)).contains("no requests to take home")
+  var circle = circle_of([quiet("Ann")])
+  share(edit circle, 0, "Ann", last_day: -1)
+  expect text(circle, day(-20_000)).contains("no requests to take home")
 }
 
 test "long wording is wrapped, and can't send commands to a printer" {
-  var requests = circle_of([quiet("Ann")])
-  share(edit requests, 0, "word ".repeat(14) + "\nnext\tline")
-  expect text(requests, day(0)) == top_lines + "\n*{" word".repeat(13)}\n  word\n  next line\n"
-  share(edit requests, 0, "a\x1b[2Jb\x0c")
-  expect text(requests, day(0)).chars.all(char => char == '\n' or not char.is_unsafe_to_print())
+  var circle = circle_of([quiet("Ann")])
+  share(edit circle, 0, "word ".repeat(14) + "\nnext\tline")
+  expect text(circle, day(0)) == top_lines + "\n*{" word".repeat(13)}\n  word\n  next line\n"
+  share(edit circle, 0, "a\x1b[2Jb\x0c")
+  expect text(circle, day(0)).chars.all(char => char == '\n' or not char.is_unsafe_to_print())
 }
 
 type Offset = Int where -2 <= it <= 2
 data Entry { last_day: Offset?, mark: Mark }
 
 test "only current permissions of active requests are printed" (entries: List<Entry>, on: Offset) {
-  var requests =
+  var circle =
     circle_of(entries.map(_ => Details { who: "secret", need: "secret", topic: "secret" }))
   for index, entry in entries {
     if entry.last_day is some(last_day) {
-      share(edit requests, index, "<{index}>", last_day: last_day)
+      share(edit circle, index, "<{index}>", last_day: last_day)
     }
 
-    requests.mark(index, entry.mark, day(-2))
+    circle.mark(index, entry.mark, day(-2))
   }
 
-  page = text(requests, day(on))
+  page = text(circle, day(on))
   expect not page.contains("secret")
   for index, entry in entries {
     is_allowed = entry.last_day is some(last_day) and on <= last_day
@@ -87,10 +87,10 @@ fn squeezed(words: Str) -> Text { words.words().list().join(" ") }
 
 test "a reader finds each wording whole, under a star of its own" (entries: List<List<Piece>>) {
   wordings = entries.map(pieces => spelled(pieces)).filter(wording => not wording.is_blank())
-  var requests = circle_of(wordings.map(_ => quiet("Ann")))
-  for index, wording in wordings { share(edit requests, index, wording) }
+  var circle = circle_of(wordings.map(_ => quiet("Ann")))
+  for index, wording in wordings { share(edit circle, index, wording) }
 
-  found = text(requests, day(0)).split_text("\n* ").map(words => squeezed(words))
+  found = text(circle, day(0)).split_text("\n* ").map(words => squeezed(words))
   expect found[1..] == wordings.map(wording => squeezed(wording))
 }
 

@@ -5,27 +5,27 @@ type Step = mark(Mark) | undo
 test "each undo goes back to the circle as it was, in any mix of marks and undos" (
   steps: List<Step>,
 ) {
-  var requests = circle_of(quiet_ones("Ann Bo Cy Di"))
-  requests.mark(1, :needs_call, day(0))
-  requests.mark(2, :resting, day(0))
-  var current = Sitting(requests, day(28)), earlier = List<Circle>()
+  var circle = circle_of(quiet_ones("Ann Bo Cy Di"))
+  circle.mark(1, :needs_call, day(0))
+  circle.mark(2, :resting, day(0))
+  var current = Sitting(circle, day(28)), earlier = List<Circle>()
   for number, step in steps {
-    var expected = copy requests
+    var expected = copy circle
     match step {
       :mark(mark) => {
         if earlier.size < 4 {
           expected.mark([0, 2, 3, 1][earlier.size], mark, day(28 + number))
-          earlier.push(requests)
+          earlier.push(circle)
         }
 
-        current.mark(edit requests, mark, day(28 + number))
+        current.mark(edit circle, mark, day(28 + number))
       }
       :undo => {
         if earlier.pop() is some(before) { expected = before }
-        current.undo(edit requests)
+        current.undo(edit circle)
       }
     }
 
-    expect requests == expected and current.turns.size == earlier.size
+    expect circle == expected and current.turns.size == earlier.size
   }
 }

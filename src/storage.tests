@@ -6,13 +6,13 @@ import ./samples { circle_of, day, quiet, share }
 with Fs, Disk, FileInfo, FileControl = FakeDisk.new()
 
 test "expired words leave a saved sheet that can't be read" {
-  var requests = circle_of([quiet("Ann")])
-  share(edit requests, 0, "A friend", last_day: 0)
+  var circle = circle_of([quiet("Ann")])
+  share(edit circle, 0, "A friend", last_day: 0)
   _lock = open("circle")
-  save_sheet("circle", requests, day(0))
+  save_sheet("circle", circle, day(0))
   file_details.chmod(sheet_path("circle"), 0)
 
-  refresh_sheet("circle", requests, day(1))
+  refresh_sheet("circle", circle, day(1))
   expect io.read_text(sheet_path("circle")).contains("no requests to take home")
 }
 

@@ -10,8 +10,8 @@ pub const private_warning = "Private. Pray without sharing the details."
 // Someone at the keyboard of an 80 by 24 screen.
 pub data Leader { state: App, session: ui.Session, today: Date }
 
-pub fn Leader.new(requests: Circle) -> Leader {
-  Leader { state: App(requests), session: ui.Session.new((80, 24)), today: day(0) }
+pub fn Leader.new(circle: Circle) -> Leader {
+  Leader { state: App(circle), session: ui.Session.new((80, 24)), today: day(0) }
 }
 
 // Types the keys, and returns the text on the screen.
@@ -31,8 +31,8 @@ pub fn Leader.on_list(edit self, who: Str, keys: Str) -> Text {
 
 pub fn Leader.plan(self) -> Text { planned_names(@state.circle, @today) }
 
-pub fn screen_after(requests: Circle, keys: Str) -> Text {
-  var leader = Leader(requests)
+pub fn screen_after(circle: Circle, keys: Str) -> Text {
+  var leader = Leader(circle)
   leader.press(keys)
 }
 
@@ -49,12 +49,12 @@ pub fn remark_on(screen: Str, who: Str) -> Text {
 
 // Ann's and Cy's permissions ran out yesterday. Bo's holds, and Di's request is private.
 pub fn with_expired() -> Leader {
-  var requests = circle_of(quiet_ones("Ann Bo Cy Di"))
+  var circle = circle_of(quiet_ones("Ann Bo Cy Di"))
   for index in 0..3 {
-    share(edit requests, index, "Words {index}", last_day: index % 2 - 1)
+    share(edit circle, index, "Words {index}", last_day: index % 2 - 1)
   }
 
-  Leader(requests)
+  Leader(circle)
 }
 
 // On day 15, Bo has a past date and a lapsed urgency. Ann has a past date, and a shorter wait.

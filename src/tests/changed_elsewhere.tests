@@ -16,9 +16,9 @@ fn with_di_and_no_wording() -> Text { json.encode(circle_of([quiet("Ann"), quiet
 
 // Renames the folder, and puts a copy of its requests in its place.
 fn swap_folder_for_copy() {
-  requests = saved_text()
+  same = saved_text()
   rename_folder("circle", "moved")
-  write_file(requests_path, requests)
+  write_file(requests_path, same)
 }
 
 test "requests that were replaced are left alone, and the sheet is removed" with scenarios {

@@ -62,9 +62,9 @@ test "of too many chosen requests, the longest waits go in, and the others stay 
 }
 
 test "the home screen counts the chosen requests that don't fit apart from the urgent ones" {
-  var requests = with_room(1, [quiet("Ann"), urgent("Bo"), quiet("Cy"), urgent("Di")])
-  for index in 2..4 { requests.set_chosen(index, true) }
-  var leader = Leader(requests)
+  var circle = with_room(1, [quiet("Ann"), urgent("Bo"), quiet("Cy"), urgent("Di")])
+  for index in 2..4 { circle.set_chosen(index, true) }
+  var leader = Leader(circle)
   expect shows_in_order(leader.press(""), [
     "2 chosen requests don't fit. Press + to make room.",
     "1 dated or urgent request doesn't fit. Press + to make room.",
@@ -120,12 +120,12 @@ test "of a follow-up's answers, only a ends a choice" {
 }
 
 test "a choice is still there after an edit, and at the next opening" with scenarios {
-  var requests =
+  var circle =
     with_room(3, [quiet("Ann"), quiet("Bo"), urgent("Cy"), dated("Di", first_day + 2), quiet("Ed")])
   with_ed = "Ann: waited longest, Ed: chosen, Di: event in 2 days"
 
   on_machine(() => {
-    write_circle(requests)
+    write_circle(circle)
     first = launch()
     press(first, "l\x1b[B\x1b[B\x1b[B\x1b[Bie\t knee\r", "chosen for the next sitting")
     press(first, "\x1b", "1 dated or urgent request doesn't fit")
@@ -153,18 +153,18 @@ test "an older circle opens with nobody chosen" with scenarios {
 }
 
 test "choosing a private request puts nothing on any sheet" with scenarios {
-  var requests = with_room(4, [
+  var circle = with_room(4, [
     about("Ann", "Health"),
     quiet("Bo"),
     about("Cy", "Health"),
     quiet("Di"),
     quiet("Ed"),
   ])
-  share(edit requests, 0, "Ann's knee")
+  share(edit circle, 0, "Ann's knee")
   just_ann = "For your prayers\n1 March 2027\n\n* Ann's knee\n"
 
   on_machine(() => {
-    write_circle(requests)
+    write_circle(circle)
     program = launch()
     press(program, "l/Ed's\ri", "chosen for the next sitting")
     (above_card, _) = screen(program).cut_text("Private.")

@@ -20,22 +20,22 @@ test "every card opens with the person's wishes in sight, however long the notes
   need: Repeats,
   topic: Repeats,
 ) {
-  var requests = circle_of([
+  var circle = circle_of([
     Details { who: "Ann ".repeat(who), need: "Work ".repeat(need), topic: "Jobs ".repeat(topic) },
   ])
 
-  hear(edit requests, 0, "Better ".repeat(need))
-  for keys in ["\r", "l"] { expect screen_after(requests, keys).contains("Private.") }
+  hear(edit circle, 0, "Better ".repeat(need))
+  for keys in ["\r", "l"] { expect screen_after(circle, keys).contains("Private.") }
 
-  share(edit requests, 0, "A friend")
+  share(edit circle, 0, "A friend")
   for keys in ["\r", "l"] {
-    card = screen_after(requests, keys)
+    card = screen_after(circle, keys)
     expect card.contains("May be shared until") and card.contains("“A friend”")
   }
 
-  share(edit requests, 0, "A friend", last_day: -1)
+  share(edit circle, 0, "A friend", last_day: -1)
   for keys in ["f", "\r", "l"] {
-    card = screen_after(requests, keys)
+    card = screen_after(circle, keys)
     expect card.contains("Permission has run out") and card.contains("“A friend”")
   }
 }
@@ -64,13 +64,13 @@ const wishes_openings: List<Text> = ["Private.", "May be shared until", "Permiss
 // Keys that come together have no frame between them, so a card can follow one on another screen.
 test "on every screen, a card starts at its top whenever it comes to show another request" {
   people: List<Text> = ["Ann", "Bo", "Cy", "Di", "Ed"]
-  var requests = circle_of(people.map(who => Details {
+  var circle = circle_of(people.map(who => Details {
     ..dated(who, -1),
     need: "A line about {who}\n".repeat(30),
   }))
 
-  for index in [0, 2, 3] { share(edit requests, index, "Words", last_day: -1) }
-  requests.mark(each(0..2), :prayed, day(0))
+  for index in [0, 2, 3] { share(edit circle, index, "Words", last_day: -1) }
+  circle.mark(each(0..2), :prayed, day(0))
 
   (opening, moves) = each(
     ("l", "xy|a|r|\t{down}|/Di\r|c{right}"),
@@ -82,7 +82,7 @@ test "on every screen, a card starts at its top whenever it comes to show anothe
   elsewhere = ["l", "\r", "f", "o"].map(keys => whole_escape + keys)
   choices = moves.split('|').map(keys => copy keys) + elsewhere
 
-  var leader = Leader(requests)
+  var leader = Leader(circle)
   var owner = card_owner(leader.press(opening), people)
   for _ in 0..2 {
     if leader.session.focused_name() == "requests" { _ = leader.press("\t") }
@@ -97,8 +97,8 @@ test "on every screen, a card starts at its top whenever it comes to show anothe
 }
 
 test "a card gives all of its facts in order, over two rows" {
-  requests = circle_of([Details { ..dated("Ann", -1), topic: "Health", is_urgent: true }])
-  rows = screen_after(requests, "lci").lines().map(row => copy row.replace("│", "").trim())
+  circle = circle_of([Details { ..dated("Ann", -1), topic: "Health", is_urgent: true }])
+  rows = screen_after(circle, "lci").lines().map(row => copy row.replace("│", "").trim())
   first = rows.find_where(row => row.starts_with("waiting")) else panic("the card is shown")
   expect rows[first..first + 2].join(" ")
     == "waiting since today · chosen for the next sitting · urgent · event on 7 January 2027 (yesterday) · topic: Health · needs a call"
@@ -131,11 +131,11 @@ test "wherever a need is shown on one row, each run of line breaks is one space"
   second: Breaks,
 ) {
   runs = [first, second].map(run => run.map(each_break => each_break.text).join(""))
-  requests = circle_of([Details { who: "Ann", need: "Knee{runs[0]}or  hip?{runs[1]}Tuesday" }])
+  circle = circle_of([Details { who: "Ann", need: "Knee{runs[0]}or  hip?{runs[1]}Tuesday" }])
 
   // These lead to the plan, the list, the summary of a sitting and the question before erasing.
   for (keys, lead) in [("", "  "), ("l", "  "), ("\rp", "  "), ("lx", "Ann: ")] {
-    expect screen_after(requests, keys).contains("{lead}Knee or  hip? Tuesday ")
+    expect screen_after(circle, keys).contains("{lead}Knee or  hip? Tuesday ")
   }
 }
 

@@ -129,14 +129,14 @@ test "a search finds any entry of news" {
 }
 
 test "news reaches no sheet, and leaves the folder with its request" with scenarios {
-  var requests = circle_of([dated("Ann", 3), urgent("Bo")])
-  share(edit requests, 0, "Ann's knee")
-  share(edit requests, 1, "Bo's job", last_day: 7)
-  requests.mark(1, :prayed, day(7))
+  var circle = circle_of([dated("Ann", 3), urgent("Bo")])
+  share(edit circle, 0, "Ann's knee")
+  share(edit circle, 1, "Bo's job", last_day: 7)
+  circle.mark(1, :prayed, day(7))
   just_ann = "For your prayers\n1 March 2027\n\n* Ann's knee\n"
 
   on_machine(() => {
-    write_circle(requests)
+    write_circle(circle)
     first = launch()
     press(first, "ohBiopsy clear\rhBiopsy clear\r", "1 March 2027: Biopsy clear")
     expect screen(first).contains("Is Bo's need still urgent?")

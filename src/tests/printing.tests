@@ -15,9 +15,9 @@ test "words leave the sheet's preview as their last day ends" {
 }
 
 test "the preview shows all of a wording that has no spaces" {
-  var requests = circle_of([quiet("Ann")])
-  share(edit requests, 0, "お祈りをお願いします。".repeat(5) + "癌")
-  expect screen_after(requests, "t").contains("癌")
+  var circle = circle_of([quiet("Ann")])
+  share(edit circle, 0, "お祈りをお願いします。".repeat(5) + "癌")
+  expect screen_after(circle, "t").contains("癌")
 }
 
 test "--sheet prints the same sheet, once the circle is closed" with scenarios {

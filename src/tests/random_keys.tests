@@ -112,16 +112,16 @@ test "over months of use, the circle agrees with the minutes" {
 
 // Single random keys seldom let urgency lapse, so this strings together whole errands.
 test "over months of follow-ups, the circle agrees with the minutes" {
-  var requests = with_room(3, [
+  var circle = with_room(3, [
     urgent("Ann"),
     dated("Bo", 3),
     quiet("Cy"),
     Details { ..dated("Di", 20), is_urgent: true },
   ])
-  share(edit requests, 0, "Words 0", last_day: 30)
+  share(edit circle, 0, "Words 0", last_day: 30)
   toggle = "e\t\t\t\t \r"
   check_errands(
-    requests,
+    circle,
     seed: each(0..20),
     rounds: 60,
     day_steps: [0, 1, 1, 7, 7, 14, -8],
@@ -150,10 +150,10 @@ test "over months of follow-ups, the circle agrees with the minutes" {
 
 // Single random keys seldom choose a request and then reach it in a sitting.
 test "over months of choices, the circle agrees with the minutes" {
-  var requests = with_room(3, [urgent("Ann"), dated("Bo", 3)] + quiet_ones("Cy Di Ed Flo"))
-  share(edit requests, 2, "Words 2", last_day: 30)
+  var circle = with_room(3, [urgent("Ann"), dated("Bo", 3)] + quiet_ones("Cy Di Ed Flo"))
+  share(edit circle, 2, "Words 2", last_day: 30)
   check_errands(
-    requests,
+    circle,
     seed: each(0..10),
     rounds: 40,
     day_steps: [0, 1, 7, 7, 28, -8],

@@ -184,9 +184,9 @@ test "a sheet that a crash left is put right at the next opening, and removed wh
 }
 
 test "a sheet that a crash left is removed even if the circle can't be shown" with scenarios {
-  (requests, complaint) = each(("", "is damaged"), (`{"requests":[]}`, "can't use the terminal"))
+  (contents, complaint) = each(("", "is damaged"), (`{"requests":[]}`, "can't use the terminal"))
   on_machine(() => {
-    write_file(requests_path, requests)
+    write_file(requests_path, contents)
     write_file(sheet_path, "* A friend")
     result = run_command("circle")
     expect result.exit_code == 1 and result.stderr.contains(complaint) and not has_sheet()
