@@ -22,16 +22,16 @@ pub type Circle {
   pub rhythm: Rhythm = :weekly,
 }
   // These cover methods that are added later too. Each exception claims just what it changes.
-  claim every method except [mark, take_turn, take_back, erase] {
+  claim every method except [mark, mark_for_undo, take_back, erase] {
     keeps_waiting_times(old @requests, @requests)
   }
   claim every method except [set_permission, erase] { keeps_permissions(old @requests, @requests) }
   claim every method except [set_details, erase] { keeps_details(old @requests, @requests) }
   claim every method except [add_news, remove_news, erase] { keeps_news(old @requests, @requests) }
-  claim every method except [mark, take_turn, take_back, erase] {
+  claim every method except [mark, mark_for_undo, take_back, erase] {
     lapses_no_urgency(old @requests, @requests)
   }
-  claim every method except [set_chosen, mark, take_turn, take_back, erase] {
+  claim every method except [set_chosen, mark, mark_for_undo, take_back, erase] {
     keeps_choices(old @requests, @requests)
   }
 
@@ -175,8 +175,9 @@ pub fn Circle.mark(edit self, index: Size, mark: Mark, today: Date) {
   }
 }
 
-// A mark that can be taken back. Only `take_turn` makes one, so no caller can make up a standing.
-pub type Turn {
+// A mark of any kind that can be taken back. Only `mark_for_undo` makes one, so no caller can make
+// up a standing.
+pub type Marking {
   pub readonly index: Size,
   pub readonly mark: Mark,
   pub readonly before: Standing,
@@ -192,7 +193,7 @@ pub fn Circle.marked(self, index: Size, mark: Mark, today: Date) -> Circle {
   changed
 }
 
-pub fn Circle.take_turn(edit self, index: Size, mark: Mark, today: Date) -> Turn {
+pub fn Circle.mark_for_undo(edit self, index: Size, mark: Mark, today: Date) -> Marking {
   require index < @requests.size
   claim self == (old self).marked(index, mark, today)
   claim result.index == index and result.mark == mark
@@ -201,17 +202,17 @@ pub fn Circle.take_turn(edit self, index: Size, mark: Mark, today: Date) -> Turn
 
   before = @requests[index].standing
   @mark(index, mark, today)
-  Turn { index, mark, before, after: @requests[index].standing }
+  Marking { index, mark, before, after: @requests[index].standing }
 }
 
-// The request has to stand as the turn left it, or this would lose a later change, or give one
+// The request has to stand as the mark left it, or this would lose a later change, or give one
 // person's wait to another after an erasure.
-pub fn Circle.take_back(edit self, turn: Turn) {
-  require turn.index < @requests.size and @requests[turn.index].standing == turn.after
-  claim @requests[turn.index].standing == turn.before
-  claim keeps_others(old @requests, @requests, turn.index)
+pub fn Circle.take_back(edit self, marking: Marking) {
+  require marking.index < @requests.size and @requests[marking.index].standing == marking.after
+  claim @requests[marking.index].standing == marking.before
+  claim keeps_others(old @requests, @requests, marking.index)
 
-  @requests[turn.index].standing = turn.before
+  @requests[marking.index].standing = marking.before
 }
 
 // With none, the request becomes private, and its old wording is forgotten.
@@ -224,7 +225,7 @@ pub fn Circle.set_permission(edit self, index: Size, permission: Permission?) {
   @requests[index].permission = permission
 }
 
-// Unlike a mark, this isn't a turn, so the request keeps its waiting time.
+// Unlike the mark of a call in a sitting, this isn't a turn, so the request keeps its waiting time.
 pub fn Circle.set_needs_call(edit self, index: Size, needs_call: Bool) {
   require index < @requests.size
   claim @requests[index].standing == Standing { ..(old @requests)[index].standing, needs_call }

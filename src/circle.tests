@@ -49,14 +49,14 @@ test "a rest that a wrong clock dated in the future doesn't hide the request" {
   expect circle.requests[0].is_active(day(0))
 }
 
-test "a turn can't be taken back onto another request" {
+test "a mark can't be taken back onto another request" {
   var circle = three()
-  turn = circle.take_turn(0, each(Mark.all), day(7))
+  marking = circle.mark_for_undo(0, each(Mark.all), day(7))
   circle.erase(0)
   sim.allow_panics(1)
   expect tasks.isolated(() => {
     var changed = copy circle
-    changed.take_back(turn)
+    changed.take_back(marking)
     changed
   }) fails tasks.StopReport { .. }
 }
@@ -105,13 +105,13 @@ test "every mark but a skip ends a choice, and only an undo restores it" {
   var circle = three()
   for index in 0..2 { circle.set_chosen(index, true) }
   mark = each(Mark.all)
-  turn = circle.take_turn(1, mark, day(7))
+  marking = circle.mark_for_undo(1, mark, day(7))
   expect circle.choices() == [true, mark is :skipped, false]
 
   var brought_back = copy circle
   brought_back.bring_back(1)
   expect brought_back.choices() == circle.choices()
 
-  circle.take_back(turn)
+  circle.take_back(marking)
   expect circle.choices() == [true, true, false]
 }

@@ -21,7 +21,8 @@ pub data Details {
 
 pub type Status = open | resting(since: Date) | answered
 
-// What the leader can say about a request when it comes up.
+// What the leader can say about a request when it comes up. Only the first two are a turn, which
+// sends a request to the back of the line.
 pub table Mark | caption: Str {
   prayed       | "prayed for"
   needs_call   | "needs a call"

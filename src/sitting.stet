@@ -1,17 +1,19 @@
 // A sitting that's under way. Its plan is fixed when it begins.
 import time { Date }
-import ./circle { Circle, Turn, keeps_news, keeps_others, keeps_permissions, keeps_waiting_times }
+import ./circle {
+  Circle, Marking, keeps_news, keeps_others, keeps_permissions, keeps_waiting_times,
+}
 import ./plan { Place }
 import ./request { Mark, Request }
 
-pub type Sitting { pub readonly places: List<Place>, pub readonly turns: List<Turn> = [] }
-  // The turns follow the plan, so nobody is passed over without a mark.
-  claim @turns.size <= @places.size
-    and every position, turn in @turns { turn.index == @places[position].index }
+pub type Sitting { pub readonly places: List<Place>, pub readonly markings: List<Marking> = [] }
+  // The marks follow the plan, so nobody is passed over without a mark.
+  claim @markings.size <= @places.size
+    and every position, marking in @markings { marking.index == @places[position].index }
   claim every method { @places == old @places }
 
 pub fn Sitting.new(circle: Circle, today: Date) -> Sitting {
-  claim result.places == plan.next_sitting(circle, today) and result.turns.is_empty()
+  claim result.places == plan.next_sitting(circle, today) and result.markings.is_empty()
 
   // Whoever is waiting, the sitting opens with an active request that has waited at least as long.
   claim every held in circle.requests {
@@ -25,17 +27,18 @@ pub fn Sitting.new(circle: Circle, today: Date) -> Sitting {
   Sitting { places: plan.next_sitting(circle, today) }
 }
 
-// Returns none once every request has had its turn.
+// Returns none once every request has been marked or skipped.
 pub fn Sitting.current(self) -> Place? {
-  claim result == if @turns.size < @places.size { some(@places[@turns.size]) } else { none }
+  claim result == if @markings.size < @places.size { some(@places[@markings.size]) } else { none }
 
-  @places.get(@turns.size)
+  @places.get(@markings.size)
 }
 
 pub fn Sitting.mark(edit self, edit circle: Circle, mark: Mark, today: Date) {
   // The mark goes to the current request, and the sitting moves on by one.
   claim if (old self).current() is some(place) {
-    circle == (old circle).marked(place.index, mark, today) and @turns.size == (old @turns).size + 1
+    circle == (old circle).marked(place.index, mark, today)
+      and @markings.size == (old @markings).size + 1
   } else {
     circle == old circle and self == old self
   }
@@ -47,13 +50,13 @@ pub fn Sitting.mark(edit self, edit circle: Circle, mark: Mark, today: Date) {
   }
 
   place = @current() else return
-  @turns.push(circle.take_turn(place.index, mark, today))
+  @markings.push(circle.mark_for_undo(place.index, mark, today))
 }
 
 pub fn Sitting.undo(edit self, edit circle: Circle) {
   // The request that was marked last stands as it did before, and comes up again.
-  claim if (old @turns).last() is some(last) {
-    @turns + [last] == old @turns
+  claim if (old @markings).last() is some(last) {
+    @markings + [last] == old @markings
       and circle.requests[last.index]
         == Request { ..(old circle).requests[last.index], standing: last.before }
       and keeps_others(old circle.requests, circle.requests, last.index)
@@ -67,7 +70,7 @@ pub fn Sitting.undo(edit self, edit circle: Circle) {
   // News that was heard since isn't lost.
   claim keeps_news(old circle.requests, circle.requests)
 
-  last = @turns.pop() else return
+  last = @markings.pop() else return
   circle.take_back(last)
 }
 

@@ -26,6 +26,6 @@ test "each undo goes back to the circle as it was, in any mix of marks and undos
       }
     }
 
-    expect circle == expected and current.turns.size == earlier.size
+    expect circle == expected and current.markings.size == earlier.size
   }
 }

@@ -25,7 +25,7 @@ fn sitting_screen(edit state: App, take current: Sitting, today: Date) {
 
   is_over = current.current() is none
   if current.current() is some(place) {
-    turn_card(state.circle.requests, place, current, today)
+    sitting_card(state.circle.requests, place, current, today)
   } else {
     sitting_summary(state.circle, current)
   }
@@ -41,7 +41,7 @@ fn sitting_screen(edit state: App, take current: Sitting, today: Date) {
   var is_leaving = false
   key_row(() => {
     if is_over and key(:enter, "finish") { is_leaving = true }
-    if current.turns.last() is some(last) and key(:char('u'), "undo \"{last.mark.caption}\"") {
+    if current.markings.last() is some(last) and key(:char('u'), "undo \"{last.mark.caption}\"") {
       current.undo(edit state.circle)
     }
 
@@ -57,11 +57,11 @@ fn sitting_screen(edit state: App, take current: Sitting, today: Date) {
   state.screen = if is_leaving or ui.is_pressed(:escape) { :home } else { :sitting(current) }
 }
 
-fn turn_card(requests: [Request], place: plan.Place, current: Sitting, today: Date) {
+fn sitting_card(requests: [Request], place: plan.Place, current: Sitting, today: Date) {
   held = requests[place.index]
   ui.row(gap: 2, () => {
-    ui.label("{current.turns.size + 1} of {current.places.size}", style: strong)
-    ui.progress_bar(current.turns.size, current.places.size, style: accent)
+    ui.label("{current.markings.size + 1} of {current.places.size}", style: strong)
+    ui.progress_bar(current.markings.size, current.places.size, style: accent)
     ui.label(phrases.reason(place.reason, held, today), align: :right, width: :fixed(19))
   })
 
@@ -74,9 +74,9 @@ fn turn_card(requests: [Request], place: plan.Place, current: Sitting, today: Da
 fn sitting_summary(circle: Circle, finished: Sitting) {
   ui.label("The sitting is over", style: strong)
   blank_row()
-  ui.scroll_list("summary", finished.turns.size, position => {
-    turn = finished.turns[position]
-    request_row(circle.requests[turn.index], turn.mark.caption)
+  ui.scroll_list("summary", finished.markings.size, position => {
+    marking = finished.markings[position]
+    request_row(circle.requests[marking.index], marking.mark.caption)
   })
 
   ui.separator()
