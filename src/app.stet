@@ -13,7 +13,7 @@ pub type Screen =
   | sitting(Sitting)
   | list(Listing)
   | sheet
-  | asking(index: Size)
+  | asking_permission(index: Size)
   | following_up(List<Question>)  // The first is being asked, and the others are still to come.
 
 // What can go wrong in a save. One save can raise any mix of these.
@@ -114,7 +114,7 @@ pub fn App.submit_sharing(edit self, index: Size, form: SharingForm, today: Date
 
   @circle.set_permission(index, permission)
   @close_dialog()
-  if @screen is :asking(_) { @ask_from(index + 1, today) }
+  if @screen is :asking_permission(_) { @ask_permission_from(index + 1, today) }
 }
 
 pub fn App.submit_news(edit self, index: Size, form: NewsForm, today: Date) {
@@ -132,21 +132,21 @@ pub fn App.submit_news(edit self, index: Size, form: NewsForm, today: Date) {
 }
 
 // Goes to the next request that needs fresh permission, or home if there are no more.
-pub fn App.ask_from(edit self, first: Size, today: Date) {
+pub fn App.ask_permission_from(edit self, first: Size, today: Date) {
   claim @circle == old @circle
-  claim if @screen is :asking(index) {
+  claim if @screen is :asking_permission(index) {
     first <= index and @circle.requests[index].needs_fresh_permission(today)
   }
 
   // It passes over nobody who should be asked.
   claim every index in first..@circle.requests.size {
     if @circle.requests[index].needs_fresh_permission(today) {
-      @screen is :asking(asked) and asked <= index
+      @screen is :asking_permission(asked) and asked <= index
     }
   }
 
   found = @circle.requests[first..].find_where(held => held.needs_fresh_permission(today))
-  @screen = if found is some(offset) { :asking(first + offset) } else { :home }
+  @screen = if found is some(offset) { :asking_permission(first + offset) } else { :home }
 }
 
 pub fn App.renew(edit self, index: Size, today: Date) {
@@ -162,7 +162,7 @@ pub fn App.renew(edit self, index: Size, today: Date) {
 
   expired = @circle.requests[index].permission else panic("private requests aren't asked about")
   @circle.set_permission(index, forms.usual_permission(expired.wording, today))
-  @ask_from(index + 1, today)
+  @ask_permission_from(index + 1, today)
 }
 
 pub fn App.keep_private(edit self, index: Size, today: Date) {
@@ -171,7 +171,7 @@ pub fn App.keep_private(edit self, index: Size, today: Date) {
   claim circle.keeps_waiting_times(old @circle.requests, @circle.requests)
 
   @circle.set_permission(index, none)
-  @ask_from(index + 1, today)
+  @ask_permission_from(index + 1, today)
 }
 
 // Goes to the first of these questions that applies, or home if none does.

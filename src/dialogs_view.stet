@@ -19,7 +19,7 @@ spec fn may_change(dialog: app.Dialog?, was: [Request], now: [Request]) -> Bool 
   }
 }
 
-fn open_dialog(edit state: App, today: Date) {
+fn draw_dialog(edit state: App, today: Date) {
   claim may_change(old state.dialog, old state.circle.requests, state.circle.requests)
 
   dialog = state.dialog else return

@@ -26,7 +26,9 @@ pub fn is_needed(held: Request, today: Date) -> Bool {
   claim result == (held.is_active(today) and (held.has_urgency_lapsed(today) or awaits_news))
 
   // No request that's ticked as urgent loses its priority without the leader being asked.
-  claim if held.is_active(today) and held.details.is_urgent { held.is_urgent(today) or result }
+  claim if held.is_active(today) and held.details.is_urgent {
+    held.counts_as_urgent(today) or result
+  }
 
   Subject.all.any(subject => subject.applies_to(held, today))
 }

@@ -15,7 +15,10 @@ fn list_screen(edit state: App, take shown: Listing, today: Date) {
   takes_focus = not shown.is_typing_query
   shown.selected = ui.list("requests", rows.size, shown.selected, takes_focus, position => {
     held = state.circle.requests[rows[position]]
-    request_row(held, if held.is_chosen(today) { "chosen" } else { phrases.status(held, today) })
+    request_row(
+      held,
+      if held.counts_as_chosen(today) { "chosen" } else { phrases.status(held, today) },
+    )
   })
 
   selected = rows.get(shown.selected)

@@ -78,9 +78,9 @@ pub fn Minutes.note(edit self, key: tui.Key, was: App, now: App, today: Date) {
     }
     some(_) => {}
     none => match (was.screen, key) {
-      (:asking(index), :char('y')) =>
+      (:asking_permission(index), :char('y')) =>
         @note_wish(index, copy @wishes[index]?.wording else "", "", today)
-      (:asking(index), :char('n')) => @wishes[index] = none
+      (:asking_permission(index), :char('n')) => @wishes[index] = none
       (:following_up(questions), _) => @note_answer(key, questions[0], today)
       (:sitting(current), _) => @note_mark(key, current.places, today)
       (:list(shown), :char(letter)) if not shown.is_typing_query =>
@@ -116,8 +116,8 @@ fn Minutes.note_wish(edit self, index: Size, wording: Str, typed_day: Str, today
     return
   }
 
-  chosen = if typed_day.is_blank() { today.plus_days(90) } else { Date.parse(typed_day.trim()) }
-  if chosen is some(last_day) and last_day >= today {
+  wanted = if typed_day.is_blank() { today.plus_days(90) } else { Date.parse(typed_day.trim()) }
+  if wanted is some(last_day) and last_day >= today {
     @wishes[index] = Permission { wording: wording.trim(), given: today, last_day }
   }
 }

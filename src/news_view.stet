@@ -26,8 +26,8 @@ fn news_dialog(edit state: App, index: Size, take form: NewsForm, today: Date) {
     blank_row()
     ui.label("Enter save   Esc cancel   ↑ ↓ choose an entry   Ctrl-X remove it", style: muted)
     state.dialog = :news(index, form)
-    if passages.get(form.selected) is some(chosen) and ui.is_pressed(:char('x'), mods: :ctrl) {
-      state.dialog = :remove_news(index, chosen.position, form)
+    if passages.get(form.selected) is some(passage) and ui.is_pressed(:char('x'), mods: :ctrl) {
+      state.dialog = :remove_news(index, passage.position, form)
     }
 
     if ui.is_pressed(:escape) { state.close_dialog() }

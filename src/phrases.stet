@@ -51,8 +51,8 @@ pub fn status(held: Request, today: Date) -> Text {
 
 pub fn facts(held: Request, today: Date) -> List<Text> {
   var known: List<Text> = [status(held, today)]
-  if held.is_chosen(today) { known.push("chosen for the next sitting") }
-  if held.is_urgent(today) { known.push("urgent") }
+  if held.counts_as_chosen(today) { known.push("chosen for the next sitting") }
+  if held.counts_as_urgent(today) { known.push("urgent") }
   if held.has_urgency_lapsed(today) { known.push("urgency has lapsed") }
   if held.details.event is some(event) {
     known.push("event on {long_date(event)} ({relative_day(event, today)})")

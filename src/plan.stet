@@ -163,7 +163,7 @@ fn reason_for(held: Request, rhythm: Rhythm, today: Date) -> Reason {
     return :dated
   }
 
-  if held.is_urgent(today) { :urgent } else { :waiting }
+  if held.counts_as_urgent(today) { :urgent } else { :waiting }
 }
 
 // A lower key goes first.
@@ -201,8 +201,8 @@ fn group_of(held: Request) -> Text {
 
 // Counts the chosen requests that the sitting has no room for.
 pub fn chosen_left_out(circle: Circle, sitting: [Place], today: Date) -> Int {
-  circle.requests.count(held => held.is_chosen(today))
-    - sitting.count(place => circle.requests[place.index].is_chosen(today))
+  circle.requests.count(held => held.counts_as_chosen(today))
+    - sitting.count(place => circle.requests[place.index].counts_as_chosen(today))
 }
 
 // Counts the dated and urgent requests that the sitting has no room for, apart from chosen ones.

@@ -103,12 +103,15 @@ pub fn Request.has_urgency_lapsed(self, today: Date) -> Bool {
     and time.days_between(urgency.since, today) > urgent_days
 }
 
-pub fn Request.is_urgent(self, today: Date) -> Bool {
+// The box stays ticked once urgency has lapsed, but the request is no longer planned as urgent.
+pub fn Request.counts_as_urgent(self, today: Date) -> Bool {
   @details.is_urgent and not @has_urgency_lapsed(today)
 }
 
 // A change of the clock can put a chosen request back into a rest, which its choice then waits out.
-pub fn Request.is_chosen(self, today: Date) -> Bool { @standing.is_chosen and @is_active(today) }
+pub fn Request.counts_as_chosen(self, today: Date) -> Bool {
+  @standing.is_chosen and @is_active(today)
+}
 
 // Whether it has only spaces and characters that take no room, which pasted text can bring along.
 pub fn looks_empty(wording: Str) -> Bool {

@@ -106,14 +106,14 @@ fn made_safe(line: Str) -> Text {
       .filter(char => not is_direction_mark(char))
       .map(char => if char.is_unsafe_to_print() { '\u{fffd}' } else { char })
 
-  printf.replace_control_chars(without_marks(without_tabs(line)))
+  printf.replace_control_chars(without_direction_marks(without_tabs(line)))
 }
 
 fn is_direction_mark(char: Char) -> Bool {
   char is '\u{61c}' | '\u{200e}' | '\u{200f}' | '\u{202a}'..='\u{202e}' | '\u{2066}'..='\u{2069}'
 }
 
-fn without_marks(line: Str) -> Text {
+fn without_direction_marks(line: Str) -> Text {
   claim result.chars.remaining()
     == line.chars.remaining().filter(char => not is_direction_mark(char))
 

@@ -3,7 +3,7 @@ part home_view
 part sitting_view
 part list_view
 part sheet_view
-part asking_view
+part permission_view
 part follow_up_view
 part dialogs_view
 part news_view
@@ -35,17 +35,17 @@ pub fn show(edit state: App, today: Date) {
   claim never uses Circle.set_permission except [App.submit_sharing, App.renew, App.keep_private]
 
   // Only the screen that asks for fresh permission offers another 90 days.
-  claim never uses App.renew except [asking_screen]
-  claim never uses App.open_renewal except [asking_screen]
+  claim never uses App.renew except [permission_screen]
+  claim never uses App.open_renewal except [permission_screen]
 
   // The questions begin only when the leader presses f.
-  claim if state.screen is :asking(_) {
-    (old state.screen) is :asking(_) or ui.is_pressed(:char('f')) returned true
+  claim if state.screen is :asking_permission(_) {
+    (old state.screen) is :asking_permission(_) or ui.is_pressed(:char('f')) returned true
   }
 
   // Outside them, a permission changes only in a dialog, and it takes w or x to open one of those.
   claim circle.keeps_permissions(old state.circle.requests, state.circle.requests)
-    or (old state.screen) is :asking(_)
+    or (old state.screen) is :asking_permission(_)
     or (old state.dialog) is some(:sharing(_, _) | :erase(_))
     or any key(pressed, _) returned is_down { is_down and pressed is :char('w' | 'x') }
 
@@ -89,14 +89,14 @@ pub fn show(edit state: App, today: Date) {
     match state.screen {
       :home => home_screen(edit state, today)
       :sitting(current) => sitting_screen(edit state, current, today)
-      :asking(index) => asking_screen(edit state, index, today)
+      :asking_permission(index) => permission_screen(edit state, index, today)
       :following_up(questions) => follow_up_screen(edit state, questions[0], today)
       :list(shown) => list_screen(edit state, shown, today)
       :sheet => sheet_screen(edit state, today)
     }
   })
 
-  open_dialog(edit state, today)
+  draw_dialog(edit state, today)
 }
 
 fn file_warnings(warnings: Map<Warning, Text>) {

@@ -101,10 +101,10 @@ test "Tab and clicks leave the keys with the line for news" {
 test "any one entry of news can be removed, after confirming" {
   var leader = Leader(three())
   for words in ["One", "Two", "Three"] { hear(edit leader.state.circle, 1, words) }
-  (steps, chosen, others) =
+  (steps, selected, others) =
     each((0, "Three", "Two, One"), (1, "Two", "Three, One"), (2, "One", "Three, Two"))
   question = leader.press("l{down}hFour" + down.repeat(steps) + ctrl_x)
-  expect shows_in_order(question, ["Remove this entry", chosen, "y remove it"])
+  expect shows_in_order(question, ["Remove this entry", selected, "y remove it"])
   expect leader.press(escape).contains("News of Bo") and leader.news_of(1) == "Three, Two, One"
   expect leader.press(ctrl_x + "y").contains("News of Bo") and leader.news_of(1) == others
 
@@ -113,7 +113,7 @@ test "any one entry of news can be removed, after confirming" {
   expect leader.news_of(1) == "Four, {others}"
 }
 
-test "the entry that's removed is the chosen one, even below one that's taller than the list" {
+test "the entry that's removed is the selected one, even below one that's taller than the list" {
   var leader = Leader(three())
   for words in ["Short", "Long ".repeat(500)] { hear(edit leader.state.circle, 0, words) }
   _ = leader.press("\rh" + down.repeat(10) + ctrl_x + "y")

@@ -41,7 +41,7 @@ test "each screen records wishes for the person that it shows" {
   var leader = with_expired()
   for index in 0..2 { leader.state.circle.mark(index, :prayed, day(0)) }
 
-  // These lead to Cy on the asking screen, in a sitting and on the list.
+  // These lead to Cy at the question about permission, in a sitting and on the list.
   card = leader.press(each("fs", "\r", "l"))
   expect card.contains("“Words 2”")
   expect leader.press("w").contains("What may be shared for Cy?")

@@ -1,7 +1,7 @@
 // Asks about each request whose permission has run out, one at a time.
 part of view
 
-fn asking_screen(edit state: App, index: Size, today: Date) {
+fn permission_screen(edit state: App, index: Size, today: Date) {
   claim circle.keeps_waiting_times(old state.circle.requests, state.circle.requests)
   claim circle.keeps_others(old state.circle.requests, state.circle.requests, index)
 
@@ -27,10 +27,10 @@ fn asking_screen(edit state: App, index: Size, today: Date) {
   key_row(() => {
     if key(:char('c'), "needs a call") {
       state.circle.set_needs_call(index, true)
-      state.ask_from(index + 1, today)
+      state.ask_permission_from(index + 1, today)
     }
 
-    if key(:char('s'), "not asked yet") { state.ask_from(index + 1, today) }
+    if key(:char('s'), "not asked yet") { state.ask_permission_from(index + 1, today) }
     if key(:escape, "later") { state.screen = :home }
   })
 }
@@ -42,5 +42,5 @@ fn permission_reminder(edit state: App, today: Date) {
 
   subject = count.with_noun("request is", "requests are")
   ui.text("{subject} off the sheet until there's fresh permission. Press f to ask.", style: caution)
-  if ui.is_pressed(:char('f')) { state.ask_from(0, today) }
+  if ui.is_pressed(:char('f')) { state.ask_permission_from(0, today) }
 }
