@@ -32,6 +32,11 @@ fn draw_dialog(edit state: App, today: Date) {
   }
 }
 
+fn editing_keys(edit state: App, index: Size, today: Date) {
+  if key(:char('e'), "edit") { state.open_details(index) }
+  if key(:char('w'), "what may be shared") { state.open_sharing(index, today) }
+}
+
 // Returns true when Enter is pressed.
 fn field(caption: Str, edit value: Text, hint: Str, max_rows: Size = 1) -> Bool {
   var is_entered = false

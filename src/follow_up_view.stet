@@ -9,10 +9,7 @@ fn follow_up_screen(edit state: App, asked: follow_up.Question, today: Date) {
   index = asked.index
   held = state.circle.requests[index]
   ui.label(phrases.question(asked.subject, held), style: strong)
-  blank_row()
-  ui.panel("", height: :fill, padding: (2, 1), () => {
-    scrolling_card(state.circle.requests, index, today)
-  })
+  framed_card(state.circle.requests, index, today)
 
   key_row(() => match asked.subject {
     :event => event_keys(edit state, index, today)
@@ -34,8 +31,7 @@ fn follow_up_screen(edit state: App, asked: follow_up.Question, today: Date) {
   })
 
   key_row(() => {
-    if key(:char('e'), "edit") { state.open_details(index) }
-    if key(:char('w'), "what may be shared") { state.open_sharing(index, today) }
+    editing_keys(edit state, index, today)
     if key(:escape, "later") { state.screen = :home }
   })
 }

@@ -15,10 +15,8 @@ fn list_screen(edit state: App, take shown: Listing, today: Date) {
   takes_focus = not shown.is_typing_query
   shown.selected = ui.list("requests", rows.size, shown.selected, takes_focus, position => {
     held = state.circle.requests[rows[position]]
-    request_row(
-      held,
-      if held.counts_as_chosen(today) { "chosen" } else { phrases.status(held, today) },
-    )
+    remark = if held.counts_as_chosen(today) { "chosen" } else { phrases.status(held, today) }
+    request_row(held, remark)
   })
 
   selected = rows.get(shown.selected)
@@ -119,7 +117,6 @@ fn choice_key(edit state: App, index: Size) {
 
 fn upkeep_keys(edit state: App, index: Size, today: Date) {
   news_key(edit state, index)
-  if key(:char('e'), "edit") { state.open_details(index) }
-  if key(:char('w'), "what may be shared") { state.open_sharing(index, today) }
+  editing_keys(edit state, index, today)
   if key(:char('x'), "erase") { state.dialog = :erase(index) }
 }

@@ -13,10 +13,7 @@ fn permission_screen(edit state: App, index: Size, today: Date) {
 
   held = state.circle.requests[index]
   ui.label("Ask {held.details.who}: may we go on sharing this?", style: strong)
-  blank_row()
-  ui.panel("", height: :fill, padding: (2, 1), () => {
-    scrolling_card(state.circle.requests, index, today)
-  })
+  framed_card(state.circle.requests, index, today)
 
   key_row(() => {
     if key(:char('y'), "yes, for {forms.usual_permission_days} days") { state.renew(index, today) }

@@ -47,8 +47,7 @@ fn sitting_screen(edit state: App, take current: Sitting, today: Date) {
 
     if current.current() is some(place) {
       news_key(edit state, place.index)
-      if key(:char('e'), "edit") { state.open_details(place.index) }
-      if key(:char('w'), "what may be shared") { state.open_sharing(place.index, today) }
+      editing_keys(edit state, place.index, today)
     }
 
     if not is_over and key(:escape, "stop") { is_leaving = true }
@@ -65,10 +64,7 @@ fn sitting_card(requests: [Request], place: plan.Place, current: Sitting, today:
     ui.label(phrases.reason(place.reason, held, today), align: :right, width: :fixed(19))
   })
 
-  blank_row()
-  ui.panel("", height: :fill, padding: (2, 1), () => {
-    scrolling_card(requests, place.index, today)
-  })
+  framed_card(requests, place.index, today)
 }
 
 fn sitting_summary(circle: Circle, finished: Sitting) {

@@ -135,6 +135,12 @@ fn key_row(keys: fn()) { ui.row(gap: 3, keys) }
 
 fn blank_row() { ui.label("") }
 
+// Fills the room between a screen's heading and its keys.
+fn framed_card(requests: [Request], index: Size, today: Date) {
+  blank_row()
+  ui.panel("", height: :fill, padding: (2, 1), () => scrolling_card(requests, index, today))
+}
+
 // A scroll keeps its place for as long as its name stays the same. An erasure gives an index to
 // another request, so the name has the count too.
 fn scrolling_card(requests: [Request], index: Size, today: Date, takes_focus: Bool = true) {
