@@ -50,10 +50,12 @@ fn sitting_screen(edit state: App, take current: Sitting, today: Date) {
       editing_keys(edit state, place.index, today)
     }
 
-    if not is_over and key(:escape, "stop") { is_leaving = true }
+    // Esc leaves the summary too, but there's nothing left to stop, so only Enter is listed there.
+    if not is_over { key_hint(:escape, "stop") }
+    if ui.is_pressed(:escape) { is_leaving = true }
   })
 
-  state.screen = if is_leaving or ui.is_pressed(:escape) { :home } else { :sitting(current) }
+  state.screen = if is_leaving { :home } else { :sitting(current) }
 }
 
 fn sitting_card(requests: [Request], place: plan.Place, current: Sitting, today: Date) {

@@ -118,7 +118,12 @@ fn warning_text(warning: Warning, reason: Str) -> Text {
 
 // Shows a key and what it does, and returns true when it's pressed.
 fn key(pressed: tui.Key, does: Str) -> Bool {
-  name = match pressed {
+  key_hint(pressed, does)
+  ui.is_pressed(pressed)
+}
+
+fn key_hint(listed: tui.Key, does: Str) {
+  name = match listed {
     :char(' ') => "Space"
     :char(letter) => "{letter}"
     :enter => "Enter"
@@ -127,7 +132,6 @@ fn key(pressed: tui.Key, does: Str) -> Bool {
   }
 
   ui.styled_text([tui.Run { text: name, style: accent }, tui.Run { text: " {does}" }], wraps: false)
-  ui.is_pressed(pressed)
 }
 
 // A row of `key` calls. The library's own help has one row, which is too few for these screens.
