@@ -53,6 +53,21 @@ pub fn App.close_dialog(edit self) {
   @mistake = none
 }
 
+// Closes a form that has been saved, and goes on with any round of questions that it was opened in.
+fn App.finish_form(edit self, today: Date) {
+  claim @circle == old @circle
+
+  is_about_wishes = @dialog is some(:sharing(_, _))
+  @close_dialog()
+  match @screen {
+    // The only form there is about wishes, so saving it answers the question.
+    :asking_permission(index) => @ask_permission_from(index + 1, today)
+    // An edit or news may have answered the question, but wishes can't have.
+    :following_up(questions) => if not is_about_wishes { @follow_up(questions, today) }
+    :home | :sitting(_) | :list(_) | :sheet => {}
+  }
+}
+
 pub fn App.open_details(edit self, index: Size) {
   @dialog = :details(index, DetailsForm(@circle.requests[index].details))
 }
@@ -69,8 +84,7 @@ pub fn App.submit_details(edit self, index: Size?, form: DetailsForm, today: Dat
 
   if index is some(existing) {
     @circle.set_details(existing, details, today)
-    @close_dialog()
-    @resume_follow_ups(today)
+    @finish_form(today)
   } else {
     @circle.add(details, today)
     @open_sharing(@circle.requests.size - 1, today)
@@ -113,8 +127,7 @@ pub fn App.submit_sharing(edit self, index: Size, form: SharingForm, today: Date
   }
 
   @circle.set_permission(index, permission)
-  @close_dialog()
-  if @screen is :asking_permission(_) { @ask_permission_from(index + 1, today) }
+  @finish_form(today)
 }
 
 pub fn App.submit_news(edit self, index: Size, form: NewsForm, today: Date) {
@@ -127,8 +140,7 @@ pub fn App.submit_news(edit self, index: Size, form: NewsForm, today: Date) {
   claim circle.keeps_others(old @circle.requests, @circle.requests, index)
 
   if form.entry(today) is some(entry) { @circle.add_news(index, entry) }
-  @close_dialog()
-  @resume_follow_ups(today)
+  @finish_form(today)
 }
 
 // Goes to the next request that needs fresh permission, or home if there are no more.
