@@ -5,6 +5,7 @@ import ./circle { Circle }
 import ./follow_up { Question }
 import ./forms { DetailsForm, NewsForm, SharingForm }
 import ./listing { Listing }
+import ./request { Words }
 import ./sheet_file { SheetFile }
 import ./sitting { Sitting }
 
@@ -101,13 +102,17 @@ pub fn App.open_sharing(edit self, index: Size, today: Date) {
   @mistake = none
 }
 
+fn App.wording_asked_about(self, index: Size) -> Words {
+  expired = @circle.requests[index].wishes() else panic("private requests aren't asked about")
+  expired.wording
+}
+
 // Opens the form for someone who is being asked again, so the day that has passed is left out.
 pub fn App.open_renewal(edit self, index: Size) {
-  claim @circle.requests[index].permission is some(was)
+  claim @circle.requests[index].wishes() is some(was)
     and @dialog == :sharing(index, SharingForm { wording: was.wording })
 
-  expired = @circle.requests[index].permission else panic("private requests aren't asked about")
-  @dialog = :sharing(index, SharingForm { wording: expired.wording })
+  @dialog = :sharing(index, SharingForm { wording: @wording_asked_about(index) })
 }
 
 pub fn App.submit_sharing(edit self, index: Size, form: SharingForm, today: Date) {
@@ -163,7 +168,7 @@ pub fn App.ask_permission_from(edit self, first: Size, today: Date) {
 
 pub fn App.renew(edit self, index: Size, today: Date) {
   // A "yes" allows the same words for 90 days from today.
-  claim (old @circle.requests)[index].permission is some(was)
+  claim (old @circle.requests)[index].wishes() is some(was)
     and @circle.requests[index].permission is some(now)
     and now.wording == was.wording
     and now.given == today
@@ -172,8 +177,7 @@ pub fn App.renew(edit self, index: Size, today: Date) {
   claim circle.keeps_others(old @circle.requests, @circle.requests, index)
   claim circle.keeps_waiting_times(old @circle.requests, @circle.requests)
 
-  expired = @circle.requests[index].permission else panic("private requests aren't asked about")
-  @circle.set_permission(index, forms.usual_permission(expired.wording, today))
+  @circle.set_permission(index, forms.usual_permission(@wording_asked_about(index), today))
   @ask_permission_from(index + 1, today)
 }
 
