@@ -101,12 +101,12 @@ spec fn is_plain(row: [u8]) -> Bool {
 fn made_safe(line: Str) -> Text {
   claim is_plain(result)
   claim result.chars.remaining()
-    == without_tabs(line).chars
+    == line.replace("\t", " ").chars
       .remaining()
       .filter(char => not is_direction_mark(char))
       .map(char => if char.is_unsafe_to_print() { '\u{fffd}' } else { char })
 
-  printf.replace_control_chars(without_direction_marks(without_tabs(line)))
+  printf.replace_control_chars(without_direction_marks(line.replace("\t", " ")))
 }
 
 fn is_direction_mark(char: Char) -> Bool {
@@ -127,12 +127,6 @@ fn without_direction_marks(line: Str) -> Text {
   }
 
   kept
-}
-
-fn without_tabs(line: Str) -> Text {
-  claim result == line.replace("\t", " ")
-
-  line.replace("\t", " ")
 }
 
 // This does what `wrapping.at_spaces` does, which makes no claim about the words that it keeps.
