@@ -93,9 +93,12 @@ pub fn SharingForm.permission(self, today: Date) -> Permission? {
       or (time.parsed_date(@last_day.trim()) is some(typed)
         and today.day_number() <= typed.day_number()))
 
+  // Whatever doesn't look empty is accepted as words.
+  claim never panics except [usual_permission]
+
   if looks_empty(@wording) { return none }
 
-  wording = try Words.of(copy unicode.trim(@wording))
+  wording: Words = unicode.trim(@wording)
   if @last_day.is_blank() { return usual_permission(wording, today) }
 
   last_day = parse_date(@last_day)

@@ -115,6 +115,8 @@ pub fn Request.counts_as_chosen(self, today: Date) -> Bool {
 
 // Whether it has only spaces and characters that take no room, which pasted text can bring along.
 pub fn looks_empty(wording: Str) -> Bool {
+  // The second test covers the first. But it takes the first to prove that any other wording is
+  // valid `Words`, as `SharingForm.permission` claims.
   wording.is_blank()
     or wording.chars.all(
       char => char.is_space() or unicode.char_width(char) == 0 or unicode.is_default_ignorable(char)
