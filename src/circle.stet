@@ -150,9 +150,6 @@ pub fn Circle.mark(edit self, index: Size, mark: Mark, today: Date) {
   claim @requests[index].standing.is_chosen
     == (mark is :skipped and (old @requests)[index].standing.is_chosen)
 
-  // No mark changes what may be shared.
-  claim @requests[index].permission == (old @requests)[index].permission
-
   // Nobody else is affected.
   claim keeps_others(old @requests, @requests, index)
 

@@ -40,12 +40,11 @@ pub fn next_sitting(circle: Circle, today: Date) -> List<Place> {
   // There's a sitting whenever anyone is waiting.
   claim result.is_empty() == not circle.requests.any(held => held.is_active(today))
 
-  // It fills its room as far as it can, and nobody has two places.
+  // It fills its room as far as it can, and no further, and nobody has two places.
   claim result.size == min(circle.places, circle.requests.count(held => held.is_active(today)))
   claim result.all_distinct(place => place.index)
 
-  // It's never too long, and has only active requests.
-  claim result.size <= circle.places
+  // It has only active requests.
   claim every place in result {
     place.index < circle.requests.size and circle.requests[place.index].is_active(today)
   }
