@@ -17,6 +17,12 @@ pub type Screen =
   | asking_permission(index: Size)
   | following_up(List<Question>)  // The first is being asked, and the others are still to come.
 
+// The forms claim this, so that the view can prove that only f and o begin a round of questions.
+pub spec fn begins_no_questions(was: Screen, now: Screen) -> Bool {
+  (was is :asking_permission(_) or now is not :asking_permission(_))
+    and (was is :following_up(_) or now is not :following_up(_))
+}
+
 // What can go wrong in a save. One save can raise any mix of these.
 pub type Warning =
   | changed_elsewhere  // Nothing can be saved, since the requests on the disk were replaced.
@@ -57,6 +63,7 @@ pub fn App.close_dialog(edit self) {
 // Closes a form that has been saved, and goes on with any round of questions that it was opened in.
 fn App.finish_form(edit self, today: Date) {
   claim @circle == old @circle
+  claim begins_no_questions(old @screen, @screen)
 
   is_about_wishes = @dialog is some(:sharing(_, _))
   @close_dialog()
@@ -77,6 +84,7 @@ pub fn App.submit_details(edit self, index: Size?, form: DetailsForm, today: Dat
   claim circle.keeps_waiting_times(old @circle.requests, @circle.requests)
   claim circle.keeps_permissions(old @circle.requests, @circle.requests)
   claim every added in @circle.requests[(old @circle.requests).size..] { added.permission is none }
+  claim begins_no_questions(old @screen, @screen)
 
   details = form.details() catch mistake {
     @mistake = mistake
@@ -125,6 +133,7 @@ pub fn App.submit_sharing(edit self, index: Size, form: SharingForm, today: Date
 
   claim circle.keeps_others(old @circle.requests, @circle.requests, index)
   claim circle.keeps_waiting_times(old @circle.requests, @circle.requests)
+  claim begins_no_questions(old @screen, @screen)
 
   permission = form.permission(today) catch mistake {
     @mistake = mistake
@@ -143,6 +152,7 @@ pub fn App.submit_news(edit self, index: Size, form: NewsForm, today: Date) {
   }
 
   claim circle.keeps_others(old @circle.requests, @circle.requests, index)
+  claim begins_no_questions(old @screen, @screen)
 
   if form.entry(today) is some(entry) { @circle.add_news(index, entry) }
   @finish_form(today)

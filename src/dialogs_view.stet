@@ -22,6 +22,12 @@ spec fn may_change(dialog: app.Dialog?, was: [Request], now: [Request]) -> Bool 
 fn draw_dialog(edit state: App, today: Date) {
   claim may_change(old state.dialog, old state.circle.requests, state.circle.requests)
 
+  // These let `show` be proved without looking inside each dialog.
+  claim app.begins_no_questions(old state.screen, state.screen)
+  claim Circle.erase called
+    or (circle.keeps_waiting_times(old state.circle.requests, state.circle.requests)
+      and circle.keeps_choices(old state.circle.requests, state.circle.requests))
+
   dialog = state.dialog else return
   match dialog {
     :details(index, form) => details_dialog(edit state, index, form, today)

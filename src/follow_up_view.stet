@@ -5,6 +5,7 @@ fn follow_up_screen(edit state: App, asked: follow_up.Question, today: Date) {
   claim circle.keeps_waiting_times(old state.circle.requests, state.circle.requests)
   claim circle.keeps_permissions(old state.circle.requests, state.circle.requests)
   claim circle.keeps_others(old state.circle.requests, state.circle.requests, asked.index)
+  claim app.begins_no_questions(old state.screen, state.screen)
 
   index = asked.index
   held = state.circle.requests[index]

@@ -21,6 +21,7 @@ fn sitting_screen(edit state: App, take current: Sitting, today: Date) {
 
   // No key changes the plan.
   claim if state.screen is :sitting(next) { next.places == old current.places }
+  claim state.screen is :home | :sitting(_)
   claim circle.keeps_permissions(old state.circle.requests, state.circle.requests)
 
   is_over = current.current() is none
